@@ -1,0 +1,7 @@
+// The server's sizes and quotas. README.md lists them too.
+
+// The longest line that a caller may send, in bytes, without its line ending.
+pub const max_command_size = 1_024
+
+// How many different unexplained commands are kept for the authors.
+pub const max_unexplained = 10_000
