@@ -5,3 +5,6 @@ pub const max_command_size = 1_024
 
 // How many different unexplained commands are kept for the authors.
 pub const max_unexplained = 10_000
+
+// The longest name of a state or a placeholder, in bytes.
+pub const max_name_size = 64

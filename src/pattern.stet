@@ -1,0 +1,123 @@
+// The command of an example, and the lines that it matches.
+import ./limits { max_command_size }
+import ./mistake { Mistake }
+import ./template { Piece }
+
+// A placeholder stands for at least one character, and may have literal text beside it, as in
+// `FROM:<{sender}>`.
+pub type Word = literal(Text) | single(prefix: Text, suffix: Text) | rest(prefix: Text)
+
+// It leaves out the placeholders' names, so two patterns that match the same lines are equal.
+pub data Pattern { words: List<Word> }
+
+pub data Command {
+  pattern: Pattern,
+  names: List<Text>,    // The name of each placeholder, from left to right.
+  samples: List<Text>,  // What the example gives for each.
+  typed: Text,          // The line that a caller types to follow the example.
+}
+
+// ## Reading a command
+
+pub fn parse(line: Str) -> Command {
+  pieces = template.parse(line.trim())
+  placeholders = template.placeholders(pieces)
+  names = placeholders.map(found => found.name)
+  if Set.of(names).size < names.size { fail Mistake.repeated_name }
+  if not placeholders.all(found => can_capture_sample(found)) { fail Mistake.bad_sample }
+
+  typed = template.fill(pieces, found => found.typed())
+  if typed.size > max_command_size { fail Mistake.command_too_long }
+
+  var words = List<Word>()
+  for word_pieces in split_words(pieces) {
+    if words.last() is some(:rest(_)) { fail Mistake.rest_not_last }
+    words.push(parse_word(word_pieces))
+  }
+
+  samples = placeholders.map(found => found.typed())
+  Command { pattern: Pattern { words }, names, samples, typed }
+}
+
+fn can_capture_sample(placeholder: template.Placeholder) -> Bool {
+  sample = placeholder.typed()
+  word_count = sample.words().count()
+  sample == sample.trim() and (word_count == 1 or (word_count > 1 and placeholder.takes_rest))
+}
+
+// Groups the pieces by the white space in their text.
+fn split_words(pieces: [Piece]) -> List<List<Piece>> {
+  var words = List<List<Piece>>(), current = List<Piece>()
+  for piece in pieces {
+    :text(text) = piece else {
+      current.push(piece)
+      continue
+    }
+
+    for index, part in text.split_in(spaces) {
+      if index > 0 and not current.is_empty() { words.push(replace(edit current, [])) }
+      if not part.is_empty() { current.push(:text(part)) }
+    }
+  }
+
+  if not current.is_empty() { words.push(current) }
+  words
+}
+
+const spaces = ascii_set(" \t\n\r\u{c}")  // The same ones that `words` splits a caller's line at.
+
+fn parse_word(pieces: [Piece]) -> Word {
+  match pieces {
+    [:text(text)] => :literal(text)
+    [:placeholder(found)] => placeholder_word("", found, "")
+    [:text(prefix), :placeholder(found)] => placeholder_word(prefix, found, "")
+    [:placeholder(found), :text(suffix)] => placeholder_word("", found, suffix)
+    [:text(prefix), :placeholder(found), :text(suffix)] => placeholder_word(prefix, found, suffix)
+    else => fail Mistake.crowded_word
+  }
+}
+
+fn placeholder_word(prefix: Str, placeholder: template.Placeholder, suffix: Str) -> Word {
+  if not placeholder.takes_rest { return :single(prefix, suffix) }
+  if not suffix.is_empty() { fail Mistake.rest_not_last }
+  :rest(prefix)
+}
+
+// ## Matching a caller's line
+
+fn Word.matches(self, word: Str) -> Bool {
+  match self {
+    :literal(text) => word == text
+    :single(prefix, suffix) => {
+      word.size - prefix.size > suffix.size and word.starts_with(prefix) and word.ends_with(suffix)
+    }
+    :rest(prefix) => word.size > prefix.size and word.starts_with(prefix)
+  }
+}
+
+pub fn Pattern.matches(self, words: [Str]) -> Bool {
+  if words.size < @words.size { return false }
+  if words.size > @words.size and @words.last() is not some(:rest(_)) { return false }
+  for index, word in @words {
+    if not word.matches(words[index]) { return false }
+  }
+
+  true
+}
+
+// Returns the value of each placeholder, from left to right. The pattern has to match the line.
+pub fn Pattern.capture(self, line: Str) -> List<Text> {
+  var values = List<Text>(), rest = line.trim()
+  for word in @words {
+    end = rest.find_in(spaces) else rest.size
+    match word {
+      :literal(_) => {}
+      :single(prefix, suffix) => values.push(rest[prefix.size..end - suffix.size])
+      :rest(prefix) => values.push(rest[prefix.size..])
+    }
+
+    rest = rest[end..].trim_start()
+  }
+
+  values
+}

@@ -1,0 +1,70 @@
+// Splits a line of a transcript into plain text and placeholders.
+import ./limits
+import ./mistake { Mistake }
+
+// `{name}`, or `{name...}` for the rest of the line. Either may show a sample, as `{name=ann}`
+// does.
+pub data Placeholder { name: Text, takes_rest: Bool = false, sample: Text? = none }
+
+pub type Piece = text(Text) | placeholder(Placeholder)
+
+// A brace only opens a placeholder if a letter follows it, so JSON needs no escapes. No piece of
+// text in the result is empty, or is next to another.
+pub fn parse(line: Str) -> List<Piece> {
+  var pieces = List<Piece>(), text = "", rest: Str = line
+  loop {
+    (before, after_brace) = rest.cut('{')
+    text.add(before)
+    after = after_brace else break
+    if not (after.get(0) is some(first) and first.is_letter()) {
+      text.push('{')
+      rest = after.trim_prefix(`{`)
+      continue
+    }
+
+    (inside, after_placeholder) = after.cut('}')
+    rest = after_placeholder else fail Mistake.bad_placeholder
+    if not text.is_empty() { pieces.push(:text(replace(edit text, ""))) }
+    pieces.push(:placeholder(parse_placeholder(inside)))
+  }
+
+  if not text.is_empty() { pieces.push(:text(text)) }
+  pieces
+}
+
+fn parse_placeholder(inside: Str) -> Placeholder {
+  (head, sample) = inside.cut('=')
+  name = head.trim_suffix("...")
+  if not is_name(name) or inside.has('{') { fail Mistake.bad_placeholder }
+  Placeholder { name, takes_rest: head.ends_with("..."), sample }
+}
+
+// Whether this can name a placeholder or a state.
+pub fn is_name(text: Str) -> Bool {
+  1 <= text.size <= limits.max_name_size
+    and text[0].is_letter()
+    and text.bytes.all(c => c.is_letter() or c.is_digit() or c is '-' | '_')
+}
+
+// What a caller types here to follow the example. With no sample, that's the placeholder itself.
+pub fn Placeholder.typed(self) -> Text {
+  if @sample is some(sample) { return sample }
+  if @takes_rest { "\{{@name}...}" } else { "\{{@name}}" }
+}
+
+// Joins the pieces, with `value` for each placeholder.
+pub fn fill(pieces: [Piece], value: fn(Placeholder) -> Text) -> Text {
+  var line = ""
+  for piece in pieces {
+    match piece {
+      :text(text) => line.add(text)
+      :placeholder(placeholder) => line.add(value(placeholder))
+    }
+  }
+
+  line
+}
+
+pub fn placeholders(pieces: [Piece]) -> List<Placeholder> {
+  pieces.filter_map(piece => if piece is :placeholder(found) { found } else { none })
+}

@@ -1,0 +1,22 @@
+// Shows what was parsed, with each placeholder in angle brackets.
+fn shown(line: Str) -> Text { fill(parse(line), found => "<{found.name} {found.typed()}>") }
+
+expect parse("") == []
+expect shown(`hi {name}, {n=3}{more...}`) == `hi <name {name}>, <n 3><more {more...}>`
+expect shown(`{text...=a = b}!`) == `<text a = b>!`
+
+test "a brace that no letter follows is plain text, and so is a doubled one" {
+  expect shown(`{"user": "{name}", "tags": {}} {12}`)
+    == `{"user": "<name {name}>", "tags": {}} {12}`
+  expect parse(`a {{name} {`) == [:text(`a {name} {`)]
+  expect shown(`{{{name}}`) == `{<name {name}>}`
+}
+
+test "a placeholder that's malformed is a mistake" {
+  line = each(`{name`, `{first name}`, `{a..}`, `{a={b}}`, `{a {b}`, "\{{"n".repeat(65)}}")
+  expect parse(line) fails Mistake.bad_placeholder
+}
+
+test "any text can be written, by doubling its braces" (text: Text) {
+  expect shown(text.replace(`{`, `{{`)) == text
+}
