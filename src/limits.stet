@@ -8,3 +8,6 @@ pub const max_unexplained = 10_000
 
 // The longest name of a state or a placeholder, in bytes.
 pub const max_name_size = 64
+
+// How many placeholders one reply may have. This bounds the size of a reply once it's filled.
+pub const max_reply_placeholders = 250

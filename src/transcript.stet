@@ -1,0 +1,118 @@
+// Reads one example session from the lines of a transcript.
+import ./limits { max_reply_placeholders }
+import ./mistake { Mistake }
+import ./pattern { Command }
+import ./template { Piece }
+
+pub const start = "start"    // Every caller begins in this state.
+pub const closed = "closed"  // The server hangs up on a caller who reaches this one.
+
+pub data Source { page: Text, line: Int }
+
+pub Source is Shown {
+  fn text(self) -> Text { "{@page}:{@line}" }
+}
+
+pub data ReplyLine { line: Int, written: Text, pieces: List<Piece> }
+
+// A command in a state, the reply to it, and the state after that.
+pub data Exchange {
+  source: Source,
+  state: Text,
+  written: Text,
+  command: Command,
+  reply: List<ReplyLine> = [],
+  next: Text,
+}
+
+pub data Greeting { source: Source, lines: List<Text> }
+
+pub data Example { greeting: Greeting? = none, exchanges: List<Exchange> = [] }
+
+pub data Unreadable { source: Source, mistake: Mistake }
+
+// `opening` is where the transcript's fence is, and `lines` are the ones below it.
+pub fn parse(opening: Source, lines: [Str]) -> Example {
+  var reader = Reader {}
+  for index, line in lines {
+    source = Source { page: opening.page, line: opening.line + 1 + index }
+    reader.read_line(source, line.trim_start()) catch mistake {
+      fail Unreadable { source, mistake }
+    }
+  }
+
+  if reader.example == Example {} { fail Unreadable { source: opening, mistake: :empty_example } }
+  reader.example
+}
+
+type Reader {
+  example: Example = Example {},
+  state: Text = start,
+  is_marked: Bool = false,  // Whether a line has named the state since the last command.
+  captured: Set<Text> = Set(),
+  reply_placeholder_count: Int = 0,
+}
+
+fn Reader.read_line(edit self, source: Source, line: Str) {
+  if line.is_empty() or line.starts_with("#") { return }
+  if line.strip_prefix("C:") is some(command) { return @read_command(source, command.trim()) }
+  if line.strip_prefix("S:") is some(reply) { return @read_reply(source, reply.trim_prefix(" ")) }
+
+  name = line.trim_end().strip_prefix("[")?.strip_suffix("]") else fail Mistake.unknown_line
+  @read_state(name)
+}
+
+fn Reader.read_command(edit self, source: Source, written: Str) {
+  if @state == closed { fail Mistake.after_closed }
+  command = pattern.parse(written)
+  @captured.extend(command.names)
+  @example.exchanges.push(Exchange { source, state: @state, written, command, next: @state })
+  @is_marked = false
+  @reply_placeholder_count = 0
+}
+
+fn Reader.read_reply(edit self, source: Source, written: Str) {
+  pieces = template.parse(written)
+  edit exchange = @example.exchanges.last() else return @read_greeting(source, pieces)
+  if @is_marked { fail Mistake.reply_after_state }
+
+  for placeholder in template.placeholders(pieces) {
+    // An example that begins partway through a session has to be true whatever came before it.
+    if placeholder.sample is not none and not @captured.has(placeholder.name) {
+      fail Mistake.foreign_sample
+    }
+
+    @reply_placeholder_count += 1
+    if @reply_placeholder_count > max_reply_placeholders { fail Mistake.crowded_reply }
+  }
+
+  exchange.reply.push(ReplyLine { line: source.line, written, pieces })
+}
+
+fn Reader.read_greeting(edit self, source: Source, pieces: [Piece]) {
+  if @state != start { fail Mistake.greeting_elsewhere }
+  text: Str = match pieces {
+    [] => ""
+    [:text(text)] => text
+    else => fail Mistake.nothing_captured
+  }
+
+  if edit @example.greeting is some(greeting) {
+    greeting.lines.push(text)
+  } else {
+    @example.greeting = Greeting { source, lines: [text] }
+  }
+}
+
+fn Reader.read_state(edit self, name: Str) {
+  if not template.is_name(name) { fail Mistake.bad_state_name }
+  if @is_marked and name != @state { fail Mistake.no_command_between }
+  if edit @example.exchanges.last() is some(exchange) {
+    exchange.next = name
+  } else if @example.greeting is not none and name != start {
+    fail Mistake.greeting_elsewhere
+  }
+
+  @state = name
+  @is_marked = true
+}

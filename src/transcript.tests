@@ -1,0 +1,58 @@
+// The opening fence is on line 0, so the text's own lines count from 1.
+fn parse_text(text: Str) -> Example { parse(Source { page: "a.md", line: 0 }, text.lines()) }
+
+test "each command has its state, its reply and the state after it" {
+  example = parse_text("""
+    S: ready
+    S:
+    [start]
+    C: USER ann
+    S: hello
+    S:   indented
+    [named]
+
+    # With no new state, the caller stays in the same one.
+    C: NOOP
+    C: QUIT
+    S: bye
+    [closed]
+    """)
+  expect example.greeting?.lines == ["ready", ""]
+  summaries = example.exchanges.map(exchange => {
+    reply = exchange.reply.map(line => line.written).join("|")
+    "{exchange.source} {exchange.state} {exchange.written} <{reply}> {exchange.next}"
+  })
+
+  expect summaries == [
+    "a.md:4 start USER ann <hello|  indented> named",
+    "a.md:10 named NOOP <> named",
+    "a.md:11 named QUIT <bye> closed",
+  ]
+}
+
+test "an example can begin in any state" {
+  expect parse_text("[named]\nC: WHO\nS: \{name}").exchanges[0].state == "named"
+}
+
+test "a mistake is reported with its line" {
+  cases: List<(Str, Int, Mistake)> = [
+    ("C: A\nhello", 2, :unknown_line),
+    ("[two words]", 1, :bad_state_name),
+    ("[]", 1, :bad_state_name),
+    ("[a]\n[b]", 2, :no_command_between),
+    ("C: A\n[a]\n[b]", 3, :no_command_between),
+    ("C: A\n[a]\nS: ok", 3, :reply_after_state),
+    ("[a]\nS: hi", 2, :greeting_elsewhere),
+    ("S: hi\n[a]", 2, :greeting_elsewhere),
+    ("C: A\n[closed]\nC: B", 3, :after_closed),
+    ("S: hi \{name}", 1, :nothing_captured),
+    ("[a]\nC: WHO\nS: \{name=ann}", 3, :foreign_sample),
+    ("C: A \{x}\nS: {`{x}`.repeat(250)}\nS: \{x}", 3, :crowded_reply),
+    ("C: A\nS: \{x", 2, :bad_placeholder),
+    ("[a]\n# nothing", 0, :empty_example),
+  ]
+  for (text, line, mistake) in cases {
+    expected = Unreadable { source: Source { page: "a.md", line }, mistake }
+    expect parse_text(text) fails Unreadable(found) and found == expected
+  }
+}
