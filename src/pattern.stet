@@ -121,3 +121,18 @@ pub fn Pattern.capture(self, line: Str) -> List<Text> {
 
   values
 }
+
+// ## Which pattern wins
+
+// Of two patterns that match a line, the one with the higher rank wins. The first word where they
+// differ decides. A literal is highest, then a placeholder with more text before it, then one with
+// more text after it, and then one that takes a single word.
+pub fn Pattern.rank(self) -> List<(Bool, Int, Int, Bool)> { @words.map(word => word.rank()) }
+
+fn Word.rank(self) -> (Bool, Int, Int, Bool) {
+  match self {
+    :literal(_) => (true, 0, 0, true)
+    :single(prefix, suffix) => (false, prefix.size, suffix.size, true)
+    :rest(prefix) => (false, prefix.size, 0, false)
+  }
+}

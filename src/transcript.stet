@@ -1,7 +1,7 @@
 // Reads one example session from the lines of a transcript.
 import ./limits { max_reply_placeholders }
 import ./mistake { Mistake }
-import ./pattern { Command }
+import ./pattern { Command, Pattern }
 import ./template { Piece }
 
 pub const start = "start"    // Every caller begins in this state.
@@ -24,6 +24,9 @@ pub data Exchange {
   reply: List<ReplyLine> = [],
   next: Text,
 }
+
+// Exchanges in the same situation are examples of the same thing.
+pub fn Exchange.situation(self) -> (Text, Pattern) { (@state, @command.pattern) }
 
 pub data Greeting { source: Source, lines: List<Text> }
 
