@@ -1,8 +1,8 @@
-import ./helpers { examples_of }
+import ./helpers { examples_of, exchanges_of }
 
 // Returns the source lines in each conflict.
 fn conflicts_in(transcripts: [Str]) -> List<Text> {
-  exchanges = examples_of(transcripts).flat_map(example => example.exchanges)
+  exchanges = exchanges_of(transcripts)
   among_exchanges(exchanges).map(group => group.map(exchange => "{exchange.source}").join(" "))
 }
 

@@ -1,5 +1,5 @@
 import ./page { Page }
-import ./transcript { Example }
+import ./transcript { Example, Exchange }
 
 // Makes a page of each transcript, named a.md, b.md and so on. Its first line is the page's second.
 pub fn pages_of(transcripts: [Str]) -> List<Page> {
@@ -13,4 +13,8 @@ pub fn examples_of(transcripts: [Str]) -> List<Example> {
   contents = page.read_all(pages_of(transcripts))
   if contents.unreadable.first() is some(found) { panic("{found.source}: {found.mistake.name}") }
   contents.examples
+}
+
+pub fn exchanges_of(transcripts: [Str]) -> List<Exchange> {
+  examples_of(transcripts).flat_map(example => example.exchanges)
 }
