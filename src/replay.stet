@@ -1,0 +1,59 @@
+// Plays an example against the merged machine, as a caller would, and compares what comes back.
+import ./machine { Machine, Session }
+import ./template
+import ./transcript { Example, Exchange, Source }
+
+const max_quote_size = 1_024  // A filled line can be far longer than the page that it's from.
+
+// `answered_by` is the example that the machine used for `exchange`'s command.
+pub data Mismatch { exchange: Exchange, answered_by: Source, written: Text, played: Text }
+
+// `names` are all those that the manual's replies use. The machine has to be merged from examples
+// that include this one.
+pub fn first_mismatch(machine: Machine, example: Example, names: [Text]) -> Mismatch? {
+  first = try example.exchanges.first()
+
+  // What came before the example is unknown. No sample can be mistaken for these stand-ins, so an
+  // example that replays with them replays with any earlier values.
+  var written_values = Map.of(names, name => (name, "\{earlier {name}}"))
+  var session = Session { state: first.state, values: written_values }
+  for exchange in example.exchanges {
+    for index, name in exchange.command.names {
+      written_values[name] = exchange.command.samples[index]
+    }
+
+    written = exchange.reply.map(line => {
+      template.fill(line.pieces, found => found.sample else written_values[found.name])
+    })
+
+    answer = session.answer(machine, exchange.command.typed)
+      else panic("a command matches its own example")
+    if answer.lines != written or session.state != exchange.next {
+      (expected, played) = first_difference(written, exchange.next, answer.lines, session.state)
+      return Mismatch { exchange, answered_by: answer.source, written: expected, played }
+    }
+  }
+
+  none
+}
+
+// Returns the first line where two replies differ, or else the states that follow them.
+fn first_difference(
+  reply: [Text],
+  state: Str,
+  other_reply: [Text],
+  other_state: Str,
+) -> (Text, Text) {
+  for at in 0..max(reply.size, other_reply.size) {
+    if reply.get(at) != other_reply.get(at) {
+      return (quote(reply.get(at)), quote(other_reply.get(at)))
+    }
+  }
+
+  ("[{state}]", "[{other_state}]")
+}
+
+fn quote(reply_line: read Text?) -> Text {
+  line = reply_line else return "(the reply ends)"
+  if line.size > max_quote_size { "S: {line.first_bytes(max_quote_size)}..." } else { "S: {line}" }
+}

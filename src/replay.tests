@@ -1,0 +1,48 @@
+import ./helpers { examples_of }
+
+fn mismatches_in(transcripts: [Str]) -> List<Text> {
+  examples = examples_of(transcripts)
+  merged = machine.merge(examples)
+  examples.filter_map(example => {
+    found = try first_mismatch(merged, example, ["name"])
+    "{found.exchange.source} by {found.answered_by}: {found.written} / {found.played}"
+  })
+}
+
+test "examples that agree replay, with or without samples" {
+  expect mismatches_in([
+    "S: ready",
+    "C: USER \{name=ann}\nS: hi \{name=ann}\n[named]\nC: WHO\nS: \{name=ann}",
+    "C: USER \{name}\nS: hi \{name}\n[named]",
+    "[named]\nC: WHO\nS: \{name}",
+    "C: USER root\nS: no",
+  ]) == []
+}
+
+test "a reply can't show a value other than the one that was typed" {
+  expect mismatches_in(["C: USER \{name=ann}\nS: ok\nS: hi \{name=bo}"])
+    == ["a.md:2 by a.md:2: S: hi bo / S: hi ann"]
+}
+
+test "an example doesn't replay if a literal elsewhere takes its command" {
+  root = "C: USER \{name=root}\nS: hi \{name}\n[named]"
+  (literal, difference) = each(
+    ("C: USER root\nS: no", "S: hi root / S: no"),
+    ("C: USER root", "S: hi root / (the reply ends)"),
+    ("C: USER root\nS: hi root\nS: more\n[named]", "(the reply ends) / S: more"),
+    ("C: USER root\nS: hi root\n[admin]", "[named] / [admin]"),
+  )
+  expect mismatches_in([root, literal]) == ["a.md:2 by b.md:2: {difference}"]
+}
+
+test "nor if that literal gives the same reply, but leaves an older value in place" {
+  rename = "[named]\nC: NICK \{name=root}\nS: ok\nC: WHO\nS: \{name}"
+  expect mismatches_in([rename, "[named]\nC: NICK root\nS: ok"])
+    == ["a.md:5 by a.md:5: S: root / S: \{earlier name}"]
+}
+
+test "a very long line is quoted in part" {
+  [found] = mismatches_in(["C: A \{name={"x".repeat(1_000)}}\nS: \{name}\{name}\{name=y}"])
+    else panic("no mismatch")
+  expect found == "a.md:2 by a.md:2: S: {"x".repeat(1_024)}... / S: {"x".repeat(1_024)}..."
+}
