@@ -23,7 +23,7 @@ pub fn among_exchanges(exchanges: [Exchange]) -> List<List<Exchange>> {
   groups.filter(group => group.any(other => effect(other) != effect(group[0])))
 }
 
-spec fn contradict(a: Exchange, b: Exchange) -> Bool {
+pub spec fn contradict(a: Exchange, b: Exchange) -> Bool {
   a.state == b.state and a.command.pattern == b.command.pattern and effect(a) != effect(b)
 }
 

@@ -1,0 +1,74 @@
+import ./helpers { pages_of }
+import ./page { Page }
+
+fn report_on_pages(pages: [Page]) -> Text {
+  contents = page.read_all(pages)
+  lines(review.review(contents), contents.examples.size).join("\n")
+}
+
+fn report_on(transcripts: [Str]) -> Text { report_on_pages(pages_of(transcripts)) }
+
+const quit = "C: QUIT\n[closed]"
+
+expect report_on([quit]) == "accepted: 1 example, 0 warnings"
+
+test "a conflict shows both source lines, and what each says" {
+  expect report_on(["S: hi\nC: QUIT\nS: bye\n[closed]", "S: hello\n\nC: QUIT\nS: 221"]) == """
+    refused: 2 problems, 0 warnings
+    conflict: these examples of one command in [start] disagree
+      a.md:3: C: QUIT
+          S: bye
+          [closed]
+      b.md:4: C: QUIT
+          S: 221
+          [start]
+    conflict: these examples begin with different greetings
+      a.md:2:
+          S: hi
+      b.md:2:
+          S: hello
+    """
+}
+
+test "a state with no way out doesn't refuse the set, and nor does a skipped block" {
+  pages = pages_of([quit, "C: A\n[stuck]"]) + [Page { name: "c.md", text: "```\nC: B\n```" }]
+  expect report_on_pages(pages) == """
+    accepted: 2 examples, 2 warnings
+    skipped: c.md:1: this block has a C: line, but isn't labeled transcript
+    no way out: b.md:2: no commands lead from [stuck] to [closed]
+    """
+}
+
+test "an example that no caller could replay refuses the set" {
+  expect report_on([
+    quit,
+    "[typo]\n{quit}",
+    "C: WHO\nS: \{name}",
+    "C: USER \{name=root}\nS: hi",
+    "C: USER root\nS: no",
+  ]) == """
+    refused: 3 problems, 0 warnings
+    unreachable: b.md:3: no commands lead from [start] to [typo]
+    missing value: c.md:3: a caller can get here with no \{name}, just by connecting
+    doesn't replay: d.md:2: C: USER root
+      as written:  S: hi
+      as played:   S: no
+      answered by: e.md:2
+    """
+}
+
+test "a mistake doesn't hide a conflict, or cause reports about routes" {
+  found = report_on(["C: GO\n[far]\noops", "[far]\nC: A\nS: 1", "[far]\nC: A\nS: 2"])
+  expect found.lines().filter(line => not line.starts_with(" ")).map(line => line.cut(':').0)
+    == ["refused", "mistake", "conflict"]
+}
+
+test "an empty manual is refused, and so is one over a limit" {
+  expect report_on([]).starts_with("refused: 1 problem, 0 warnings\nempty: ")
+  expect report_on(["C: A\n".repeat(10_000)]).starts_with("accepted")
+  expect report_on(["C: A\n".repeat(10_001)]).ends_with("at most 10000 commands")
+
+  commands = List.filled_by(251, number => "C: A{number} \{n{number}}")
+  expect report_on([commands[..250].join("\n")]).starts_with("accepted")
+  expect report_on([commands.join("\n")]).ends_with("at most 250 placeholder names")
+}

@@ -1,0 +1,126 @@
+// Decides whether a set of examples is accepted. Only an accepted set gets a machine to play.
+import ./conflicts
+import ./limits { max_commands, max_names }
+import ./machine { Machine }
+import ./page { Contents }
+import ./replay { Mismatch }
+import ./routes { Uncaptured }
+import ./template
+import ./transcript { Example, Exchange, Greeting, Source, Unreadable }
+
+// Any one of these refuses the whole set.
+pub type Problem =
+  | unreadable(Unreadable)
+  | no_examples
+  | too_many_commands
+  | too_many_names
+  | greeting_conflict(List<Greeting>)
+  | conflict(List<Exchange>)
+  | unreachable(Exchange)
+  | uncaptured(Uncaptured)
+  | mismatch(Mismatch)
+
+// `entered_at` is the first command that leads to the state from another.
+pub type Warning = unlabeled(Source) | dead_end(state: Text, entered_at: Source?)
+
+pub type Verdict = accepted(Machine) | refused(List<Problem>)
+
+pub data Review { verdict: Verdict, warnings: List<Warning> }
+
+pub fn review(contents: Contents) -> Review {
+  spec all_exchanges = contents.examples.flat_map(example => example.exchanges)
+
+  // A set is never accepted with a contradiction in it, or with an example left out.
+  claim if result.verdict is :accepted(_) {
+    contents.unreadable.is_empty() and every a in all_exchanges {
+      every b in all_exchanges { not conflicts.contradict(a, b) }
+    }
+  }
+
+  var warnings: List<Warning> = contents.unlabeled.map(source => :unlabeled(source))
+  exchanges = contents.examples.flat_map(example => example.exchanges)
+  if size_problem(contents, exchanges) is some(problem) {
+    return Review { verdict: :refused([problem]), warnings }
+  }
+
+  // An unreadable example may be the one that joins two states, so routes wait until there's none.
+  if contents.unreadable.is_empty() { warnings.append(dead_end_warnings(exchanges)) }
+
+  Review { verdict: judge(contents, exchanges), warnings }
+}
+
+fn size_problem(contents: Contents, exchanges: [Exchange]) -> Problem? {
+  if contents.examples.is_empty() and contents.unreadable.is_empty() { return :no_examples }
+  if exchanges.size > max_commands { return :too_many_commands }
+  if names_in(exchanges).size > max_names { return :too_many_names }
+  none
+}
+
+fn names_in(exchanges: [Exchange]) -> List<Text> {
+  var names = Set<Text>()
+  for exchange in exchanges {
+    names.extend(exchange.command.names)
+    for line in exchange.reply {
+      for placeholder in template.placeholders(line.pieces) { names.add(placeholder.name) }
+    }
+  }
+
+  names.keys()
+}
+
+fn dead_end_warnings(exchanges: [Exchange]) -> List<Warning> {
+  routes.dead_ends(exchanges).map(state => {
+    entrance = exchanges.first_where(exchange => exchange.next == state and exchange.state != state)
+    :dead_end(state, entrance?.source)
+  })
+}
+
+// `exchanges` are those of all the examples.
+fn judge(contents: Contents, exchanges: [Exchange]) -> Verdict {
+  // Two examples that disagree are reported together, whatever else is wrong.
+  claim every a in exchanges {
+    every b in exchanges {
+      if conflicts.contradict(a, b) { result is :refused(problems) and reports(problems, a, b) }
+    }
+  }
+
+  contradictions = find_contradictions(contents.examples, exchanges)
+  if not contents.unreadable.is_empty() {
+    return :refused(contents.unreadable.map(found => Problem.unreadable(found)) + contradictions)
+  }
+
+  // With a conflict there's no one machine to replay the examples against.
+  gaps = find_gaps(exchanges)
+  if not contradictions.is_empty() { return :refused(contradictions + gaps) }
+
+  merged = machine.merge(contents.examples)
+  names = names_in(exchanges)
+  mismatches =
+    contents.examples.filter_map(example => replay.first_mismatch(merged, example, names))
+  problems = gaps + mismatches.map(found => Problem.mismatch(found))
+  if problems.is_empty() { :accepted(merged) } else { :refused(problems) }
+}
+
+spec fn reports(problems: [Problem], a: Exchange, b: Exchange) -> Bool {
+  any problem in problems {
+    problem is :conflict(group) and group.has(a) and group.has(b)
+  }
+}
+
+fn find_contradictions(examples: [Example], exchanges: [Exchange]) -> List<Problem> {
+  claim every a in exchanges {
+    every b in exchanges {
+      if conflicts.contradict(a, b) { reports(result, a, b) }
+    }
+  }
+
+  var problems = conflicts.among_exchanges(exchanges).map(group => Problem.conflict(group))
+  greetings = conflicts.among_greetings(examples.filter_map(example => example.greeting))
+  if not greetings.is_empty() { problems.push(:greeting_conflict(greetings)) }
+  problems
+}
+
+fn find_gaps(exchanges: [Exchange]) -> List<Problem> {
+  routes.unreachable(exchanges).map(first => Problem.unreachable(first))
+    + routes.uncaptured(exchanges).map(found => Problem.uncaptured(found))
+}
