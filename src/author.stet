@@ -12,7 +12,7 @@ pub const options: listener.Options = listener.Options {
   shutdown_timeout: 4s,
 }
 
-type Request = unexplained
+type Request = report | unexplained
 
 pub fn handle_connection(edit connection: listener.Connection) {
   loop {
@@ -31,8 +31,13 @@ pub fn handle_connection(edit connection: listener.Connection) {
 
 fn run(request: Request) -> List<Text> {
   match request {
+    :report => report_lines() + unexplained_lines()
     :unexplained => unexplained_lines()
   }
+}
+
+fn report_lines() -> List<Text> {
+  shared_state.read(Shared, state => state.edition.report).value
 }
 
 fn unexplained_lines() -> List<Text> {

@@ -2,22 +2,45 @@
 import shared_state
 import tasks
 import server/listener
-import ./limits { max_command_size }
+import ./limits { max_command_size, max_names }
+import ./machine { Session }
 import ./state { Attempt, Shared }
+import ./transcript
 
 pub const options: listener.Options = listener.Options {
   idle_timeout: 15m,  // Callers type by hand, and stop to read the manual.
   shutdown_timeout: 4s,
   files_per_connection: 0,
-  limits: tasks.Limits { cpu: :per_slice(10s), memory: 8 << 20 },
+  memory_per_connection: 2 * max_names * max_command_size,  // Its values, and a reply made of them.
+  limits: tasks.Limits { cpu: :per_slice(10s), memory: 64 << 20 },
+
+  // A manual's commands may look like HTTP, and they have to replay too. All that a web page gains
+  // by this is a line in the list of unexplained commands.
+  http: true,
 }
 
 pub fn handle_connection(edit connection: listener.Connection) {
-  loop {
-    attempt = Attempt { state: "start", command: read_command(edit connection) }
-    shared_state.change(Shared, (state, _) => state.count_unexplained(attempt))
-    connection.send("? no example explains that in [{attempt.state}]\r\n")
+  machine = shared_state.read(Shared, state => state.edition.machine)
+    else return connection.send("? the manual hasn't been accepted yet\r\n")
+  send_lines(edit connection, machine.greeting)
+
+  var session = Session {}
+  while session.state != transcript.closed {
+    command = read_command(edit connection)
+    if session.answer(machine.value, command) is some(answer) {
+      send_lines(edit connection, answer.lines)
+    } else {
+      attempt = Attempt { state: session.state, command }
+      shared_state.change(Shared, (state, _) => state.count_unexplained(attempt))
+      connection.send("? no example explains that in [{session.state}]\r\n")
+    }
   }
+}
+
+fn send_lines(edit connection: listener.Connection, lines: [Text]) {
+  var reply = ""
+  for line in lines { reply.add("{line}\r\n") }
+  if not reply.is_empty() { connection.send(reply) }
 }
 
 // Returns the next line that could be a command, and answers any before it that couldn't.

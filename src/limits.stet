@@ -18,3 +18,6 @@ pub const max_commands = 10_000
 
 // How many different names a manual's placeholders may have. A session keeps a value for each.
 pub const max_names = 250
+
+// The total size of a manual's pages, in bytes.
+pub const max_manual_size = 4 << 20

@@ -1,4 +1,4 @@
-// transcripts --listen HOST:PORT --author-port PORT
+// transcripts --manual DIR --listen HOST:PORT --author-port PORT
 //
 // A practice server for a line protocol. README.md describes it.
 import cli
@@ -7,9 +7,11 @@ import tasks
 import server/listener
 import ./author
 import ./caller
+import ./manual
 import ./state { Shared }
 
 data Options is cli.Cli {
+  manual: cli.File,       // the folder of Markdown pages
   listen: net.Address,    // where callers connect
   author_port: net.Port,  // where authors connect, from this machine only
 }
@@ -48,7 +50,11 @@ fn send_goodbye(socket: net.Conn, reason: listener.EndReason) {
 // The exit code is 2 for a bad option, and 1 for any other failure.
 fn main() {
   options = cli.read<Options>("transcripts")
-  with Shared = state.new() {
+  edition = manual.load(options.manual.path())
+
+  // A refused manual doesn't stop the server, since author mode is where its problems are shown.
+  Log.line("loaded the manual: {edition.report.value[0]}")
+  with Shared = state.new(edition) {
     _ = tasks.all(() => serve_callers(options.listen), () => serve_authors(options.author_port))
   }
 }

@@ -4,8 +4,31 @@ import server/scenarios { checkpoint, close, connect_to, send_sigterm, write_byt
 
 with scenarios
 
-fn with_server(scenario: fn()) {
-  scenarios.run(main, settings: ["--listen", "127.0.0.1:8090", "--author-port", "7001"], scenario)
+const sign_in_page = """
+  # Signing in
+  ```transcript
+  C: USER \{name=ann}
+  S: hello \{name=ann}
+  [named]
+  C: WHO
+  S: you are
+  S: \{name}
+  C: QUIT
+  S: bye
+  [closed]
+  ```
+  """
+
+fn page_of(transcript: Str) -> Text { "```transcript\n{transcript}\n```\n" }
+
+// Starts the server with the page above, and with these other files in the manual's folder.
+fn with_server(files: [(Str, Str)] = [], scenario: fn()) {
+  paths = files.map(((name, _)) => "manual/{name}")
+  var all_files: List<(Str, [u8])> = [("manual/a.md", sign_in_page.bytes)]
+  for index, (_, text) in files { all_files.push((paths[index], text.bytes)) }
+
+  settings = ["--manual", "manual", "--listen", "127.0.0.1:8090", "--author-port", "7001"]
+  scenarios.run(main, settings: settings, files: all_files, scenario)
 }
 
 // Sends a line on the named caller's connection, which stays open, and returns what comes back.
@@ -23,6 +46,64 @@ fn ask(request: Str, connection: Str = "author") -> Text {
 }
 
 const unexplained_reply = "? no example explains that in [start]\r\n"
+
+test "a caller is greeted, gets replies filled with their own values, and is hung up on" {
+  with_server([("more/hello.MD", page_of("S: ready"))], () => {
+    expect write_bytes("bo", "", 1s).bytes() == "ready\r\n"
+    expect say("bo", "USER bo") == "hello bo\r\n"
+    reply = write_bytes("bo", "WHO\nQUIT\nWHO\n", 1s)
+    expect reply.bytes() == "you are\r\nbo\r\nbye\r\n"
+    expect reply.is_closed()
+    expect ask("REPORT") == "accepted: 2 examples, 0 warnings"
+  })
+}
+
+test "callers who talk at once never get each other's values" {
+  with_server(() => {
+    replies = simulate(only: [], () => tasks.map(["ann", "bo", "cy"], name => {
+      say(name, "USER {name}") + say(name, "WHO")
+    }))
+
+    expect replies == ["ann", "bo", "cy"].map(name => "hello {name}\r\nyou are\r\n{name}\r\n")
+  })
+}
+
+test "an unexplained command leaves the session as it was, and is reported with its state" {
+  with_server(() => {
+    _ = say("ann", "USER ann")
+    expect say("ann", "USER bo") == "? no example explains that in [named]\r\n"
+    expect say("ann", "WHO") == "you are\r\nann\r\n"
+    expect ask("REPORT") == """
+      accepted: 1 example, 0 warnings
+      unexplained: tried 1 time in [named]: USER bo
+      """
+  })
+}
+
+test "a manual with a conflict isn't played, and authors are told both lines" {
+  with_server([("b.md", page_of("C: USER \{name}\nS: hi\n[named]"))], () => {
+    reply = write_bytes("ann", "USER ann\n", 1s)
+    expect reply.bytes() == "? the manual hasn't been accepted yet\r\n"
+    expect reply.is_closed()
+    found = ask("REPORT")
+    expect found.contains("a.md:3: C: USER") and found.contains("b.md:2: C: USER")
+  })
+}
+
+test "a command that looks like HTTP replays, and so does a blank one" {
+  web_page = page_of("C: GET \{path} HTTP/1.1\n[headers]\nC:\nS: 404 \{path}\n[closed]")
+  with_server([("web.md", web_page)], () => {
+    expect say("ann", "GET /a HTTP/1.1\r\n") == "404 /a\r\n"
+  })
+}
+
+test "hidden files, and files that aren't Markdown, aren't pages" {
+  broken = page_of("oops")
+  with_server(
+    [(".b.md", broken), (".git/c.md", broken), ("d/.e.md", broken), ("f.txt", broken)],
+    () => { expect ask("REPORT") == "accepted: 1 example, 0 warnings" },
+  )
+}
 
 test "authors see the commands that no page explains, the most tried first" {
   with_server(() => {
@@ -62,7 +143,7 @@ test "a line that isn't a request closes an author's connection" {
   with_server(() => {
     connect_to("author", 7001)
     reply = write_bytes("author", "HELLO\nUNEXPLAINED\n", 1s)
-    expect reply.bytes() == "? the requests are UNEXPLAINED\r\n.\r\n"
+    expect reply.bytes() == "? the requests are REPORT, UNEXPLAINED\r\n.\r\n"
     expect reply.is_closed()
   })
 }

@@ -1,6 +1,7 @@
 // The state that all connections share.
 import shared_state { SharedState, Table, Visitor }
 import ./limits { max_unexplained }
+import ./manual { Edition }
 
 pub shared port Shared = SharedState<State>
 
@@ -8,6 +9,7 @@ pub shared port Shared = SharedState<State>
 pub data Attempt { state: Text, command: Text }
 
 pub type State {
+  pub readonly edition: Edition,
   unexplained: Table<Attempt, Int> = Table(),  // How often each was tried.
   pub readonly unlisted_count: Int = 0,        // The tries that the table had no room for.
 }
@@ -15,7 +17,9 @@ pub type State {
 
 fn State.visit_tables(edit self, edit visitor: Visitor) { @unexplained.visit(edit visitor) }
 
-pub fn new() -> SharedState<State> { shared_state.new(State {}, State.visit_tables) }
+pub fn new(edition: Edition) -> SharedState<State> {
+  shared_state.new(State { edition }, State.visit_tables)
+}
 
 pub fn State.count_unexplained(edit self, attempt: Attempt) {
   if @unexplained.size() >= max_unexplained and not @unexplained.has(attempt) {

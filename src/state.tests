@@ -1,5 +1,5 @@
 test "a full table keeps counting the commands that it has, and owns up to the rest" {
-  var state = State {}
+  var state = State { edition: Edition { report: Frozen.of([]) } }
   for number in 0..max_unexplained + 3 {
     state.count_unexplained(Attempt { state: "start", command: "GET {number}" })
   }
