@@ -1,9 +1,11 @@
 // An author's connection. Each request is one word, and each reply ends with a line that's just
 // ".".
+import cores
 import printf
 import shared_state
 import server/listener
-import ./state { Shared }
+import ./manual
+import ./state { Shared, Tally }
 
 const max_request_size = 256
 
@@ -12,9 +14,9 @@ pub const options: listener.Options = listener.Options {
   shutdown_timeout: 4s,
 }
 
-type Request = report | unexplained
+type Request = report | reload | unexplained
 
-pub fn handle_connection(edit connection: listener.Connection) {
+pub fn handle_connection(edit connection: listener.Connection, folder: Path) {
   loop {
     connection.mark_idle()
     word = connection.read_line(max_request_size).utf8_lossy().trim().lower_ascii()
@@ -25,30 +27,42 @@ pub fn handle_connection(edit connection: listener.Connection) {
       return send_reply(edit connection, ["? the requests are {names.join(", ")}"])
     }
 
-    send_reply(edit connection, run(request))
+    send_reply(edit connection, run(request, folder))
   }
 }
 
-fn run(request: Request) -> List<Text> {
+fn run(request: Request, folder: Path) -> List<Text> {
   match request {
-    :report => report_lines() + unexplained_lines()
-    :unexplained => unexplained_lines()
+    :report => report_lines()
+    :reload => {
+      load = shared_state.change(Shared, (state, _) => state.begin_load())
+      edition = manual.load(folder)
+      shared_state.change(Shared, (state, _) => state.finish_load(load, edition))
+      report_lines()
+    }
+    :unexplained => unexplained_lines(shared_state.read(Shared, state => state.tally()))
   }
 }
 
 fn report_lines() -> List<Text> {
-  shared_state.read(Shared, state => state.edition.report).value
+  (latest, tally) = shared_state.read(Shared, state => (state.latest, state.tally()))
+  var lines = latest.report.value
+  if latest.machine is none and tally.machine is not none {
+    lines.insert(1, "callers still get the last manual that was accepted")
+  }
+
+  lines + unexplained_lines(tally)
 }
 
-fn unexplained_lines() -> List<Text> {
-  (rows, unlisted_count) =
-    shared_state.read(Shared, state => (state.list_unexplained(), state.unlisted_count))
-  var lines = rows.map(((attempt, count)) => {
-    "unexplained: tried {count.with_noun("time", "times")} in [{attempt.state}]: {attempt.command}"
+fn unexplained_lines(tally: Tally) -> List<Text> {
+  counts = cores.compute(() => tally.still_unexplained()) else fail listener.EndReason.draining
+  var lines = counts.map(((attempt, count)) => {
+    times = count.with_noun("time", "times")
+    "unexplained: tried {times} in [{attempt.state}]: {attempt.command}"
   })
 
-  if unlisted_count > 0 {
-    lines.push("unexplained: {unlisted_count} more came while the list was full")
+  if tally.unlisted_count > 0 {
+    lines.push("unexplained: {tally.unlisted_count} more came while the list was full")
   }
 
   lines

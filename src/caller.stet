@@ -20,7 +20,8 @@ pub const options: listener.Options = listener.Options {
 }
 
 pub fn handle_connection(edit connection: listener.Connection) {
-  machine = shared_state.read(Shared, state => state.edition.machine)
+  // A session keeps the machine that it began with, whatever is loaded later.
+  machine = shared_state.read(Shared, state => state.in_play)
     else return connection.send("? the manual hasn't been accepted yet\r\n")
   send_lines(edit connection, machine.greeting)
 

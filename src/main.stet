@@ -28,13 +28,13 @@ fn serve_callers(address: net.Address) {
   if not has_listened { tasks.quit(1) }
 }
 
-fn serve_authors(port: net.Port) {
+fn serve_authors(port: net.Port, folder: Path) {
   has_listened = listener.serve(
     "127.0.0.1",
     port,
     author.options,
     number => Console.line("authors: 127.0.0.1:{number}"),
-    connection => author.handle_connection(edit connection),
+    connection => author.handle_connection(edit connection, folder),
     send_goodbye,
   )
   if not has_listened { tasks.quit(1) }
@@ -50,11 +50,15 @@ fn send_goodbye(socket: net.Conn, reason: listener.EndReason) {
 // The exit code is 2 for a bad option, and 1 for any other failure.
 fn main() {
   options = cli.read<Options>("transcripts")
-  edition = manual.load(options.manual.path())
+  folder = options.manual.path()
+  edition = manual.load(folder)
 
   // A refused manual doesn't stop the server, since author mode is where its problems are shown.
   Log.line("loaded the manual: {edition.report.value[0]}")
   with Shared = state.new(edition) {
-    _ = tasks.all(() => serve_callers(options.listen), () => serve_authors(options.author_port))
+    _ = tasks.all(
+      () => serve_callers(options.listen),
+      () => serve_authors(options.author_port, folder),
+    )
   }
 }

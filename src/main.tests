@@ -1,6 +1,8 @@
 // These tests run the real main on a simulated network, disk and clock.
 import tasks
-import server/scenarios { checkpoint, close, connect_to, send_sigterm, write_bytes }
+import server/scenarios {
+  checkpoint, close, connect_to, remove_file, send_sigterm, write_bytes, write_file,
+}
 
 with scenarios
 
@@ -105,6 +107,75 @@ test "hidden files, and files that aren't Markdown, aren't pages" {
   )
 }
 
+test "a reload reaches new callers, and a session that has begun keeps its manual" {
+  with_server(() => {
+    _ = say("ann", "USER ann")
+    write_file("manual/a.md", page_of("C: WHO\nS: nobody\n[closed]"))
+    expect ask("RELOAD") == "accepted: 1 example, 0 warnings"
+    expect say("bo", "WHO") == "nobody\r\n"
+    expect say("ann", "WHO") == "you are\r\nann\r\n"
+  })
+}
+
+test "a reload that's refused leaves the last accepted manual in play" {
+  with_server(() => {
+    write_file("manual/b.md", page_of("C: USER \{name}\nS: hi\n[named]"))
+    expect ask("RELOAD").lines()[..3] == [
+      "refused: 1 problem, 0 warnings",
+      "callers still get the last manual that was accepted",
+      "conflict: these examples of one command in [start] disagree",
+    ]
+    expect say("ann", "USER ann") == "hello ann\r\n"
+
+    remove_file("manual/b.md")
+    expect ask("RELOAD") == "accepted: 1 example, 0 warnings"
+  })
+}
+
+test "a page that can't be read refuses the manual, and so does too much text" {
+  with_server(() => {
+    write_file("manual/b.md", [0xff])
+    expect ask("RELOAD").starts_with(`refused: can't read manual/b.md: `)
+
+    room = (4 << 20) - sign_in_page.size
+    write_file("manual/b.md", "x".repeat(room + 1))
+    expect ask("RELOAD").starts_with("refused: the pages come to more than 4194304 bytes\n")
+    write_file("manual/b.md", "x".repeat(room))
+    expect ask("RELOAD") == "accepted: 1 example, 0 warnings"
+  })
+}
+
+test "a command leaves the report once a page explains it" {
+  with_server(() => {
+    for line in ["HELP", "NOOP"] { _ = say("ann", line) }
+    write_file("manual/b.md", page_of("C: HELP\nS: no"))
+    expect ask("RELOAD") == """
+      accepted: 2 examples, 0 warnings
+      unexplained: tried 1 time in [start]: NOOP
+      """
+  })
+}
+
+test "authors can reload at once, while a caller gets all of one manual or all of the other" {
+  with_server(() => {
+    write_file(
+      "manual/a.md",
+      page_of("C: USER \{name}\nS: new\n[known]\nC: WHO\nS: \{name}\n[closed]"),
+    )
+    (first, second, heard) = simulate(
+      only: [],
+      () => tasks.all(
+        () => ask("RELOAD", "first author"),
+        () => ask("RELOAD", "second author"),
+        () => say("ann", "USER ann") + say("ann", "WHO"),
+      ),
+    )
+    expect first == "accepted: 1 example, 0 warnings" and second == first
+    expect heard == "new\r\nann\r\n" or heard == "hello ann\r\nyou are\r\nann\r\n"
+    expect say("bo", "USER bo") == "new\r\n"
+  })
+}
+
 test "authors see the commands that no page explains, the most tried first" {
   with_server(() => {
     expect ask("UNEXPLAINED") == ""
@@ -143,7 +214,7 @@ test "a line that isn't a request closes an author's connection" {
   with_server(() => {
     connect_to("author", 7001)
     reply = write_bytes("author", "HELLO\nUNEXPLAINED\n", 1s)
-    expect reply.bytes() == "? the requests are REPORT, UNEXPLAINED\r\n.\r\n"
+    expect reply.bytes() == "? the requests are REPORT, RELOAD, UNEXPLAINED\r\n.\r\n"
     expect reply.is_closed()
   })
 }

@@ -1,13 +1,33 @@
+import ./helpers { examples_of }
+
+fn refused() -> Edition { Edition { report: Frozen.of(["refused"]) } }
+
+fn accepted(greeting: Str) -> Edition {
+  Edition {
+    machine: Frozen.of(machine.merge(examples_of(["S: {greeting}"]))),
+    report: Frozen.of([greeting]),
+  }
+}
+
 test "a full table keeps counting the commands that it has, and owns up to the rest" {
-  var state = State { edition: Edition { report: Frozen.of([]) } }
+  var state = State(refused())
   for number in 0..max_unexplained + 3 {
     state.count_unexplained(Attempt { state: "start", command: "GET {number}" })
   }
 
   repeated = Attempt { state: "start", command: "GET 7" }
   state.count_unexplained(repeated)
-  rows = state.list_unexplained()
+  rows = state.tally().still_unexplained()
   expect rows.size == max_unexplained
   expect rows[0] == (repeated, 2)
-  expect state.unlisted_count == 3
+  expect state.tally().unlisted_count == 3
+}
+
+test "a slow load doesn't replace one that began after it" {
+  var state = State(refused())
+  (slow, quick) = (state.begin_load(), state.begin_load())
+  state.finish_load(quick, accepted("new"))
+  state.finish_load(slow, accepted("old"))
+  expect state.in_play?.greeting == ["new"]
+  expect state.latest.report.value == ["new"]
 }
