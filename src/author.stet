@@ -14,7 +14,7 @@ pub const options: listener.Options = listener.Options {
   shutdown_timeout: 4s,
 }
 
-type Request = report | reload | unexplained
+type Request = report | reload | unexplained | clear | quit
 
 pub fn handle_connection(edit connection: listener.Connection, folder: Path) {
   loop {
@@ -28,6 +28,7 @@ pub fn handle_connection(edit connection: listener.Connection, folder: Path) {
     }
 
     send_reply(edit connection, run(request, folder))
+    if request is :quit { return }
   }
 }
 
@@ -41,6 +42,8 @@ fn run(request: Request, folder: Path) -> List<Text> {
       report_lines()
     }
     :unexplained => unexplained_lines(shared_state.read(Shared, state => state.tally()))
+    :clear => unexplained_lines(shared_state.change(Shared, (state, _) => state.take_tally()))
+    :quit => []
   }
 }
 
@@ -62,7 +65,9 @@ fn unexplained_lines(tally: Tally) -> List<Text> {
   })
 
   if tally.unlisted_count > 0 {
-    lines.push("unexplained: {tally.unlisted_count} more came while the list was full")
+    lines.push(
+      "unexplained: {tally.unlisted_count} more came while the list was full. CLEAR makes room"
+    )
   }
 
   lines

@@ -194,6 +194,22 @@ test "callers who try a command at once are all counted" {
   })
 }
 
+test "a command that's tried during a CLEAR is listed exactly once" {
+  with_server(() => {
+    (_, cleared) = simulate(only: [], () => tasks.all(() => say("ann", "HELP"), () => ask("CLEAR")))
+    expect cleared + ask("CLEAR") == "unexplained: tried 1 time in [start]: HELP"
+    expect ask("UNEXPLAINED") == ""
+  })
+}
+
+test "an author can quit" {
+  with_server(() => {
+    connect_to("author", 7001)
+    reply = write_bytes("author", "QUIT\n", 1s)
+    expect reply.bytes() == ".\r\n" and reply.is_closed()
+  })
+}
+
 test "a caller can't send control characters to an author's terminal" {
   with_server(() => {
     _ = say("ann", "A\u{1b}[2J\r.\u{9b}\u{202e}B")
@@ -214,7 +230,7 @@ test "a line that isn't a request closes an author's connection" {
   with_server(() => {
     connect_to("author", 7001)
     reply = write_bytes("author", "HELLO\nUNEXPLAINED\n", 1s)
-    expect reply.bytes() == "? the requests are REPORT, RELOAD, UNEXPLAINED\r\n.\r\n"
+    expect reply.bytes() == "? the requests are REPORT, RELOAD, UNEXPLAINED, CLEAR, QUIT\r\n.\r\n"
     expect reply.is_closed()
   })
 }

@@ -63,6 +63,14 @@ pub fn State.tally(self) -> Tally {
   Tally { counts, unlisted_count: @unlisted_count, machine: @in_play }
 }
 
+// Empties the table, and returns what it had, so that no command is dropped unseen.
+pub fn State.take_tally(edit self) -> Tally {
+  tally = @tally()
+  @unexplained.retain((_, _) => false)
+  @unlisted_count = 0
+  tally
+}
+
 // Returns the commands that no page has explained since, the most tried first.
 pub fn Tally.still_unexplained(self) -> List<(Attempt, Int)> {
   counts = @counts.filter(((attempt, _)) => {

@@ -21,6 +21,10 @@ test "a full table keeps counting the commands that it has, and owns up to the r
   expect rows.size == max_unexplained
   expect rows[0] == (repeated, 2)
   expect state.tally().unlisted_count == 3
+
+  _ = state.take_tally()
+  state.count_unexplained(Attempt { state: "start", command: "NEW" })
+  expect state.tally().counts.size == 1 and state.tally().unlisted_count == 0
 }
 
 test "a slow load doesn't replace one that began after it" {
