@@ -3,6 +3,7 @@
 import cores
 import printf
 import shared_state
+import tasks
 import server/listener
 import ./manual
 import ./state { Shared, Tally }
@@ -12,6 +13,7 @@ const max_request_size = 256
 pub const options: listener.Options = listener.Options {
   idle_timeout: 1h,  // An author keeps this open while editing.
   shutdown_timeout: 4s,
+  limits: tasks.Limits { cpu: :per_slice(2m) },  // The largest manuals take seconds to replay.
 }
 
 type Request = report | reload | unexplained | clear | quit

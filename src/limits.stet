@@ -12,9 +12,10 @@ pub const max_name_size = 64
 // How many placeholders one reply may have. This bounds the size of a reply once it's filled.
 pub const max_reply_placeholders = 250
 
-// How many `C:` lines a manual may have. Replaying it takes time in proportion to the square of
-// this.
+// How many `C:` lines a manual may have, and how many words those may have in all. A line is tried
+// against every pattern of its state, so replaying a manual takes up to their product in steps.
 pub const max_commands = 10_000
+pub const max_command_words = 50_000
 
 // How many different names a manual's placeholders may have. A session keeps a value for each.
 pub const max_names = 250

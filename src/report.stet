@@ -1,5 +1,5 @@
 // Words a review for the authors. Each finding begins with its kind, and its details are indented.
-import ./limits { max_commands, max_names }
+import ./limits { max_command_words, max_commands, max_names }
 import ./review { Problem, Review, Warning }
 import ./transcript { Exchange, Greeting }
 
@@ -25,6 +25,7 @@ fn problem_lines(problem: Problem) -> List<Text> {
     :unreadable(found) => ["mistake: {found.source}: {found.mistake.advice}"]
     :no_examples => ["empty: no .md page has a block that begins with ```transcript"]
     :too_many_commands => ["too large: a manual can have at most {max_commands} commands"]
+    :too_many_words => ["too large: a manual's commands can have at most {max_command_words} words"]
     :too_many_names => ["too large: a manual can have at most {max_names} placeholder names"]
     :greeting_conflict(greetings) => {
       heading: List<Text> = ["conflict: these examples begin with different greetings"]

@@ -68,6 +68,10 @@ test "an empty manual is refused, and so is one over a limit" {
   expect report_on(["C: A\n".repeat(10_000)]).starts_with("accepted")
   expect report_on(["C: A\n".repeat(10_001)]).ends_with("at most 10000 commands")
 
+  wordy = "C: {"A ".repeat(500)}\n".repeat(100)
+  expect report_on([wordy]).starts_with("accepted")
+  expect report_on([wordy, "C: B"]).ends_with("at most 50000 words")
+
   commands = List.filled_by(251, number => "C: A{number} \{n{number}}")
   expect report_on([commands[..250].join("\n")]).starts_with("accepted")
   expect report_on([commands.join("\n")]).ends_with("at most 250 placeholder names")

@@ -1,6 +1,6 @@
 // Decides whether a set of examples is accepted. Only an accepted set gets a machine to play.
 import ./conflicts
-import ./limits { max_commands, max_names }
+import ./limits { max_command_words, max_commands, max_names }
 import ./machine { Machine }
 import ./page { Contents }
 import ./replay { Mismatch }
@@ -13,6 +13,7 @@ pub type Problem =
   | unreadable(Unreadable)
   | no_examples
   | too_many_commands
+  | too_many_words
   | too_many_names
   | greeting_conflict(List<Greeting>)
   | conflict(List<Exchange>)
@@ -52,6 +53,10 @@ pub fn review(contents: Contents) -> Review {
 fn size_problem(contents: Contents, exchanges: [Exchange]) -> Problem? {
   if contents.examples.is_empty() and contents.unreadable.is_empty() { return :no_examples }
   if exchanges.size > max_commands { return :too_many_commands }
+  if exchanges.sum(exchange => exchange.command.pattern.words.size) > max_command_words {
+    return :too_many_words
+  }
+
   if names_in(exchanges).size > max_names { return :too_many_names }
   none
 }
