@@ -1,0 +1,136 @@
+// Runs the built server on real sockets: the example manual, many callers, and the largest sizes.
+// It starts in an empty folder, with the program's path in PROGRAM and free ports from PORT on.
+import exec
+import io
+import net
+import settings
+import server/listener { Connection }
+
+const example_pages = embed "../example/"
+
+type Client { socket: net.Conn, connection: Connection }
+
+fn Client.new(port: net.Port) -> Client {
+  socket = net.connect("127.0.0.1", port)
+  connection = listener.wrap_outgoing(socket.id(), 2m)
+  Client { socket, connection }
+}
+
+fn Client.say(edit self, line: Str) { @connection.send("{line}\r\n") }
+
+fn Client.hear(edit self) -> Text { @connection.read_line(1 << 20).utf8_lossy() }
+
+fn Client.check(edit self, expected: Str) {
+  heard = @hear()
+  if heard != expected {
+    panic("expected {expected.first_bytes(99)}, got {heard.first_bytes(99)}")
+  }
+}
+
+// Makes an author's request, and returns the lines of its reply.
+fn Client.ask(edit self, request: Str) -> List<Text> {
+  @say(request)
+  var lines = List<Text>()
+  loop {
+    line = @hear()
+    if line == "." { return lines }
+    lines.push(line)
+  }
+}
+
+fn play_example_with_many_callers(port: net.Port) {
+  var callers = List<Client>()
+  for _ in 0..200 { callers.push(Client(port)) }
+  for index, edit caller in callers {
+    caller.say("HELLO c{index}\r\nTO <bo>\r\nSAY hi  there\r\nQUIT")
+  }
+
+  for index, edit caller in callers {
+    caller.check("220 Pigeon Post is ready")
+    caller.check("250 Good day, c{index}")
+    caller.check("354 What shall we tell bo?")
+    caller.check("250-From: c{index}")
+    caller.check("250-To: bo")
+    caller.check(`250 A pigeon has left with "hi  there"`)
+    caller.check("221 Goodbye, c{index}")
+  }
+}
+
+const filler_size = 360
+
+// Returns 4 MiB of page, with 10,000 commands of five words. The first 250 each capture a name, all
+// the rest are in one state, and the last reply uses every name.
+fn largest_page() -> Text {
+  var page = "```transcript\n"
+  for number in 0..250 { page.add("C: 0 a b c \{n{number}}\n[s{number}]\n") }
+  for number in 250..9_999 {
+    page.add("C: {number} a b c d\nS: {"x".repeat(filler_size)}\n")
+  }
+
+  all_names = List.filled_by(250, number => "\{n{number}}").join("")
+  page.add("C: END a b c d\nS: {all_names}\n[closed]\n```\n")
+  page.pad_end(4 << 20)
+}
+
+fn play_largest_manual(port: net.Port, edit author: Client) {
+  for (name, _) in example_pages { io.remove("manual/{name}") }
+  io.save("manual/largest.md", largest_page())
+  if author.ask("RELOAD") != ["accepted: 1 example, 0 warnings"] {
+    panic("the largest was refused")
+  }
+
+  var caller = Client(port)
+  value = "v".repeat(1_024 - "0 a b c ".size)
+  for _ in 0..250 { caller.say("0 a b c {value}") }
+  caller.say("9998 a b c d")
+  caller.check("x".repeat(filler_size))
+  caller.say("END a b c d")
+  caller.check(value.repeat(250))
+}
+
+fn fill_unexplained_list(port: net.Port, edit author: Client) {
+  var caller = Client(port)
+  for number in 0..10_005 {
+    caller.say("{number}".pad_end(1_024, 'x'))
+    caller.check("? no example explains that in [start]")
+  }
+
+  lines = author.ask("CLEAR")
+  if lines.size != 10_001 or not lines[10_000].contains(" 5 more ") { panic("the list is wrong") }
+}
+
+fn main() {
+  program = Env.get("PROGRAM") else panic("PROGRAM isn't set")
+  port = settings.port("PORT") else panic("PORT isn't set")
+  author_port = net.Port.of(Int(port) + 1) else panic("PORT is the last one")
+  io.make_folders("manual")
+  for (name, bytes) in example_pages { io.save("manual/{name}", bytes) }
+
+  arguments = [
+    "--manual",
+    "manual",
+    "--listen",
+    "127.0.0.1:{port}",
+    "--author-port",
+    "{author_port}",
+  ]
+  command = exec.any_program(program, arguments)
+  :started(server) = exec.start(command, exec.Start { output: :pipe, error: :inherit })
+    else panic("the server didn't start")
+  output = Exec.stream(server, :output) else panic("the server has no output")
+  var printed = ""
+  while printed.count("\n") < 2 {
+    printed.add((output.next() else panic("the server didn't listen")).utf8_lossy())
+  }
+
+  var author = Client(author_port)
+  if author.ask("REPORT") != ["accepted: 4 examples, 0 warnings"] {
+    panic("the example was refused")
+  }
+
+  play_example_with_many_callers(port)
+  play_largest_manual(port, edit author)
+  fill_unexplained_list(port, edit author)
+
+  if exec.stop(server, :term, 10s) is not :exited(0) { panic("the server didn't stop cleanly") }
+}
