@@ -89,6 +89,13 @@ fn judge(contents: Contents, exchanges: [Exchange]) -> Verdict {
     }
   }
 
+  // No machine is played unless every example has been replayed against it.
+  claim if result is :accepted(played) {
+    every example in contents.examples {
+      replay.first_mismatch(played, example, names_in(exchanges)) is none
+    }
+  }
+
   contradictions = find_contradictions(contents.examples, exchanges)
   if not contents.unreadable.is_empty() {
     return :refused(contents.unreadable.map(found => Problem.unreadable(found)) + contradictions)
