@@ -4,6 +4,9 @@
 - **What makes a set "accepted"?** Taken here as: every page can be read, no examples conflict, and
   every example replays. One such problem refuses the whole set. A state with no way out is only a
   warning, since a manual that's half written can still be practiced.
+- **May a reply use a value that a caller could skip giving?** Taken as no. `SET {value}` and a `GET`
+  that shows it can't share a state, since no page says what `GET` does first. The set is refused
+  until the author names the state after `SET`.
 - **What is "no way out"?** Taken as: no commands lead from that state to the end of the connection.
   So if no example ever ends the connection, every state is reported.
 - **Who may use author mode?** Taken as: anyone on the server's own machine, at a port of its own.
@@ -21,3 +24,29 @@
 6. Every state with no way out is reported, and no other state is.
 
 ## Other rules
+- Commands are case-sensitive. Space around and between their words doesn't matter, though
+  `{name...}` keeps the spacing inside what it captures. `C:` alone matches a blank line.
+- A reply is sent exactly as it's written after `S: `. Every line that the server sends ends in CR LF,
+  and callers may end theirs with LF.
+- Placeholder names and samples aren't part of a pattern. But two examples of a pattern conflict if
+  their names differ, since they would fill different later replies.
+- Between placeholders, the one with more literal text before it wins, then the one with more after
+  it, and then `{name}` over `{name...}`.
+- A word has one placeholder at most, which never captures empty text. Nothing can follow `{name...}`.
+- A name is a letter and then letters, digits, `-` or `_`, in 64 bytes at most.
+- A placeholder with no sample is replayed by typing the placeholder itself.
+- A reply can show a sample only for a value that its own example captured.
+- A captured value lasts for the connection, even if the caller returns to `[start]`.
+- An example may leave the greeting out. Callers still get it.
+- While an example has a mistake, only mistakes, conflicts and skipped blocks are reported, with one
+  mistake for each example. While there's a conflict, nothing is replayed.
+- Files and folders whose names begin with `.` aren't read, and links to folders aren't followed. A
+  page that can't be read or isn't UTF-8 refuses the set.
+- The server starts even if the manual is refused. Until one is accepted, it tells callers so and
+  hangs up.
+- A caller keeps the manual that was in play when they connected.
+- A caller's line that's too long or isn't UTF-8 gets a `?` reply, and isn't listed as unexplained.
+- Authors see unexplained commands in full, so callers shouldn't practice with real passwords. Control
+  characters in them are replaced.
+- Author requests can be in either case. Any other line closes the author's connection.
+- A silent caller is disconnected after 15 minutes, and a silent author after an hour.

@@ -1,3 +1,110 @@
 # Transcripts That Answer Back
-A TCP practice server that plays a manual's example transcripts, and reports where they contradict
-one another.
+A TCP practice server for a line protocol that exists only in its manual. It merges the manual's
+example transcripts into one state machine and plays it for callers. In author mode it reports
+examples that conflict, states with no way out, and commands that callers tried but no page explains.
+
+    stet build
+    tmp/main --manual example --listen 127.0.0.1:7000 --author-port 7001
+
+Connect to port 7000 with a line client, such as nc or telnet. Here `>` marks what you type:
+
+    220 Pigeon Post is ready
+    > HELLO Maya
+    250 Good day, Maya
+    > HELP
+    ? no example explains that in [signed-in]
+    > QUIT
+    221 Goodbye, Maya
+
+## Writing examples
+The manual is the `.md` files in and below a folder. Each block labeled `transcript` is an example:
+
+    ```transcript
+    S: 220 Pigeon Post is ready
+    C: HELLO {name=ann}
+    S: 250 Good day, {name=ann}
+    [signed-in]
+    C: QUIT
+    S: 221 Goodbye, {name}
+    [closed]
+    ```
+
+| Write | To mean |
+|-|-|
+| `C: text` | A line that the caller sends |
+| `S: text` | A line of the reply, which may have any number. Before the first `C:`, it's the greeting |
+| `[state]` | The caller is now in this state, until another is named. Callers begin in `[start]`, and the server hangs up at `[closed]`. An example may begin in any other state too |
+| `{name}` | In a command, captures a word, or part of one as in `<{name}>`. In a reply, the latest value captured by that name |
+| `{name...}` | Captures the rest of the line |
+| `{name=ann}`, `{name...=hi there}` | The same, with the sample value that this example uses |
+| `{{` | A plain `{`. One that isn't followed by a letter or a brace is plain already |
+| `# text` | A comment |
+
+**A literal wins over a placeholder.** If several patterns match a line, the first word where they
+differ decides. So `HELLO pigeon` beats `HELLO {name}`, and `TO <{name}>` beats `TO {name}`.
+
+## Author mode
+Connect to the author port, which only the server's own machine can reach, and send one word. Each
+reply ends with a line that's just `.`.
+
+| Request | What it does |
+|-|-|
+| `REPORT` | Says whether the manual was accepted, and lists every finding |
+| `RELOAD` | Reads the pages again, and reports. If they're refused, the last accepted manual stays in play |
+| `UNEXPLAINED` | Lists just the unexplained commands, the most tried first |
+| `CLEAR` | Lists those one last time, and forgets them |
+| `QUIT` | Closes the connection |
+
+Say that a new page, leaving.md, gives its own reply to `QUIT`, and adds a `NAP` that never ends:
+
+    > RELOAD
+    refused: 1 problem, 1 warning
+    callers still get the last manual that was accepted
+    conflict: these examples of one command in [signed-in] disagree
+      leaving.md:3: C: QUIT
+          S: 221 See you
+          [closed]
+      signing-in.md:9: C: QUIT
+          S: 221 Goodbye, {name=ann}
+          [closed]
+    no way out: leaving.md:10: no commands lead from [asleep] to [closed]
+    unexplained: tried 1 time in [signed-in]: HELP
+    .
+
+| Finding | What it means | Refuses the manual |
+|-|-|-|
+| `conflict` | Examples of one pattern in one state differ in their reply, next state or placeholder names. Or greetings differ | Yes |
+| `doesn't replay` | Typing an example gets another result, as when a literal elsewhere takes its sample | Yes |
+| `missing value` | A caller can reach a reply without having given a value that it uses | Yes |
+| `unreachable` | An example is in a state that no caller can reach | Yes |
+| `mistake`, `empty`, `too large` | A line can't be read, there are no examples, or a limit is passed | Yes |
+| `no way out` | No commands lead from a state to `[closed]` | No |
+| `skipped` | A block has a `C:` line, but isn't labeled `transcript` | No |
+| `unexplained` | A caller tried this in that state, and still no example explains it | No |
+
+## Limits
+A manual may have 4 MiB of pages, 10,000 commands with 50,000 words in all, 250 placeholder names,
+and 250 placeholders in a reply. One with 10,000 commands in a single state takes about five seconds
+to load. The worst that were contrived took a minute, or 830 MB of memory. A caller's line may have
+1,024 bytes. Up to 10,000 different unexplained commands are listed, and others are only counted.
+Nothing is saved, so a restart forgets them.
+
+## What's proved, checked and tested
+**Proved,** of the examples once they've been read from the pages:
+- Among a state's patterns, one that matches the line is chosen if there is any. One that's all
+  literal never loses to one with a placeholder, and where two begin alike, a placeholder never beats
+  a literal as the next word. Whether a pattern matches, and collecting a state's patterns, are only
+  tested.
+- If two examples of a pattern in a state disagree, the set is refused. Unless it's over a size limit,
+  one conflict then holds both of them. What counts as disagreeing, and printing their lines, are only
+  tested.
+- The search for states with no way out returns exactly those from which no commands lead to
+  `[closed]`. Turning them into warnings is only tested.
+- A command that gets no answer leaves the session's state and values as they were.
+
+**Checked on every load:** each example is replayed by the code that answers callers, and the set is
+refused unless every reply and state is as written.
+
+**Only tested:** reading the pages, filling replies, missing values, unreachable states, the list of
+unexplained commands, reloading, and keeping callers apart. On 6,000 small random manuals, the verdict
+and every reply are compared with a model that tries every session a caller could have.
