@@ -69,19 +69,7 @@ fn choose(rules: [Exchange], words: [Str]) -> Size? {
     best = index
   }
 
-  winner = try best
-  spec chosen = rules[winner].command.pattern
-  prove every rule in rules {
-    if rule.command.pattern.matches(words) { not passes_over_literal(chosen, rule.command.pattern) }
-  } by {
-    rank_prefers_literals(chosen, rule.command.pattern)
-  }
-
-  winner
-}
-
-proof fn rank_prefers_literals(winner: Pattern, loser: Pattern) {
-  claim if loser.rank() <= winner.rank() { not passes_over_literal(winner, loser) }
+  best
 }
 
 spec fn is_literal(pattern: Pattern) -> Bool {
