@@ -38,6 +38,17 @@ pub fn review(contents: Contents) -> Review {
     }
   }
 
+  // Unless the set is too large to look at, each contradiction is among its problems.
+  claim if size_problem(contents, all_exchanges) is none {
+    every a in all_exchanges {
+      every b in all_exchanges {
+        if conflicts.contradict(a, b) {
+          result.verdict is :refused(problems) and reports(problems, a, b)
+        }
+      }
+    }
+  }
+
   var warnings: List<Warning> = contents.unlabeled.map(source => :unlabeled(source))
   exchanges = contents.examples.flat_map(example => example.exchanges)
   if size_problem(contents, exchanges) is some(problem) {
