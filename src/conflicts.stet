@@ -1,6 +1,6 @@
 // Finds the examples that contradict one another.
 import ./template { Piece, Placeholder }
-import ./transcript { Example, Exchange, Greeting }
+import ./transcript { Example, Exchange, Greeting, ReplyLine }
 
 // Returns a group for each pattern whose examples in some state disagree. A group has all of those
 // examples, so that it shows every pair that differs.
@@ -19,12 +19,42 @@ pub fn among_exchanges(exchanges: [Exchange]) -> List<List<Exchange>> {
     (every a in group { exchanges.has(a) }) and any b in group { contradict(group[0], b) }
   }
 
+  prove every a in exchanges {
+    every b in exchanges { (effect(a) == effect(b)) == agree(a, b) }
+  } by {
+    effects_match_if_agreed(a, b)
+  }
+
   groups = exchanges.group_by(exchange => exchange.situation()).values()
   groups.filter(group => group.any(other => effect(other) != effect(group[0])))
 }
 
+// This mustn't be written in terms of `effect`, or one slip would change the code and its claims.
 pub spec fn contradict(a: Exchange, b: Exchange) -> Bool {
-  a.state == b.state and a.command.pattern == b.command.pattern and effect(a) != effect(b)
+  a.state == b.state and a.command.pattern == b.command.pattern and not agree(a, b)
+}
+
+pub spec fn agree(a: Exchange, b: Exchange) -> Bool {
+  a.next == b.next
+    and a.command.names == b.command.names
+    and a.reply.size == b.reply.size
+    and every at in 0..a.reply.size { is_same_line(a.reply[at], b.reply[at]) }
+}
+
+spec fn is_same_line(a: ReplyLine, b: ReplyLine) -> Bool {
+  a.pieces.size == b.pieces.size
+    and every at in 0..a.pieces.size { is_same_piece(a.pieces[at], b.pieces[at]) }
+}
+
+spec fn is_same_piece(a: Piece, b: Piece) -> Bool {
+  match a {
+    :text(text) => b is :text(other) and other == text
+    :placeholder(found) => b is :placeholder(other) and other.name == found.name
+  }
+}
+
+proof fn effects_match_if_agreed(a: Exchange, b: Exchange) {
+  claim (effect(a) == effect(b)) == agree(a, b)
 }
 
 // All that a caller could notice about an exchange, now or later. Samples aren't part of it.

@@ -20,6 +20,20 @@ test "the same pattern in the same state has to have the same effect" {
   expect conflicts_in([sign_in, other]) == ["a.md:2 b.md:2"]
 }
 
+test "examples that differ only in their placeholders' names conflict" {
+  (one, other) = each(
+    ("C: USER \{name}\nS: ok", "C: USER \{who}\nS: ok"),
+    ("C: COPY \{from} \{to}", "C: COPY \{to} \{from}"),
+    ("C: COPY \{from} \{to}\nS: \{from}", "C: COPY \{from} \{to}\nS: \{to}"),
+  )
+  expect conflicts_in([one, other]) == ["a.md:2 b.md:2"]
+}
+
+test "replies that differ only in their spacing, case or line breaks conflict" {
+  other = each("a b ", " a b", "a  b", "A b", "a b\nS:", "a \nS: b")
+  expect conflicts_in(["C: GET\nS: a b", "C: GET\nS: {other}"]) == ["a.md:2 b.md:2"]
+}
+
 test "other samples, another state or another pattern are no conflict" {
   other = each(
     "C: USER   \{name=bo}\nS: hi \{name}\n[named]",
