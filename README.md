@@ -17,7 +17,8 @@ Connect to port 7000 with a line client, such as nc or telnet. Here `>` marks wh
     221 Goodbye, Maya
 
 ## Writing examples
-The manual is the `.md` files in and below a folder. Each block labeled `transcript` is an example:
+The manual is the `.md` files in and below a folder. Each block labeled `transcript` is an example,
+even if it's in a quote or a list:
 
     ```transcript
     S: 220 Pigeon Post is ready

@@ -34,6 +34,59 @@ test "a page from Windows reads the same" {
     == read("```transcript\nC: A\nS: ok\n```")
 }
 
+test "a page whose lines end with CR alone reads the same" {
+  expect read("Hi\r```transcript\rC: A\rS: ok\r```\r")
+    == read("Hi\n```transcript\nC: A\nS: ok\n```")
+}
+
+// What a block can stand in, with what goes before its first line and before each of the others.
+table Container  | first: Str  | later: Str {
+  quote          | "> "        | "> "
+  tight_quote    | ">"         | ">"
+  indented_quote | "  >  "     | "> "
+  dash           | "- "        | "  "
+  star           | "*\t"       | "\t"
+  plus           | " + "       | "   "
+  numbered       | "1. "       | "   "
+  bracketed      | "10) "      | "    "
+  later_in_item  | "    "      | "    "
+  definition     | ":   "      | "    "
+  footnote       | "[^note]: " | "    "
+}
+
+fn within(containers: [Container], block: Str) -> Text {
+  first = containers.map(container => container.first).join("")
+  later = containers.map(container => container.later).join("")
+  first + block.replace("\n", "\n{later}")
+}
+
+const sample = "```transcript\nC: A\nS:   > ok \n\nS: ```\n[next]\n```"
+
+test "a transcript reads the same in any quotes and lists, and so does the one after it" {
+  containers = [each(Container.all), each(Container.all), each(Container.all)]
+  contents = read("{within(containers[..each(1..=3)], sample)}\n{sample}")
+  expect contents == read("{sample}\n{sample}")
+  expect command_lines(contents) == [2, 9]
+}
+
+test "another block in a quote or a list is seen, and doesn't hide the transcript after it" {
+  other = within([each(Container.all), each(Container.all)], "```text\nC: A\n```")
+  contents = read("{other}\n```transcript\nC: B\n```")
+  expect command_lines(contents) == [5]
+  expect contents.unlabeled == [Source { page: "a.md", line: 1 }]
+}
+
+test "a block ends with its quote" {
+  expect command_lines(read("> ```sh\n> ls\n```transcript\nC: A\n```")) == [4]
+  expect read("> ```transcript\n> C: A\n\n> C: B\n> ```").unreadable
+    == [Unreadable { source: Source { page: "a.md", line: 1 }, mistake: :unclosed_block }]
+}
+
+test "a fence opens no block after prose, and closes none from a quote or list inside it" {
+  before = each("Type ```", "-```", "v1. ```", ". ```", "``", "```\n> ```\n```", "```\n- ```\n```")
+  expect read("{before}\n```transcript\nC: A\n```").examples.size == 1
+}
+
 test "a mistake in one example doesn't hide the others" {
   contents = read("```transcript\nC: A\nwhat\n```\n```transcript\nC: B\n```\n```transcript\nC: C")
   expect command_lines(contents) == [6]

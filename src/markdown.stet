@@ -1,0 +1,92 @@
+// Finds the fenced blocks of a Markdown page, in quotes and lists too.
+//
+// Unlike Markdown, it takes no notice of indentation. So a block that's indented carelessly still
+// runs from its opening fence to its closing one.
+
+// A line of Markdown may end with CR alone.
+pub fn with_line_feeds(page: Str) -> Text { page.replace("\r\n", "\n").replace("\r", "\n") }
+
+// `marks` are its backticks or tildes, and `label` is the first word after them, in lower case.
+pub data Fence { marks: Text, label: Text, quote_depth: Int }
+
+pub data Block {
+  fence: Fence,
+  opening: Size,    // The index of its first line, which has the fence.
+  end: Size,        // The index of the first line below it.
+  body: List<Str>,  // The lines between its fences, without the `>` of the quotes that it's in.
+  is_closed: Bool,  // If not, the page or the quote ended before a closing fence came.
+}
+
+pub fn find_blocks(lines: [Str]) -> List<Block> {
+  var blocks = List<Block>(), index = 0
+  while index < lines.size {
+    fence = opening_fence(lines[index]) else {
+      index += 1
+      continue
+    }
+
+    block = read_block(lines, index, fence)
+    index = block.end
+    blocks.push(block)
+  }
+
+  blocks
+}
+
+fn read_block(lines: [Str], opening: Size, fence: Fence) -> Block {
+  from lines
+
+  var body = List<Str>()
+  for index in opening + 1..lines.size {
+    line = unquote(lines[index], fence.quote_depth)
+      else return Block { fence, opening, end: index, body, is_closed: false }
+    if split_fence(line) is some((marks, "")) and marks.starts_with(fence.marks) {
+      return Block { fence, opening, end: index + 1, body, is_closed: true }
+    }
+
+    body.push(line)
+  }
+
+  Block { fence, opening, end: lines.size, body, is_closed: false }
+}
+
+// Quotes and items may begin on the same line as the fence, as in "> 1. ```".
+pub fn opening_fence(line: Str) -> Fence? {
+  var rest = line.trim_start(), quote_depth = 0
+  loop {
+    if rest.strip_prefix(">") is some(quoted) {
+      quote_depth += 1
+      rest = quoted.trim_start()
+    } else if rest.words().first() is some(word) and begins_item(word) {
+      rest = rest[word.size..].trim_start()
+    } else {
+      break
+    }
+  }
+
+  (marks, info) = try split_fence(rest)
+  Fence { marks, label: (info.words().first() else "").lower_ascii(), quote_depth }
+}
+
+// Whether this word begins an item of a list, a definition or a footnote.
+fn begins_item(word: Str) -> Bool {
+  number = word.strip_suffix(".") else word.strip_suffix(")")
+  word is "-" | "+" | "*" | ":"
+    or (number is some(digits) and digits.to_u64() is not none)
+    or (word.starts_with("[^") and word.ends_with("]:"))
+}
+
+// Returns none if the line is in fewer than `depth` quotes.
+fn unquote(line: Str, depth: Int) -> Str? {
+  var rest = line
+  for _ in 0..depth { rest = try rest.trim_start().strip_prefix(">") }
+  rest
+}
+
+// If the line begins with three or more backticks or tildes, returns those and the rest of it.
+fn split_fence(line: Str) -> (Str, Str)? {
+  text = line.trim()
+  end = if text.starts_with("~") { text.skip(0, "~") } else { text.skip(0, "`") }
+  is_inline_code = text.starts_with("`") and text[end..].has('`')
+  if end < 3 or is_inline_code { none } else { (text[..end], text[end..]) }
+}
