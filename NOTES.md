@@ -9,6 +9,9 @@
   until the author names the state after `SET`.
 - **What is "no way out"?** Taken as: no commands lead from that state to the end of the connection.
   So if no example ever ends the connection, every state is reported.
+- **Is a transcript inside another block an example?** Taken as no. If the outer block is closed, and
+  its fence is longer or of the other kind, the transcript is only shown, and gets a warning.
+  Otherwise a closing fence was probably forgotten, and the set is refused.
 - **Who may use author mode?** Taken as: anyone on the server's own machine, at a port of its own.
   It shows what callers typed, so it's never offered to the network.
 
@@ -22,6 +25,7 @@
    typed.
 5. A command that no page explains leaves my session as it was, and the authors get to see it.
 6. Every state with no way out is reported, and no other state is.
+7. Every block that I label `transcript` is taken as an example, or else I'm told about it.
 
 ## Other rules
 - Commands are case-sensitive. Space around and between their words doesn't matter, though

@@ -80,7 +80,7 @@ Say that a new page, leaving.md, gives its own reply to `QUIT`, and adds a `NAP`
 | `unreachable` | An example is in a state that no caller can reach | Yes |
 | `mistake`, `empty`, `too large` | A line can't be read, there are no examples, or a limit is passed | Yes |
 | `no way out` | No commands lead from a state to `[closed]` | No |
-| `skipped` | A block has a `C:` line, but isn't labeled `transcript` | No |
+| `skipped` | A block has a `C:` line, but isn't labeled `transcript`. Or a transcript is shown inside a block with a longer or different fence | No |
 | `unexplained` | A caller tried this in that state, and still no example explains it | No |
 
 ## Limits

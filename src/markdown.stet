@@ -17,25 +17,14 @@ pub data Block {
   is_closed: Bool,  // If not, the page or the quote ended before a closing fence came.
 }
 
-pub fn find_blocks(lines: [Str]) -> List<Block> {
-  var blocks = List<Block>(), index = 0
-  while index < lines.size {
-    fence = opening_fence(lines[index]) else {
-      index += 1
-      continue
-    }
-
-    block = read_block(lines, index, fence)
-    index = block.end
-    blocks.push(block)
-  }
-
-  blocks
-}
-
-fn read_block(lines: [Str], opening: Size, fence: Fence) -> Block {
+// Returns the block that begins at this line, if one does.
+pub fn block_at(lines: [Str], opening: Size) -> Block? {
   from lines
+  require opening < lines.size
+  claim result?.fence == opening_fence(lines[opening])
+  claim if result is some(block) { block.opening == opening < block.end <= lines.size }
 
+  fence = try opening_fence(lines[opening])
   var body = List<Str>()
   for index in opening + 1..lines.size {
     line = unquote(lines[index], fence.quote_depth)
@@ -48,6 +37,12 @@ fn read_block(lines: [Str], opening: Size, fence: Fence) -> Block {
   }
 
   Block { fence, opening, end: lines.size, body, is_closed: false }
+}
+
+// Whether a line that has this fence is meant as text that the block shows. If it isn't, the block
+// most likely lacks a closing fence of its own.
+pub fn Block.can_show(self, inner: Fence) -> Bool {
+  @is_closed and not inner.marks.starts_with(@fence.marks)
 }
 
 // Quotes and items may begin on the same line as the fence, as in "> 1. ```".

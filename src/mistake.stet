@@ -18,4 +18,5 @@ pub table Mistake    | advice: Str {
   foreign_sample     | `this example hasn't captured that value, so write {name} with no sample`
   empty_example      | "this transcript has no command and no greeting"
   unclosed_block     | "this transcript has no closing fence"
+  inside_block       | "this transcript is inside a block, which needs closing or a longer fence"
 }

@@ -8,16 +8,62 @@ pub data Contents {
   examples: List<Example> = [],
   unreadable: List<Unreadable> = [],
   unlabeled: List<Source> = [],  // Blocks that look like transcripts, but aren't labeled as one.
+  shown: List<Source> = [],      // Transcripts that are only the text of another block.
 }
 
 pub fn read_all(pages: [Page]) -> Contents {
+  // Each line that opens a transcript leads to one example or one finding, whatever is around it.
+  claim outcome_count(result) == pages.sum(page => transcript_count(page))
+
   var contents = Contents {}
-  for page in pages {
+  for at, page in pages {
+    invariant outcome_count(contents) == pages[..at].sum(done => transcript_count(done))
+
     text = markdown.with_line_feeds(page.text)
-    for block in markdown.find_blocks(text.lines()) { contents.add_block(page.name, block) }
+    contents.add_page(page.name, text.lines())
   }
 
   contents
+}
+
+spec fn outcome_count(contents: Contents) -> Int {
+  contents.examples.size + contents.unreadable.size + contents.shown.size
+}
+
+spec fn transcript_count(page: Page) -> Int {
+  markdown.with_line_feeds(page.text).lines().count(line => opens_transcript(line))
+}
+
+spec fn opens_transcript(line: Str) -> Bool {
+  markdown.opening_fence(line) is some(fence) and fence.label == "transcript"
+}
+
+fn Contents.add_page(edit self, page: Str, lines: [Str]) {
+  claim outcome_count(self) == outcome_count(old self) + lines.count(line => opens_transcript(line))
+
+  var current: Block? = none
+  for index, line in lines {
+    invariant outcome_count(self)
+      == outcome_count(old self) + lines[..index].count(done => opens_transcript(done))
+
+    if current is some(block) and index < block.end {
+      @add_inner_line(Source { page, line: index + 1 }, line, block)
+    } else {
+      current = markdown.block_at(lines, index)
+      if current is some(block) { @add_block(page, block) }
+    }
+  }
+}
+
+// A transcript inside another block isn't played, so its author has to hear of it.
+fn Contents.add_inner_line(edit self, source: Source, line: Str, outer: Block) {
+  fence = markdown.opening_fence(line) else return
+  if fence.label != "transcript" { return }
+  if outer.can_show(fence) {
+    @shown.push(source)
+  } else {
+    @unreadable.push(Unreadable { source, mistake: :inside_block })
+  }
 }
 
 fn Contents.add_block(edit self, page: Str, block: Block) {

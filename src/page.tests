@@ -27,6 +27,7 @@ test "only the blocks labeled transcript are examples" {
   expect command_lines(contents) == [4, 8]
   expect contents.unreadable == []
   expect contents.unlabeled == [Source { page: "a.md", line: 10 }]
+  expect contents.shown == [Source { page: "a.md", line: 11 }]
 }
 
 test "a page from Windows reads the same" {
@@ -85,6 +86,14 @@ test "a block ends with its quote" {
 test "a fence opens no block after prose, and closes none from a quote or list inside it" {
   before = each("Type ```", "-```", "v1. ```", ". ```", "``", "```\n> ```\n```", "```\n- ```\n```")
   expect read("{before}\n```transcript\nC: A\n```").examples.size == 1
+}
+
+test "a transcript that a stray fence swallows is a mistake" {
+  stray = each("```sh\nls", "- ```sh\n  ls", "\n    ```", "~~~\nls", "````\nls", "<!--\n``` -->")
+  contents = read("{stray}\n{within([each(Container.all)], "```transcript\nS: hi\n```")}")
+  expect contents.examples == [] and contents.shown == []
+  expect contents.unreadable
+    == [Unreadable { source: Source { page: "a.md", line: 3 }, mistake: :inside_block }]
 }
 
 test "a mistake in one example doesn't hide the others" {

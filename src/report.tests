@@ -39,6 +39,20 @@ test "a state with no way out doesn't refuse the set, and nor does a skipped blo
     """
 }
 
+test "a transcript inside another block is reported, and refuses the set unless it's only shown" {
+  greeting = "```transcript\nS: hi\n```"
+  expect report_on_pages(pages_of([quit]) + [Page { name: "b.md", text: "~~~\n{greeting}\n~~~" }])
+    == """
+      accepted: 1 example, 1 warning
+      skipped: b.md:2: this transcript is only the text of another block
+      """
+  expect report_on_pages(pages_of([quit]) + [Page { name: "b.md", text: "```sh\n{greeting}" }])
+    == """
+      refused: 1 problem, 0 warnings
+      mistake: b.md:2: this transcript is inside a block, which needs closing or a longer fence
+      """
+}
+
 test "an example that no caller could replay refuses the set" {
   expect report_on([
     quit,
