@@ -14,6 +14,14 @@ test "examples merge where they name the same state" {
     == ["?", "hello bo", "?", "you are|bo", "", "hello cy", "you are|cy"]
 }
 
+test "any line can be a reply, and is played as the page has it" (text: Text) {
+  for line in text.split_in(ascii_set("\r\n")) {
+    written = line.replace(`{`, `{{`)
+    expect play(["C: A \{x}\nS: {written}\nS: {written}\{x}{written}"], ["A b"])
+      == ["{line}|{line}b{line}"]
+  }
+}
+
 test "a value that looks like a placeholder is only text" {
   expect play(["C: A \{x} \{y}\nS: \{x}\{y}"], [`A {y} {{`]) == [`{y}{{`]
 }

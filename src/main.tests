@@ -60,6 +60,16 @@ test "a caller is greeted, gets replies filled with their own values, and is hun
   })
 }
 
+test "a greeting and a reply reach the caller to the byte, whatever space they have" {
+  lines = ["after  ", "  before", "\ttabs\t", " ", "", "a  b", "# [x] C: é\u{a0}", ".", "```"]
+  written = lines.map(line => "S: {line}").join("\n")
+  with_server([("b.md", page_of("{written}\nC: GET\n{written}"))], () => {
+    sent = lines.map(line => "{line}\r\n").join("")
+    expect write_bytes("ann", "", 1s).bytes() == sent
+    expect say("ann", "GET") == sent
+  })
+}
+
 test "callers who talk at once never get each other's values" {
   with_server(() => {
     replies = simulate(only: [], () => tasks.map(["ann", "bo", "cy"], name => {

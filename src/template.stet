@@ -11,9 +11,14 @@ pub type Piece = text(Text) | placeholder(Placeholder)
 // A brace only opens a placeholder if a letter follows it, so JSON needs no escapes. No piece of
 // text in the result is empty, or is next to another.
 pub fn parse(line: Str) -> List<Piece> {
+  claim if succeeds { marks_of(result) == marks_in(line) }
+
   var pieces = List<Piece>(), text = "", rest: Str = line
   loop {
+    invariant marks_of(pieces) + plain(text) + marks_in(rest) == marks_in(line)
+
     (before, after_brace) = rest.cut('{')
+    proof text_is_plain(rest, before.size)
     text.add(before)
     after = after_brace else break
     if not (after.get(0) is some(first) and first.is_letter()) {
@@ -67,4 +72,39 @@ pub fn fill(pieces: [Piece], value: fn(Placeholder) -> Text) -> Text {
 
 pub fn placeholders(pieces: [Piece]) -> List<Placeholder> {
   pieces.filter_map(piece => if piece is :placeholder(found) { found } else { none })
+}
+
+// ## What a line means, for claims
+
+// A byte that stands for itself, or the value that was captured by a name.
+pub spec type Mark = byte(u8) | value(List<u8>)
+
+// Reads a line as README.md says to, a byte at a time.
+pub spec fn marks_in(line: [u8]) -> List<Mark> {
+  decreases line.size
+
+  first = line.first() else return []
+  if first != '{' or line.size == 1 { return [Mark.byte(first)] + marks_in(line[1..]) }
+  if line[1] == '{' { return [Mark.byte('{')] + marks_in(line[2..]) }
+  if not line[1].is_letter() { return [Mark.byte('{')] + marks_in(line[1..]) }
+
+  (inside, after) = line[1..].cut('}')
+  head = inside.cut('=').0
+  [Mark.value(head.strip_suffix("...") else head)] + marks_in(after else [])
+}
+
+pub spec fn marks_of(pieces: [Piece]) -> List<Mark> {
+  pieces.flat_map(piece => match piece {
+    :text(text) => plain(text)
+    :placeholder(found) => [Mark.value(found.name)]
+  })
+}
+
+pub spec fn plain(text: [u8]) -> List<Mark> { text.map(byte => Mark.byte(byte)) }
+
+proof fn text_is_plain(line: [u8], size: Int) {
+  require 0 <= size <= line.size, not line[..size].has('{')
+  claim marks_in(line) == plain(line[..size]) + marks_in(line[size..])
+
+  if size > 0 { text_is_plain(line[1..], size - 1) }
 }

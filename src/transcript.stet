@@ -2,7 +2,7 @@
 import ./limits { max_reply_placeholders }
 import ./mistake { Mistake }
 import ./pattern { Command, Pattern }
-import ./template { Piece }
+import ./template { Mark, Piece, marks_in, marks_of, plain }
 
 pub const start = "start"    // Every caller begins in this state.
 pub const closed = "closed"  // The server hangs up on a caller who reaches this one.
@@ -36,8 +36,16 @@ pub data Unreadable { source: Source, mistake: Mistake }
 
 // `opening` is where the transcript's fence is, and `lines` are the ones below it.
 pub fn parse(opening: Source, lines: [Str]) -> Example {
+  // The example has the page's commands and replies, in order, and each reply to the byte.
+  claim if succeeds {
+    dialogue_of(result) == lines.flat_map(line => dialogue_in(line.trim_start()))
+  }
+
   var reader = Reader {}
   for index, line in lines {
+    invariant dialogue_of(reader.example)
+      == lines[..index].flat_map(done => dialogue_in(done.trim_start()))
+
     source = Source { page: opening.page, line: opening.line + 1 + index }
     reader.read_line(source, line.trim_start()) catch mistake {
       fail Unreadable { source, mistake }
@@ -46,6 +54,25 @@ pub fn parse(opening: Source, lines: [Str]) -> Example {
 
   if reader.example == Example {} { fail Unreadable { source: opening, mistake: :empty_example } }
   reader.example
+}
+
+spec type Said = by_caller(List<u8>) | by_server(List<Mark>)
+
+spec fn dialogue_in(line: [u8]) -> List<Said> {
+  if line.starts_with("C:") { return [Said.by_caller(line[2..].trim())] }
+  if line.starts_with("S: ") { return [Said.by_server(marks_in(line[3..]))] }
+  if line.starts_with("S:") { return [Said.by_server(marks_in(line[2..]))] }
+  []
+}
+
+spec fn dialogue_of(example: Example) -> List<Said> {
+  (example.greeting?.lines else []).map(line => Said.by_server(plain(line)))
+    + example.exchanges.flat_map(exchange => said_in(exchange))
+}
+
+spec fn said_in(exchange: Exchange) -> List<Said> {
+  [Said.by_caller(exchange.written)]
+    + exchange.reply.map(line => Said.by_server(marks_of(line.pieces)))
 }
 
 type Reader {
@@ -57,6 +84,10 @@ type Reader {
 }
 
 fn Reader.read_line(edit self, source: Source, line: Str) {
+  claim if succeeds {
+    dialogue_of(@example) == dialogue_of(old @example) + dialogue_in(line)
+  }
+
   if line.is_empty() or line.starts_with("#") { return }
   if line.strip_prefix("C:") is some(command) { return @read_command(source, command.trim()) }
   if line.strip_prefix("S:") is some(reply) { return @read_reply(source, reply.trim_prefix(" ")) }
@@ -66,6 +97,10 @@ fn Reader.read_line(edit self, source: Source, line: Str) {
 }
 
 fn Reader.read_command(edit self, source: Source, written: Str) {
+  claim if succeeds {
+    dialogue_of(@example) == dialogue_of(old @example) + [Said.by_caller(written)]
+  }
+
   if @state == closed { fail Mistake.after_closed }
   command = pattern.parse(written)
   @captured.extend(command.names)
@@ -75,6 +110,10 @@ fn Reader.read_command(edit self, source: Source, written: Str) {
 }
 
 fn Reader.read_reply(edit self, source: Source, written: Str) {
+  claim if succeeds {
+    dialogue_of(@example) == dialogue_of(old @example) + [Said.by_server(marks_in(written))]
+  }
+
   pieces = template.parse(written)
   edit exchange = @example.exchanges.last() else return @read_greeting(source, pieces)
   if @is_marked { fail Mistake.reply_after_state }
@@ -108,6 +147,8 @@ fn Reader.read_greeting(edit self, source: Source, pieces: [Piece]) {
 }
 
 fn Reader.read_state(edit self, name: Str) {
+  claim dialogue_of(@example) == dialogue_of(old @example)
+
   if not template.is_name(name) { fail Mistake.bad_state_name }
   if @is_marked and name != @state { fail Mistake.no_command_between }
   if edit @example.exchanges.last() is some(exchange) {
