@@ -13,9 +13,9 @@ pub data Mismatch { exchange: Exchange, answered_by: Source, written: Text, play
 pub fn first_mismatch(machine: Machine, example: Example, names: [Text]) -> Mismatch? {
   first = try example.exchanges.first()
 
-  // What came before the example is unknown. No sample can be mistaken for these stand-ins, so an
-  // example that replays with them replays with any earlier values.
-  var written_values = Map.of(names, name => (name, "\{earlier {name}}"))
+  // What came before the example is unknown. No text from a page has a line feed, so none can be
+  // mistaken for these stand-ins, and an example that replays with them does with any values.
+  var written_values = Map.of(names, name => (name, "\n\{earlier {name}}"))
   var session = Session { state: first.state, values: written_values }
   for exchange in example.exchanges {
     for index, name in exchange.command.names {
@@ -54,6 +54,6 @@ fn first_difference(
 }
 
 fn quote(reply_line: read Text?) -> Text {
-  line = reply_line else return "(the reply ends)"
+  line = reply_line?.replace("\n", "") else return "(the reply ends)"
   if line.size > max_quote_size { "S: {line.first_bytes(max_quote_size)}..." } else { "S: {line}" }
 }

@@ -41,6 +41,12 @@ test "nor if that literal gives the same reply, but leaves an older value in pla
     == ["a.md:5 by a.md:5: S: root / S: \{earlier name}"]
 }
 
+test "no text on a page can pass for an earlier value" {
+  who = "[named]\nC: WHO \{which=am}\nS: \{name}"
+  expect mismatches_in([who, "[named]\nC: WHO am\nS: \{\{earlier name}"])
+    == ["a.md:3 by b.md:3: S: \{earlier name} / S: \{earlier name}"]
+}
+
 test "a very long line is quoted in part" {
   [found] = mismatches_in(["C: A \{name={"x".repeat(1_000)}}\nS: \{name}\{name}\{name=y}"])
     else panic("no mismatch")
