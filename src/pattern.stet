@@ -1,4 +1,6 @@
 // The command of an example, and the lines that it matches.
+part proofs/pattern
+
 import ./limits { max_command_size }
 import ./mistake { Mistake }
 import ./template { Piece }
@@ -86,6 +88,8 @@ fn placeholder_word(prefix: Str, placeholder: template.Placeholder, suffix: Str)
 // ## Matching a caller's line
 
 fn Word.matches(self, word: Str) -> Bool {
+  claim result == word_fits(self, word)
+
   match self {
     :literal(text) => word == text
     :single(prefix, suffix) => {
@@ -96,6 +100,8 @@ fn Word.matches(self, word: Str) -> Bool {
 }
 
 pub fn Pattern.matches(self, words: [Str]) -> Bool {
+  claim result == fits(self, words)
+
   if words.size < @words.size { return false }
   if words.size > @words.size and @words.last() is not some(:rest(_)) { return false }
   for index, word in @words {
@@ -107,9 +113,16 @@ pub fn Pattern.matches(self, words: [Str]) -> Bool {
 
 // Returns the value of each placeholder, from left to right. The pattern has to match the line.
 pub fn Pattern.capture(self, line: Str) -> List<Text> {
+  claim if fits(self, line.word_list()) { are_values_in(@words, line, result) }
+
   var values = List<Text>(), rest = line.trim()
-  for word in @words {
+  proof trim_keeps_words(line)
+  for at, word in @words {
+    invariant if fits(self, line.word_list()) { is_from_word(line, at, rest) }
+    invariant if fits(self, line.word_list()) { are_values_in(@words[..at], line, values) }
+
     end = rest.find_in(spaces) else rest.size
+    proof first_word_ends_at(rest, end)
     match word {
       :literal(_) => {}
       :single(prefix, suffix) => values.push(rest[prefix.size..end - suffix.size])
@@ -120,6 +133,46 @@ pub fn Pattern.capture(self, line: Str) -> List<Text> {
   }
 
   values
+}
+
+pub spec fn fits(pattern: Pattern, words: [List<u8>]) -> Bool {
+  count = pattern.words.size
+  (words.size == count or (words.size > count and pattern.words.last() is some(:rest(_))))
+    and every at in 0..count { word_fits(pattern.words[at], words[at]) }
+}
+
+spec fn word_fits(word: Word, typed: [u8]) -> Bool {
+  match word {
+    :literal(text) => typed == text
+    :single(prefix, suffix) => typed.size > prefix.size + suffix.size
+      and typed[..prefix.size] == prefix
+      and typed[typed.size - suffix.size..] == suffix
+    :rest(prefix) => typed.size > prefix.size and typed[..prefix.size] == prefix
+  }
+}
+
+// There's a value for each placeholder, and putting it in that place gives back what was typed.
+pub spec fn are_values_in(words: [Word], line: [u8], values: [Text]) -> Bool {
+  word = words.last() else return values.is_empty()
+  at = words.size - 1
+  if word is :literal(_) { return are_values_in(words[..at], line, values) }
+
+  value = values.last() else return false
+  is_typed = match word {
+    :literal(_) => true
+    :single(prefix, suffix) => line.word_list().get(at) == prefix + value + suffix
+    :rest(prefix) => is_from_word(line, at, prefix + value)
+  }
+
+  value.size > 0 and is_typed and are_values_in(words[..at], line, values[..values.size - 1])
+}
+
+// Whether `tail` is the line from that word to its last one, with the spacing between them.
+spec fn is_from_word(line: [u8], at: Int, tail: [u8]) -> Bool {
+  0 <= at <= line.word_list().size
+    and tail.word_list() == line.word_list()[at..]
+    and line.trim().ends_with(tail)
+    and tail.word_start(0) == 0
 }
 
 // ## Which pattern wins

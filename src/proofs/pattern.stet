@@ -1,0 +1,10 @@
+part of pattern
+
+proof fn trim_keeps_words(line: [u8]) { claim line.trim().word_list() == line.word_list() }
+
+proof fn first_word_ends_at(text: [u8], end: Int) {
+  require end == (text.find_in(spaces) else text.size)
+  claim if text.word_start(0) == 0 and text.size > 0 {
+    text.word_list() == [text[..end]] + text[end..].trim_start_chars(spaces).word_list()
+  }
+}
