@@ -1,30 +1,90 @@
 // The state machine that the examples merge into, and one caller's way through it.
-import ./pattern { Pattern }
+import ./conflicts { agree, contradict }
+import ./pattern { Pattern, beats, fits }
 import ./template
 import ./transcript { Example, Exchange, Source }
 
 pub type Machine {
   pub readonly greeting: List<Text>,
   rules: Map<Text, List<Exchange>>,  // For each state, one exchange for each of its patterns.
+  pub readonly exchanges: ProofOnly<List<Exchange>>,  // All those that it was merged from.
+}
+  claim stands_for(@rules, @exchanges)
+  claim is_consistent(@exchanges)
+
+// Every rule is one of the exchanges, and every exchange has a rule for its pattern in its state.
+spec fn stands_for(rules: Map<Text, List<Exchange>>, exchanges: [Exchange]) -> Bool {
+  (every state, group in rules {
+    every rule in group { rule.state == state and exchanges.has(rule) }
+  }) and every exchange in exchanges { has_rule(rules, exchange.state, exchange.command.pattern) }
 }
 
-// The examples mustn't conflict, since only the first of those with the same pattern is kept.
+spec fn has_rule(rules: Map<Text, List<Exchange>>, state: Text, pattern: Pattern) -> Bool {
+  rules.get(state) is some(group) and any rule in group { rule.command.pattern == pattern }
+}
+
+spec fn is_consistent(exchanges: [Exchange]) -> Bool {
+  every a in exchanges {
+    every b in exchanges { not contradict(a, b) }
+  }
+}
+
 pub fn merge(examples: [Example]) -> Machine {
+  // Only the first exchange of a pattern is kept, which would quietly settle a conflict.
+  proved require is_consistent(examples.flat_map(example => example.exchanges))
+  claim result.exchanges == examples.flat_map(example => example.exchanges)
+  claim if result.greeting.size > 0 or examples.any(example => example.greeting is not none) {
+    any example in examples { example.greeting?.lines == result.greeting }
+  }
+
   var rules = Map<Text, List<Exchange>>(), seen = Set<(Text, Pattern)>()
-  for example in examples {
-    for exchange in example.exchanges {
+  spec var done = List<Exchange>()
+  for at, example in examples {
+    invariant done == examples[..at].flat_map(earlier => earlier.exchanges)
+    invariant stands_for(rules, done)
+    invariant every (state, pattern) in seen { has_rule(rules, state, pattern) }
+
+    for index, exchange in example.exchanges {
+      invariant done
+        == examples[..at].flat_map(earlier => earlier.exchanges) + example.exchanges[..index]
+      invariant stands_for(rules, done)
+      invariant every (state, pattern) in seen { has_rule(rules, state, pattern) }
+
       if seen.add(exchange.situation()) { rules.get_or_insert(exchange.state, []).push(exchange) }
+      spec done = done + [exchange]
     }
   }
 
   greetings = examples.filter_map(example => example.greeting)
-  Machine { greeting: greetings.first()?.lines else [], rules }
+  Machine { greeting: greetings.first()?.lines else [], rules, exchanges: proof_only(done) }
 }
 
 // Returns the exchange that answers a line in a state, or none if no example explains it.
 pub fn Machine.rule_for(self, state: Str, line: Str) -> read Exchange? {
+  claim (result is none) == every exchange in @exchanges { not explains(exchange, state, line) }
+  claim if result is some(rule) { @exchanges.has(rule) and wins(rule, @exchanges, state, line) }
+
+  // Other examples of the winning pattern say the same, so it doesn't matter which one was kept.
+  claim every exchange in @exchanges {
+    if wins(exchange, @exchanges, state, line) {
+      result is some(rule)
+        and rule.command.pattern == exchange.command.pattern
+        and agree(rule, exchange)
+    }
+  }
+
   rules = try @rules.get(state)
   rules[try choose(rules, line.words().list())]
+}
+
+spec fn explains(exchange: Exchange, state: Str, line: Str) -> Bool {
+  exchange.state == state and fits(exchange.command.pattern, line.word_list())
+}
+
+spec fn wins(exchange: Exchange, exchanges: [Exchange], state: Str, line: Str) -> Bool {
+  explains(exchange, state, line) and every other in exchanges {
+    if explains(other, state, line) { not beats(other.command.pattern, exchange.command.pattern) }
+  }
 }
 
 // Returns the index of the rule that wins.
@@ -52,6 +112,15 @@ fn choose(rules: [Exchange], words: [Str]) -> Size? {
     }
   }
 
+  // The winner beats every other pattern that matches, wherever the two are in the list.
+  claim if result is some(index) {
+    every rule in rules {
+      if rule.command.pattern.matches(words) {
+        prevails(rules[index].command.pattern, rule.command.pattern)
+      }
+    }
+  }
+
   var best: Size? = none
   for index, rule in rules {
     invariant every earlier in rules[..index] {
@@ -69,7 +138,21 @@ fn choose(rules: [Exchange], words: [Str]) -> Size? {
     best = index
   }
 
+  prove every rule in rules {
+    if best is some(top) and fits(rule.command.pattern, words) {
+      prevails(rules[top].command.pattern, rule.command.pattern)
+    }
+  } by {
+    if best is some(top) {
+      pattern.rank_decides(rule.command.pattern, rules[top].command.pattern, words)
+    }
+  }
+
   best
+}
+
+spec fn prevails(winner: Pattern, other: Pattern) -> Bool {
+  (winner == other or beats(winner, other)) and not beats(other, winner)
 }
 
 spec fn is_literal(pattern: Pattern) -> Bool {

@@ -10,7 +10,8 @@ import ./template { Piece }
 pub type Word = literal(Text) | single(prefix: Text, suffix: Text) | rest(prefix: Text)
 
 // It leaves out the placeholders' names, so two patterns that match the same lines are equal.
-pub data Pattern { words: List<Word> }
+pub type Pattern { pub readonly words: List<Word> }
+  claim every at in 0..@words.size - 1 { @words[at] is not :rest(_) }
 
 pub data Command {
   pattern: Pattern,
@@ -188,4 +189,30 @@ fn Word.rank(self) -> (Bool, Int, Int, Bool) {
     :single(prefix, suffix) => (false, prefix.size, suffix.size, true)
     :rest(prefix) => (false, prefix.size, 0, false)
   }
+}
+
+// The same order as `rank`, in NOTES.md's words.
+pub spec fn beats(winner: Pattern, loser: Pattern) -> Bool {
+  any at in 0..min(winner.words.size, loser.words.size) {
+    winner.words[..at] == loser.words[..at] and word_beats(winner.words[at], loser.words[at])
+  }
+}
+
+spec fn word_beats(winner: Word, loser: Word) -> Bool {
+  match (winner, loser) {
+    (_, :literal(_)) => false
+    (:literal(_), _) => true
+    (:single(before, after), :single(other_before, other_after)) => before.size > other_before.size
+      or (before.size == other_before.size and after.size > other_after.size)
+    (:single(before, _), :rest(other_before)) => before.size >= other_before.size
+    (:rest(before), :single(other_before, _) | :rest(other_before)) =>
+      before.size > other_before.size
+  }
+}
+
+// There are no ties, so the order of the pages never decides.
+pub proof fn rank_decides(a: Pattern, b: Pattern, words: [List<u8>]) {
+  require fits(a, words), fits(b, words)
+  claim if a.rank() <= b.rank() { a == b or beats(b, a) }
+  claim not (beats(a, b) and beats(b, a))
 }

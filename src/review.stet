@@ -38,6 +38,9 @@ pub fn review(contents: Contents) -> Review {
     }
   }
 
+  // The machine is made of all the examples, and greets callers as each of them says.
+  claim if result.verdict is :accepted(played) { is_made_of(played, contents.examples) }
+
   // Unless the set is too large to look at, each contradiction is among its problems.
   claim if size_problem(contents, all_exchanges) is none {
     every a in all_exchanges {
@@ -92,8 +95,19 @@ fn dead_end_warnings(exchanges: [Exchange]) -> List<Warning> {
   })
 }
 
-// `exchanges` are those of all the examples.
+spec fn is_made_of(played: Machine, examples: [Example]) -> Bool {
+  played.exchanges == examples.flat_map(example => example.exchanges)
+    and every example in examples {
+      if example.greeting is some(greeting) { played.greeting == greeting.lines }
+    }
+}
+
 fn judge(contents: Contents, exchanges: [Exchange]) -> Verdict {
+  proved require exchanges == contents.examples.flat_map(example => example.exchanges)
+  claim if result is :accepted(played) {
+    contents.unreadable.is_empty() and is_made_of(played, contents.examples)
+  }
+
   // Two examples that disagree are reported together, whatever else is wrong.
   claim every a in exchanges {
     every b in exchanges {
@@ -135,6 +149,14 @@ fn find_contradictions(examples: [Example], exchanges: [Exchange]) -> List<Probl
   claim every a in exchanges {
     every b in exchanges {
       if conflicts.contradict(a, b) { reports(result, a, b) }
+    }
+  }
+
+  claim every a in examples {
+    every b in examples {
+      if a.greeting is some(one) and b.greeting is some(other) and one.lines != other.lines {
+        result.last() is some(:greeting_conflict(group)) and group.has(one) and group.has(other)
+      }
     }
   }
 
