@@ -1,5 +1,5 @@
 // Finds the examples that contradict one another.
-import ./template { Piece, Placeholder }
+import ./template { Piece, Placeholder, marks_of }
 import ./transcript { Example, Exchange, Greeting, ReplyLine }
 
 // Returns a group for each pattern whose examples in some state disagree. A group has all of those
@@ -50,6 +50,12 @@ spec fn is_same_piece(a: Piece, b: Piece) -> Bool {
   match a {
     :text(text) => b is :text(other) and other == text
     :placeholder(found) => b is :placeholder(other) and other.name == found.name
+  }
+}
+
+pub proof fn replies_mean_the_same(a: Exchange, b: Exchange) {
+  claim if agree(a, b) {
+    every at in 0..a.reply.size { marks_of(a.reply[at].pieces) == marks_of(b.reply[at].pieces) }
   }
 }
 

@@ -1,7 +1,7 @@
 // The state machine that the examples merge into, and one caller's way through it.
 import ./conflicts { agree, contradict }
-import ./pattern { Pattern, beats, fits }
-import ./template
+import ./pattern { Pattern, are_values_in, beats, fits }
+import ./template { Piece, filled, marks_of }
 import ./transcript { Example, Exchange, Source }
 
 pub type Machine {
@@ -176,15 +176,94 @@ pub data Answer { source: Source, lines: List<Text> }
 pub fn Session.answer(edit self, machine: Machine, line: Str) -> Answer? {
   claim if result is none { identical(self, old self) }
 
-  rule = try machine.rule_for(@state, line)
-  for index, value in rule.command.pattern.capture(line) {
-    @values[rule.command.names[index]] = value
+  claim (result is none)
+    == every exchange in machine.exchanges { not explains(exchange, old @state, line) }
+
+  // Some example wins, and the session does just what any example that wins says.
+  claim if result is not none {
+    any exchange in machine.exchanges { wins(exchange, machine.exchanges, old @state, line) }
   }
 
+  claim every exchange in machine.exchanges {
+    if wins(exchange, machine.exchanges, old @state, line) {
+      result is some(answer) and has_followed(exchange, line, old self, self, answer.lines)
+    }
+  }
+
+  // A caller who types a command that's written out in full gets that command's reply.
+  claim every exchange in machine.exchanges {
+    if explains(exchange, old @state, line) and is_literal(exchange.command.pattern) {
+      result is some(answer) and has_followed(exchange, line, old self, self, answer.lines)
+    }
+  }
+
+  rule = try machine.rule_for(@state, line)
+  @keep(rule.command.names, rule.command.pattern.capture(line))
   @state = rule.next
-  lines =
-    rule.reply.map(reply_line => template.fill(reply_line.pieces, found => @value(found.name)))
+  lines = rule.reply.map(reply_line => @fill(reply_line.pieces))
+  prove has_followed(rule, line, old self, self, lines)
+  prove every exchange in machine.exchanges {
+    if exchange.command.pattern == rule.command.pattern and agree(rule, exchange) {
+      has_followed(exchange, line, old self, self, lines)
+    }
+  } by {
+    conflicts.replies_mean_the_same(rule, exchange)
+  }
+
   Answer { source: rule.source, lines }
+}
+
+// The command's names now hold what was typed in their places, and no other value has changed. The
+// reply is the exchange's, with those values.
+spec fn has_followed(
+  exchange: Exchange,
+  line: Str,
+  before: Session,
+  after: Session,
+  reply: [Text],
+) -> Bool {
+  names = exchange.command.names
+  after.state == exchange.next
+    and are_values_in(
+      exchange.command.pattern.words,
+      line,
+      names.map(name => after.values.get(name) else ""),
+    )
+    and (every name: Text {
+      names.has(name) or after.values.get(name) == before.values.get(name)
+    })
+    and reply.size == exchange.reply.size
+    and every at, written in exchange.reply {
+      reply[at] == filled(marks_of(written.pieces), after.values)
+    }
+}
+
+fn Session.keep(edit self, names: [Text], values: [Text]) {
+  proved require names.size == values.size
+  proved require every at in 0..names.size { not names[..at].has(names[at]) }
+  claim names.map(name => @values.get(name) else "") == values
+  claim every name: Text {
+    names.has(name) or @values.get(name) == (old @values).get(name)
+  }
+
+  for index, value in values { @values[names[index]] = value }
+}
+
+fn Session.fill(self, pieces: [Piece]) -> Text {
+  claim result == filled(marks_of(pieces), @values)
+
+  var line = ""
+  for at, piece in pieces {
+    invariant line == filled(marks_of(pieces[..at]), @values)
+
+    proof template.fills_piece(pieces, at, @values)
+    match piece {
+      :text(text) => line.add(text)
+      :placeholder(found) => line.add(@value(found.name))
+    }
+  }
+
+  line
 }
 
 fn Session.value(self, name: Str) -> Text {

@@ -3,7 +3,7 @@ part proofs/pattern
 
 import ./limits { max_command_size }
 import ./mistake { Mistake }
-import ./template { Piece }
+import ./template { Piece, placeholder_count }
 
 // A placeholder stands for at least one character, and may have literal text beside it, as in
 // `FROM:<{sender}>`.
@@ -13,12 +13,14 @@ pub type Word = literal(Text) | single(prefix: Text, suffix: Text) | rest(prefix
 pub type Pattern { pub readonly words: List<Word> }
   claim every at in 0..@words.size - 1 { @words[at] is not :rest(_) }
 
-pub data Command {
-  pattern: Pattern,
-  names: List<Text>,    // The name of each placeholder, from left to right.
-  samples: List<Text>,  // What the example gives for each.
-  typed: Text,          // The line that a caller types to follow the example.
+pub type Command {
+  pub readonly pattern: Pattern,
+  pub readonly names: List<Text>,    // The name of each placeholder, from left to right.
+  pub readonly samples: List<Text>,  // What the example gives for each.
+  pub readonly typed: Text,          // The line that a caller types to follow the example.
 }
+  claim @names.size == @pattern.words.count(word => word is not :literal(_))
+  claim every at in 0..@names.size { not @names[..at].has(@names[at]) }
 
 // ## Reading a command
 
@@ -33,7 +35,11 @@ pub fn parse(line: Str) -> Command {
   if typed.size > max_command_size { fail Mistake.command_too_long }
 
   var words = List<Word>()
-  for word_pieces in split_words(pieces) {
+  split = split_words(pieces)
+  for at, word_pieces in split {
+    invariant words.count(word => word is not :literal(_))
+      == split[..at].sum(done => placeholder_count(done))
+
     if words.last() is some(:rest(_)) { fail Mistake.rest_not_last }
     words.push(parse_word(word_pieces))
   }
@@ -50,14 +56,22 @@ fn can_capture_sample(placeholder: template.Placeholder) -> Bool {
 
 // Groups the pieces by the white space in their text.
 fn split_words(pieces: [Piece]) -> List<List<Piece>> {
+  claim result.sum(word => placeholder_count(word)) == placeholder_count(pieces)
+
   var words = List<List<Piece>>(), current = List<Piece>()
-  for piece in pieces {
+  for at, piece in pieces {
+    invariant words.sum(word => placeholder_count(word)) + placeholder_count(current)
+      == placeholder_count(pieces[..at])
+
     :text(text) = piece else {
       current.push(piece)
       continue
     }
 
     for index, part in text.split_in(spaces) {
+      invariant words.sum(word => placeholder_count(word)) + placeholder_count(current)
+        == placeholder_count(pieces[..at])
+
       if index > 0 and not current.is_empty() { words.push(replace(edit current, [])) }
       if not part.is_empty() { current.push(:text(part)) }
     }
@@ -70,6 +84,8 @@ fn split_words(pieces: [Piece]) -> List<List<Piece>> {
 const spaces = ascii_set(" \t\n\r\u{c}")  // The same ones that `words` splits a caller's line at.
 
 fn parse_word(pieces: [Piece]) -> Word {
+  claim if succeeds { placeholder_count(pieces) == Int(result is not :literal(_)) }
+
   match pieces {
     [:text(text)] => :literal(text)
     [:placeholder(found)] => placeholder_word("", found, "")
@@ -115,6 +131,7 @@ pub fn Pattern.matches(self, words: [Str]) -> Bool {
 // Returns the value of each placeholder, from left to right. The pattern has to match the line.
 pub fn Pattern.capture(self, line: Str) -> List<Text> {
   claim if fits(self, line.word_list()) { are_values_in(@words, line, result) }
+  claim result.size == @words.count(word => word is not :literal(_))
 
   var values = List<Text>(), rest = line.trim()
   proof trim_keeps_words(line)

@@ -71,6 +71,8 @@ pub fn fill(pieces: [Piece], value: fn(Placeholder) -> Text) -> Text {
 }
 
 pub fn placeholders(pieces: [Piece]) -> List<Placeholder> {
+  claim result.size == placeholder_count(pieces)
+
   pieces.filter_map(piece => if piece is :placeholder(found) { found } else { none })
 }
 
@@ -102,9 +104,30 @@ pub spec fn marks_of(pieces: [Piece]) -> List<Mark> {
 
 pub spec fn plain(text: [u8]) -> List<Mark> { text.map(byte => Mark.byte(byte)) }
 
+pub spec fn placeholder_count(pieces: [Piece]) -> Int {
+  pieces.count(piece => piece is :placeholder(_))
+}
+
+// What the marks come to, with these values.
+pub spec fn filled(marks: [Mark], values: Map<Text, Text>) -> [u8] {
+  marks.flat_map(mark => match mark {
+    :byte(byte) => [byte]
+    :value(name) => values.get(name) else ""
+  })
+}
+
 proof fn text_is_plain(line: [u8], size: Int) {
   require 0 <= size <= line.size, not line[..size].has('{')
   claim marks_in(line) == plain(line[..size]) + marks_in(line[size..])
 
   if size > 0 { text_is_plain(line[1..], size - 1) }
+}
+
+pub proof fn fills_piece(pieces: [Piece], at: Int, values: Map<Text, Text>) {
+  require 0 <= at < pieces.size
+  claim filled(marks_of(pieces[..at + 1]), values)
+    == filled(marks_of(pieces[..at]), values) + match pieces[at] {
+      :text(text) => text
+      :placeholder(found) => values.get(found.name) else ""
+    }
 }
