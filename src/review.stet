@@ -41,6 +41,18 @@ pub fn review(contents: Contents) -> Review {
   // The machine is made of all the examples, and greets callers as each of them says.
   claim if result.verdict is :accepted(played) { is_made_of(played, contents.examples) }
 
+  // No caller can reach a reply without having given each value that it uses.
+  claim if result.verdict is :accepted(_) {
+    every exchange in all_exchanges { routes.always_has_values(all_exchanges, exchange) }
+  }
+
+  // Once every example can be read, the states with no way out are reported, and no others.
+  claim if size_problem(contents, all_exchanges) is none and contents.unreadable.is_empty() {
+    every state: Text {
+      warns_of(result.warnings, state) == routes.dead_ends(all_exchanges).has(state)
+    }
+  }
+
   // Unless the set is too large to look at, each contradiction is among its problems.
   claim if size_problem(contents, all_exchanges) is none {
     every a in all_exchanges {
@@ -88,7 +100,15 @@ fn names_in(exchanges: [Exchange]) -> List<Text> {
   names.keys()
 }
 
+spec fn warns_of(warnings: [Warning], state: Text) -> Bool {
+  any warning in warnings { warning is :dead_end(reported, _) and reported == state }
+}
+
 fn dead_end_warnings(exchanges: [Exchange]) -> List<Warning> {
+  claim every state: Text {
+    warns_of(result, state) == routes.dead_ends(exchanges).has(state)
+  }
+
   routes.dead_ends(exchanges).map(state => {
     entrance = exchanges.first_where(exchange => exchange.next == state and exchange.state != state)
     :dead_end(state, entrance?.source)
@@ -105,7 +125,9 @@ spec fn is_made_of(played: Machine, examples: [Example]) -> Bool {
 fn judge(contents: Contents, exchanges: [Exchange]) -> Verdict {
   proved require exchanges == contents.examples.flat_map(example => example.exchanges)
   claim if result is :accepted(played) {
-    contents.unreadable.is_empty() and is_made_of(played, contents.examples)
+    contents.unreadable.is_empty()
+      and is_made_of(played, contents.examples)
+      and every exchange in exchanges { routes.always_has_values(exchanges, exchange) }
   }
 
   // Two examples that disagree are reported together, whatever else is wrong.

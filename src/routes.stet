@@ -2,7 +2,7 @@
 // without a value that a reply needs.
 import graph
 import ./template
-import ./transcript { Exchange, Source, closed, start }
+import ./transcript { Exchange, ReplyLine, Source, closed, start }
 
 // Returns the first exchange of each state that no caller can reach.
 pub fn unreachable(exchanges: [Exchange]) -> List<Exchange> {
@@ -15,9 +15,16 @@ fn reached_from_start(
   by_state: Map<Text, List<Exchange>>,
   may_use: fn(Exchange) -> Bool,
 ) -> Set<Text> {
+  claim result.has(start)
+  claim every state in result {
+    every exchange in by_state.get(state) else [] {
+      if may_use(exchange) { result.has(exchange.next) }
+    }
+  }
+
   graph.reachable<Text>([start], state => {
     group = by_state.get(state) else return []
-    group.filter_map(exchange => if may_use(exchange) { exchange.next } else { none })
+    group.filter(exchange => may_use(exchange)).map(exchange => exchange.next)
   })
 }
 
@@ -68,11 +75,38 @@ fn states_with_way_out(exchanges: [Exchange]) -> Set<Text> {
 pub data Uncaptured { source: Source, name: Text, arrival: Source? }
 
 pub fn uncaptured(exchanges: [Exchange]) -> List<Uncaptured> {
+  claim if result.is_empty() {
+    every exchange in exchanges { always_has_values(exchanges, exchange) }
+  }
+
   by_state = exchanges.group_by(exchange => exchange.state)
   var arrivals_by_name = Map<Text, Map<Text, Source?>>(), found = List<Uncaptured>()
-  for exchange in exchanges {
-    for name, line in inherited_names(exchange) {
+  for at, exchange in exchanges {
+    invariant every name, known in arrivals_by_name { has_all_arrivals(known, by_state, name) }
+    invariant if found.is_empty() {
+      every done in exchanges[..at] { always_has_values(exchanges, done) }
+    }
+
+    inherited = inherited_names(exchange)
+    for name, line in inherited {
+      invariant every other, known in arrivals_by_name { has_all_arrivals(known, by_state, other) }
+      invariant if found.is_empty() {
+        every done in exchanges[..at] { always_has_values(exchanges, done) }
+      }
+
+      invariant if found.is_empty() {
+        every done, _ in inherited {
+          _rest.has(done) or is_captured_before(exchanges, exchange.state, done)
+        }
+      }
+
       arrivals = arrivals_by_name.get_or_insert_by(name, () => arrivals_without(by_state, name))
+      prove every route: List<Exchange> {
+        if is_route(exchanges, route) and not captures(route, name) { arrivals.has(end_of(route)) }
+      } by {
+        route_arrives(exchanges, by_state, arrivals, name, route)
+      }
+
       arrival = arrivals.get(exchange.state) else continue
       found.push(Uncaptured { source: Source { page: exchange.source.page, line }, name, arrival })
     }
@@ -81,11 +115,101 @@ pub fn uncaptured(exchanges: [Exchange]) -> List<Uncaptured> {
   found
 }
 
+// However a caller gets to this exchange, they've given each value that its reply uses.
+pub spec fn always_has_values(exchanges: [Exchange], exchange: Exchange) -> Bool {
+  every name: Text {
+    if shows(exchange.reply, name) {
+      exchange.command.names.has(name) or is_captured_before(exchanges, exchange.state, name)
+    }
+  }
+}
+
+spec fn shows(reply: [ReplyLine], name: Text) -> Bool {
+  any line in reply {
+    any piece in line.pieces { piece is :placeholder(found) and found.name == name }
+  }
+}
+
+spec fn is_captured_before(exchanges: [Exchange], state: Text, name: Text) -> Bool {
+  every route: List<Exchange> {
+    if is_route(exchanges, route) and end_of(route) == state { captures(route, name) }
+  }
+}
+
+// Whether a caller who has just connected could go through these, one after another.
+spec fn is_route(exchanges: [Exchange], route: [Exchange]) -> Bool {
+  last = route.last() else return true
+  before = route[..route.size - 1]
+  is_route(exchanges, before) and exchanges.has(last) and last.state == end_of(before)
+}
+
+spec fn end_of(route: [Exchange]) -> Text { route.last()?.next else start }
+
+spec fn captures(route: [Exchange], name: Text) -> Bool {
+  any step in route { step.command.names.has(name) }
+}
+
+spec fn has_all_arrivals(
+  arrivals: Map<Text, Source?>,
+  by_state: Map<Text, List<Exchange>>,
+  name: Str,
+) -> Bool {
+  arrivals.has(start) and every state, _ in arrivals { leads_into(arrivals, by_state, state, name) }
+}
+
+// Whether each command of `state` either captures `name` or leads to one of the arrivals.
+spec fn leads_into(
+  arrivals: Map<Text, Source?>,
+  by_state: Map<Text, List<Exchange>>,
+  state: Text,
+  name: Str,
+) -> Bool {
+  every exchange in by_state.get(state) else [] {
+    exchange.command.names.has(name) or arrivals.has(exchange.next)
+  }
+}
+
+proof fn route_arrives(
+  exchanges: [Exchange],
+  by_state: Map<Text, List<Exchange>>,
+  arrivals: Map<Text, Source?>,
+  name: Text,
+  route: [Exchange],
+) {
+  require has_all_arrivals(arrivals, by_state, name)
+  require every exchange in exchanges {
+    by_state.get(exchange.state) is some(group) and group.has(exchange)
+  }
+
+  claim if is_route(exchanges, route) and not captures(route, name) { arrivals.has(end_of(route)) }
+
+  if route.size > 0 {
+    route_arrives(exchanges, by_state, arrivals, name, route[..route.size - 1])
+  }
+}
+
 // The names that a reply takes from earlier commands, each with the first line that uses it.
 fn inherited_names(exchange: Exchange) -> Map<Text, Int> {
+  claim every name: Text {
+    result.has(name) == (shows(exchange.reply, name) and not exchange.command.names.has(name))
+  }
+
   var names = Map<Text, Int>()
-  for reply_line in exchange.reply {
-    for placeholder in template.placeholders(reply_line.pieces) {
+  for at, reply_line in exchange.reply {
+    invariant every name: Text {
+      names.has(name)
+        == (shows(exchange.reply[..at], name) and not exchange.command.names.has(name))
+    }
+
+    placeholders = template.placeholders(reply_line.pieces)
+    for index, placeholder in placeholders {
+      invariant every name: Text {
+        names.has(name)
+          == ((shows(exchange.reply[..at], name)
+              or any done in placeholders[..index] { done.name == name })
+            and not exchange.command.names.has(name))
+      }
+
       if not exchange.command.names.has(placeholder.name) {
         _ = names.get_or_insert(placeholder.name, reply_line.line)
       }
@@ -98,10 +222,26 @@ fn inherited_names(exchange: Exchange) -> Map<Text, Int> {
 // The states that a caller can reach without capturing `name`, each with the exchange that leads
 // there.
 fn arrivals_without(by_state: Map<Text, List<Exchange>>, name: Str) -> Map<Text, Source?> {
+  claim has_all_arrivals(result, by_state, name)
+
   var arrivals = Map<Text, Source?>()
   arrivals.put(start, none)
-  for state in reached_from_start(by_state, exchange => not exchange.command.names.has(name)) {
-    for exchange in by_state.get(state) else continue {
+  reached = reached_from_start(by_state, exchange => not exchange.command.names.has(name))
+  for state in reached {
+    invariant arrivals.has(start) and every known, _ in arrivals { reached.has(known) }
+    invariant every done in reached {
+      _rest.has(done) or leads_into(arrivals, by_state, done, name)
+    }
+
+    group = by_state.get(state) else continue
+    spec before = arrivals
+    for at, exchange in group {
+      invariant every known, _ in arrivals { reached.has(known) }
+      invariant every known, _ in before { arrivals.has(known) }
+      invariant every done in group[..at] {
+        done.command.names.has(name) or arrivals.has(done.next)
+      }
+
       if not exchange.command.names.has(name) and not arrivals.has(exchange.next) {
         arrivals.put(exchange.next, exchange.source)
       }

@@ -72,6 +72,7 @@ pub fn fill(pieces: [Piece], value: fn(Placeholder) -> Text) -> Text {
 
 pub fn placeholders(pieces: [Piece]) -> List<Placeholder> {
   claim result.size == placeholder_count(pieces)
+  claim every found: Placeholder { result.has(found) == pieces.has(:placeholder(found)) }
 
   pieces.filter_map(piece => if piece is :placeholder(found) { found } else { none })
 }
