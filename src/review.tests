@@ -4,60 +4,132 @@ import random
 import ./helpers { pages_of }
 import ./machine { Session }
 
-table Command  | written: Str       | typed: Str  | shape: Str {
-  go           | "GO"               | "GO"        | "GO"
-  stop         | "STOP"             | "STOP"      | "STOP"
-  literal_root | "USER root"        | "USER root" | "USER root"
-  sample_root  | `USER {name=root}` | "USER root" | "USER *"
-  sample_ann   | `USER {name=ann}`  | "USER ann"  | "USER *"
+// In a shape, `*` stands for a placeholder, and `...` for one that takes the rest of the line.
+table Command  | written: Str               | typed: Str    | shape: Str   | names: Str {
+  go           | "GO"                       | "GO"          | "GO"         | ""
+  stop         | "STOP"                     | "STOP"        | "STOP"       | ""
+  literal_root | "USER root"                | "USER root"   | "USER root"  | ""
+  sample_root  | `USER {name=root}`         | "USER root"   | "USER *"     | "name"
+  sample_ann   | `USER {name=ann}`          | "USER ann"    | "USER *"     | "name"
+  other_name   | `USER {who=ann}`           | "USER ann"    | "USER *"     | "who"
+  both_sides   | `USER <{who=bo}>`          | "USER <bo>"   | "USER <*>"   | "who"
+  text_before  | `USER <{name=é}`           | "USER <é"     | "USER <*"    | "name"
+  text_after   | `USER {name=di}>`          | "USER di>"    | "USER *>"    | "name"
+  rest         | `USER {name...=x y  z}`    | "USER x y  z" | "USER ..."   | "name"
+  marked_rest  | `USER <{who...=a b}`       | "USER <a b"   | "USER <..."  | "who"
+  two          | `USER {name=<a} {who=b}`   | "USER <a b"   | "USER * *"   | "name who"
+  swapped      | `USER {who=bo} {name=lee}` | "USER bo lee" | "USER * *"   | "who name"
+  then_literal | `USER {who=bo}  lee`       | "USER bo lee" | "USER * lee" | "who"
+  any_verb     | `{name=ME} root`           | "ME root"     | "* root"     | "name"
 }
 
-const replies: List<Text> = ["ok", "ok", "ok", "no", `hi {name}`]
-const states: List<Text> = ["start", "start", "near", "far", "closed"]
-const callers_lines: List<Text> = ["GO", "STOP", "USER root", "USER ann", "USER zed", "USER", "X"]
+// Worked out by hand from NOTES.md: each shape that matches a line, the winner first, and then
+// after each `=` a value that it captures.
+const readings: List<(Text, List<Text>)> = [
+  ("GO", ["GO"]),
+  ("STOP", ["STOP"]),
+  ("USER root", ["USER root", "USER *=root", "USER ...=root", "* root=USER"]),
+  ("USER ann", ["USER *=ann", "USER ...=ann"]),
+  ("USER zed", ["USER *=zed", "USER ...=zed"]),
+  ("USER", []),
+  ("X", []),
+  (
+    "USER <bo>",
+    ["USER <*>=bo", "USER <*=bo>", "USER <...=bo>", "USER *>=<bo", "USER *=<bo>", "USER ...=<bo>"],
+  ),
+  (
+    "USER <c>",
+    ["USER <*>=c", "USER <*=c>", "USER <...=c>", "USER *>=<c", "USER *=<c>", "USER ...=<c>"],
+  ),
+  ("USER <>", ["USER <*=>", "USER <...=>", "USER *>=<", "USER *=<>", "USER ...=<>"]),
+  ("USER <é", ["USER <*=é", "USER <...=é", "USER *=<é", "USER ...=<é"]),
+  ("USER di>", ["USER *>=di", "USER *=di>", "USER ...=di>"]),
+  ("USER bo lee", ["USER * lee=bo", "USER * *=bo=lee", "USER ...=bo lee"]),
+  (" USER\tal \t lee ", ["USER * lee=al", "USER * *=al=lee", "USER ...=al \t lee"]),
+  ("USER <a b", ["USER <...=a b", "USER * *=<a=b", "USER ...=<a b"]),
+  ("USER < e", ["USER * *=<=e", "USER ...=< e"]),
+  ("USER x y  z", ["USER ...=x y  z"]),
+  ("ME root", ["* root=ME"]),
+  ("YOU root", ["* root=YOU"]),
+]
+
+// What the random manuals are made of. A reply or a greeting has a "\n" after each of its lines.
+data Vocabulary {
+  commands: List<Command>,
+  replies: List<Text>,
+  greetings: List<Text>,
+  states: List<Text>,
+}
 
 data Step { source: Text, state: Text, command: Command, reply: Text, next: Text }
-data Visit { state: Text = "start", name: Text? = none }
+data Script { greeting: Text, steps: List<Step> }
 
-fn random_example(edit rng: random.Rng, page: Str) -> List<Step> {
-  var steps = List<Step>(), state = states[rng.below(states.size - 1)]
+fn pick<T: Copy>(edit rng: random.Rng, choices: [T]) -> T { choices[rng.below(choices.size)] }
+
+fn random_script(edit rng: random.Rng, vocabulary: Vocabulary, page: Str) -> Script {
+  var steps = List<Step>(), state = pick(edit rng, vocabulary.states)
+  can_greet = state == "start" and not vocabulary.greetings.is_empty()
+  greeting: Text = if can_greet { pick(edit rng, vocabulary.greetings) } else { "" }
+  var line = 3 + greeting.count("\n")
   while steps.is_empty() or (state != "closed" and rng.below(3) > 0) {
-    next = states[rng.below(states.size)]
-    command = Command.all[rng.below(Command.all.size)]
-    reply = replies[rng.below(replies.size)]
-    steps.push(Step { source: "{page}:{3 + 3 * steps.size}", state, command, reply, next })
+    next = pick(edit rng, vocabulary.states + ["closed"])
+    command = pick(edit rng, vocabulary.commands)
+    reply = pick(edit rng, vocabulary.replies)
+    steps.push(Step { source: "{page}:{line}", state, command, reply, next })
+    line += 2 + reply.count("\n")
     state = next
   }
 
-  steps
+  Script { greeting, steps }
 }
 
-fn transcript_of(steps: [Step]) -> Text {
-  lines = steps.map(step => "C: {step.command.written}\nS: {step.reply}\n[{step.next}]")
-  "[{steps[0].state}]\n{lines.join("\n")}"
+fn Script.transcript(self) -> Text {
+  lines = @steps.map(step => "C: {step.command.written}\n{as_replies(step.reply)}[{step.next}]")
+  "{as_replies(@greeting)}[{@steps[0].state}]\n{lines.join("\n")}"
 }
+
+fn as_replies(text: Str) -> Text { text.lines().map(line => "S: {line}\n").join("") }
+
+fn as_sent(lines: [Text]) -> Text { lines.map(line => "{line}\n").join("") }
+
+// ## The model
+
+data Visit { state: Text = "start", name: Text = "MISSING", who: Text = "MISSING" }
 
 // Returns the reply, which says MISSING where it lacks a value.
 fn Visit.say(edit self, steps: [Step], line: Str) -> Text? {
-  here = steps.filter(step => step.state == @state)
-  literal = here.first_where(step => step.command.shape == line)
-  general = here.first_where(step => step.command.shape == "USER *" and line.starts_with("USER "))
-  step = try (literal else general)
-  if literal is none { @name = line.trim_prefix("USER ") }
+  for reading in readings_of(line) {
+    shape = reading.cut('=').0
+    step =
+      steps.first_where(step => step.state == @state and step.command.shape == shape) else continue
+    return @follow(step, reading)
+  }
+
+  none
+}
+
+fn Visit.follow(edit self, step: Step, reading: Str) -> Text {
+  values = reading.split('=').list()[1..]
+  for at, name in step.command.names.words().list() {
+    if name == "name" { @name = values[at] } else { @who = values[at] }
+  }
+
   @state = step.next
-  step.reply.replace(`{name}`, @name else "MISSING")
+  step.reply.replace(`{name}`, @name).replace(`{who}`, @who).replace(`{{`, `{`)
+}
+
+fn readings_of(line: Str) -> [Text] {
+  (readings.first_where(((known, _)) => known == line) else panic("no readings of {line}")).1
 }
 
 // Returns each visit that's possible from `first`, with the lines that lead to it.
 fn explore(steps: [Step], first: Visit) -> List<(Visit, List<Text>)> {
-  var found: List<(Visit, List<Text>)> = [(first, [])], done = 0
+  var found: List<(Visit, List<Text>)> = [(first, [])], seen = Set.of([first]), done = 0
   while done < found.size {
-    for line in callers_lines {
+    for (line, _) in readings {
       var visit = found[done].0
       _ = visit.say(steps, line)
-      if not found.any(((known, _)) => known == visit) {
-        found.push((visit, found[done].1 + [line]))
-      }
+      if seen.add(visit) { found.push((visit, found[done].1 + [line])) }
     }
 
     done += 1
@@ -67,49 +139,56 @@ fn explore(steps: [Step], first: Visit) -> List<(Visit, List<Text>)> {
 }
 
 fn replays_from(steps: [Step], example: [Step], first: Visit) -> Bool {
-  var visit = copy first, name: Text = first.name else "MISSING"
+  var visit = copy first, as_written = copy first
   example.all(step => {
-    if step.command.shape == "USER *" { name = step.command.typed.trim_prefix("USER ") }
-    reply = visit.say(steps, step.command.typed)
-    reply == step.reply.replace(`{name}`, name) and visit.state == step.next
+    own = readings_of(step.command.typed)
+        .first_where(reading => reading.cut('=').0 == step.command.shape)
+      else panic("a command's own shape is one of its readings")
+    visit.say(steps, step.command.typed) == as_written.follow(step, own)
+      and visit.state == step.next
   })
 }
 
-fn is_playable(examples: [List<Step>], steps: [Step]) -> Bool {
+fn is_playable(scripts: [Script], steps: [Step]) -> Bool {
   visits = explore(steps, Visit {}).map(((visit, _)) => visit)
   for visit in visits {
-    for line in callers_lines {
+    for (line, _) in readings {
       var next = copy visit
-      if next.say(steps, line) == "hi MISSING" { return false }
+      if next.say(steps, line) is some(reply) and reply.contains("MISSING") { return false }
     }
   }
 
-  examples.all(example => {
-    firsts = visits.filter(visit => visit.state == example[0].state)
-    not firsts.is_empty() and firsts.all(first => replays_from(steps, example, first))
+  scripts.all(script => {
+    firsts = visits.filter(visit => visit.state == script.steps[0].state)
+    not firsts.is_empty() and firsts.all(first => replays_from(steps, script.steps, first))
   })
 }
 
 fn conflicting_pairs(steps: [Step]) -> List<(Text, Text)> {
   steps.flat_map(a => steps.filter_map(b => {
     is_same_question = a.state == b.state and a.command.shape == b.command.shape
-    if is_same_question and (a.reply, a.next) != (b.reply, b.next) {
-      (a.source, b.source)
-    } else {
-      none
-    }
+    is_same_answer = a.reply == b.reply and a.next == b.next and a.command.names == b.command.names
+    if is_same_question and not is_same_answer { (a.source, b.source) } else { none }
   }))
 }
+
+// ## The comparison
 
 // Takes the real machine along the route to every visit, and tries every line there.
 fn expect_same_play(machine: Machine, steps: [Step]) {
   for (visit, route) in explore(steps, Visit {}) {
-    for line in callers_lines {
-      var session = Session {}, model = copy visit
-      for earlier in route { _ = session.answer(machine, earlier) }
+    var arrived = Session {}
+    for earlier in route { _ = arrived.answer(machine, earlier) }
 
-      expect session.answer(machine, line)?.lines.join("\n") == model.say(steps, line)
-      expect session.state == model.state
+    for (line, _) in readings {
+      var session = copy arrived, model = copy visit
+      expect session.answer(machine, line).map(answer => as_sent(answer.lines))
+        == model.say(steps, line)
+      expect model == Visit {
+        state: session.state,
+        name: session.values.get("name") else "MISSING",
+        who: session.values.get("who") else "MISSING",
+      }
     }
   }
 }
@@ -123,24 +202,26 @@ fn expect_same_dead_ends(warnings: [Warning], steps: [Step]) {
   }
 }
 
-test "a set is accepted exactly when every caller can replay it, and then plays as the model does" {
-  set_time_limit(120s)
-  var rng = random.new(1), accepted_count = 0, conflict_count = 0, unplayable_count = 0
-  for _ in 0..6_000 {
+// Reviews random manuals, and returns the steps of each one that was accepted.
+fn expect_same_verdicts(vocabulary: Vocabulary, manual_count: Int) -> List<List<Step>> {
+  var rng = random.new(1), accepted = List<List<Step>>(), conflict_count = 0, unplayable_count = 0
+  for _ in 0..manual_count {
     pages = ["a.md", "b.md", "c.md"]
-    examples = pages[..1 + rng.below(3)].map(name => random_example(edit rng, name))
-    steps = examples.flat_map(example => example)
-    transcripts = examples.map(example => transcript_of(example))
-    contents = page.read_all(pages_of(transcripts.map(text => text[..])))
-    found = review(contents)
+    scripts = pages[..1 + rng.below(3)].map(name => random_script(edit rng, vocabulary, name))
+    steps = scripts.flat_map(script => script.steps)
+    transcripts = scripts.map(script => script.transcript())
+    found = review(page.read_all(pages_of(transcripts.map(text => text[..]))))
 
     pairs = conflicting_pairs(steps)
+    greetings = Set.of(scripts.map(script => script.greeting).filter(text => text != "")).keys()
+    has_conflict = not pairs.is_empty() or greetings.size > 1
     if pairs.is_empty() { expect_same_dead_ends(found.warnings, steps) }
     match found.verdict {
       :accepted(machine) => {
-        expect pairs.is_empty() and is_playable(examples, steps)
+        expect not has_conflict and is_playable(scripts, steps)
+        expect as_sent(machine.greeting) == greetings.join("")
         expect_same_play(machine, steps)
-        accepted_count += 1
+        accepted.push(steps)
       }
       :refused(problems) => {
         groups = problems.filter_map(problem => {
@@ -150,16 +231,65 @@ test "a set is accepted exactly when every caller can replay it, and then plays 
 
         expect groups.is_empty() == pairs.is_empty()
         for (a, b) in pairs { expect groups.any(group => group.has(a) and group.has(b)) }
+        expect problems.any(problem => problem is :greeting_conflict(_)) == (greetings.size > 1)
 
-        if pairs.is_empty() {
-          expect not is_playable(examples, steps)
-          unplayable_count += 1
-        } else {
+        if has_conflict {
           conflict_count += 1
+        } else {
+          expect not is_playable(scripts, steps)
+          unplayable_count += 1
         }
       }
     }
   }
 
-  expect accepted_count > 500 and conflict_count > 500 and unplayable_count > 500
+  expect accepted.size > 500 and conflict_count > 500 and unplayable_count > 500
+  accepted
+}
+
+// With so few commands, examples often meet, in conflict or not.
+test "a set is accepted exactly when every caller can replay it, and then plays as the model does" {
+  set_time_limit(120s)
+  vocabulary = Vocabulary {
+    commands: [:go, :stop, :literal_root, :sample_root, :sample_ann],
+    replies: ["ok\n", "ok\n", "ok\n", "no\n", "hi \{name}\n"],
+    greetings: [],
+    states: ["start", "start", "near", "far"],
+  }
+
+  _ = expect_same_verdicts(vocabulary, 6_000)
+}
+
+test "and so it is with greetings, longer replies, two names and every kind of placeholder" {
+  set_time_limit(120s)
+  vocabulary = Vocabulary {
+    commands: Command.all,
+    replies: [
+      "",
+      "ok\n",
+      "ok\n",
+      "ok \n",
+      " a\n\nb\n",
+      "<\{name}>\n",
+      "\{who}\n\{\{x} \n",
+      "\{who}\{name}\n",
+    ],
+    greetings: ["", "", "ready \n\n", "ready \n\n", "ready\n"],
+    states: ["start", "start", "start", "start", "near"],
+  }
+
+  accepted = expect_same_verdicts(vocabulary, 8_000)
+
+  // The manuals were varied enough: every two shapes met in a state, and every reply was played.
+  meetings = Set.of(accepted.flat_map(steps => steps.flat_map(a => {
+    steps.filter(b => b.state == a.state).map(b => "{a.command.shape}|{b.command.shape}")
+  })))
+
+  for a in Command.all {
+    for b in Command.all { expect meetings.has("{a.shape}|{b.shape}") }
+  }
+
+  for reply in vocabulary.replies {
+    expect accepted.any(steps => steps.any(step => step.reply == reply))
+  }
 }
