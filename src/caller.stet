@@ -4,7 +4,7 @@ import tasks
 import server/listener
 import ./limits { max_command_size, max_names }
 import ./machine { Session }
-import ./state { Attempt, Shared }
+import ./state { Attempt, Shared, State }
 import ./transcript
 
 pub const options: listener.Options = listener.Options {
@@ -20,6 +20,14 @@ pub const options: listener.Options = listener.Options {
 }
 
 pub fn handle_connection(edit connection: listener.Connection) {
+  // Each command that gets no answer is counted for the authors, as it was typed, and no other is.
+  claim after Session.answer(_, _, _) returned none { State.count_unexplained called }
+  claim before State.count_unexplained(_, attempt) {
+    last Session.answer(asked, _, line) returned none
+      and attempt.state == asked.state
+      and attempt.command == line
+  }
+
   // A session keeps the machine that it began with, whatever is loaded later.
   machine = shared_state.read(Shared, state => state.in_play)
     else return connection.send("? the manual hasn't been accepted yet\r\n")

@@ -92,6 +92,61 @@ test "an unexplained command leaves the session as it was, and is reported with 
   })
 }
 
+type Caller = ann | bo | cy
+
+type Action =
+  | sign_in(Caller)
+  | ask_who(Caller)
+  | try_unknown(Caller)
+  | quit(Caller)
+  | reload
+  | clear
+
+type Actions = List<Action> where it.size <= 16
+
+// Each caller's replies are worked out from their own lines alone, so any leak would show.
+test "callers hear only of what they typed, and authors of each unexplained line" (
+  actions: Actions,
+) {
+  set_time_limit(120s)
+  with_server(() => {
+    var names = Map<Caller, Text>(), tries = Map<Text, Int>()
+    for number, action in actions + [:clear] {
+      turn: (Caller, Text, Text?) = match action {
+        :sign_in(who) =>
+          (who, "USER n{number}", if names.has(who) { none } else { "hello n{number}" })
+        :ask_who(who) => (who, "WHO", names.get(who).map(name => "you are\r\n{name}"))
+        :try_unknown(who) => (who, "PASS {who.name}", none)
+        :quit(who) => (who, "QUIT", names.get(who).map(_ => "bye"))
+        :reload => {
+          expect ask("RELOAD").starts_with("accepted")
+          continue
+        }
+        :clear => {
+          listed = tries.map(
+            (place, count) => "unexplained: tried {count.with_noun("time", "times")} in {place}"
+          )
+          expect ask("CLEAR").lines().sorted().join("\n") == listed.sorted().join("\n")
+          tries.clear()
+          continue
+        }
+      }
+
+      (caller, line, reply) = turn
+      state = if names.has(caller) { "[named]" } else { "[start]" }
+      expect say(caller.name, line) == "{reply else "? no example explains that in {state}"}\r\n"
+      if reply is none {
+        tries.increment("{state}: {line}")
+      } else if action is :sign_in(_) {
+        names[caller] = "n{number}"
+      } else if action is :quit(_) {
+        names.swap_remove(caller)
+        close(caller.name)
+      }
+    }
+  })
+}
+
 test "a manual with a conflict isn't played, and authors are told both lines" {
   with_server([("b.md", page_of("C: USER \{name}\nS: hi\n[named]"))], () => {
     reply = write_bytes("ann", "USER ann\n", 1s)

@@ -71,6 +71,20 @@ test "an example that no caller could replay refuses the set" {
     """
 }
 
+test "a missing value is reported with the command that skips it" {
+  expect report_on([quit, "C: GUEST\n[in]\nC: QUIT\nS: bye \{name}\n[closed]"]) == """
+    refused: 1 problem, 0 warnings
+    missing value: b.md:5: a caller can get here with no \{name}, by way of b.md:2
+    """
+}
+
+test "a conflict is reported with its page's lines, wherever its blocks stand" {
+  text = "> ```transcript\n> C: A\n> S: 1\n> ```\n\n1. ```transcript\n   C: A\n   S: 2\n   ```"
+  found = report_on_pages([Page { name: "a.md", text }])
+  expect found.contains("\n  a.md:2: C: A\n      S: 1\n")
+    and found.contains("\n  a.md:7: C: A\n      S: 2\n")
+}
+
 test "a mistake doesn't hide a conflict, or cause reports about routes" {
   found = report_on(["C: GO\n[far]\noops", "[far]\nC: A\nS: 1", "[far]\nC: A\nS: 2"])
   expect found.lines().filter(line => not line.starts_with(" ")).map(line => line.cut(':').0)

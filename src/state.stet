@@ -47,6 +47,12 @@ pub fn State.finish_load(edit self, load: Int, edition: Edition) {
 // ## Unexplained commands
 
 pub fn State.count_unexplained(edit self, attempt: Attempt) {
+  // Each try is counted once: under its command, unless that's new and the table is full.
+  spec is_listed = (old @unexplained).has(attempt) or (old @unexplained).size() < max_unexplained
+  claim @tries(attempt) == (old self).tries(attempt) + Int(is_listed)
+  claim @unlisted_count == old @unlisted_count + Int(not is_listed)
+  claim every other: Attempt { other == attempt or @tries(other) == (old self).tries(other) }
+
   if @unexplained.size() >= max_unexplained and not @unexplained.has(attempt) {
     @unlisted_count += 1
     return
@@ -54,6 +60,8 @@ pub fn State.count_unexplained(edit self, attempt: Attempt) {
 
   @unexplained.put(attempt, (@unexplained.get(attempt) else 0) + 1)
 }
+
+spec fn State.tries(self, attempt: Attempt) -> Int { @unexplained.get(attempt) else 0 }
 
 // A copy of the counts, with the machine that was in play when it was made.
 pub data Tally { counts: List<(Attempt, Int)>, unlisted_count: Int, machine: Frozen<Machine>? }
