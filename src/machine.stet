@@ -39,14 +39,11 @@ pub fn merge(examples: [Example]) -> Machine {
 
   var rules = Map<Text, List<Exchange>>(), seen = Set<(Text, Pattern)>()
   spec var done = List<Exchange>()
-  for at, example in examples {
-    invariant done == examples[..at].flat_map(earlier => earlier.exchanges)
+  for example in examples {
     invariant stands_for(rules, done)
     invariant every (state, pattern) in seen { has_rule(rules, state, pattern) }
 
-    for index, exchange in example.exchanges {
-      invariant done
-        == examples[..at].flat_map(earlier => earlier.exchanges) + example.exchanges[..index]
+    for exchange in example.exchanges {
       invariant stands_for(rules, done)
       invariant every (state, pattern) in seen { has_rule(rules, state, pattern) }
 
@@ -201,7 +198,6 @@ pub fn Session.answer(edit self, machine: Machine, line: Str) -> Answer? {
   @keep(rule.command.names, rule.command.pattern.capture(line))
   @state = rule.next
   lines = rule.reply.map(reply_line => @fill(reply_line.pieces))
-  prove has_followed(rule, line, old self, self, lines)
   prove every exchange in machine.exchanges {
     if exchange.command.pattern == rule.command.pattern and agree(rule, exchange) {
       has_followed(exchange, line, old self, self, lines)

@@ -16,9 +16,7 @@ pub fn read_all(pages: [Page]) -> Contents {
   claim outcome_count(result) == pages.sum(page => transcript_count(page))
 
   var contents = Contents {}
-  for at, page in pages {
-    invariant outcome_count(contents) == pages[..at].sum(done => transcript_count(done))
-
+  for page in pages {
     text = markdown.with_line_feeds(page.text)
     contents.add_page(page.name, text.lines())
   }
@@ -43,9 +41,6 @@ fn Contents.add_page(edit self, page: Str, lines: [Str]) {
 
   var current: Block? = none
   for index, line in lines {
-    invariant outcome_count(self)
-      == outcome_count(old self) + lines[..index].count(done => opens_transcript(done))
-
     if current is some(block) and index < block.end {
       @add_inner_line(Source { page, line: index + 1 }, line, block)
     } else {

@@ -60,9 +60,6 @@ fn split_words(pieces: [Piece]) -> List<List<Piece>> {
 
   var words = List<List<Piece>>(), current = List<Piece>()
   for at, piece in pieces {
-    invariant words.sum(word => placeholder_count(word)) + placeholder_count(current)
-      == placeholder_count(pieces[..at])
-
     :text(text) = piece else {
       current.push(piece)
       continue

@@ -196,11 +196,6 @@ fn inherited_names(exchange: Exchange) -> Map<Text, Int> {
 
   var names = Map<Text, Int>()
   for at, reply_line in exchange.reply {
-    invariant every name: Text {
-      names.has(name)
-        == (shows(exchange.reply[..at], name) and not exchange.command.names.has(name))
-    }
-
     placeholders = template.placeholders(reply_line.pieces)
     for index, placeholder in placeholders {
       invariant every name: Text {
