@@ -1,4 +1,6 @@
 // Finds the examples that contradict one another.
+part proofs/conflicts
+
 import ./template { Piece, Placeholder, marks_of }
 import ./transcript { Example, Exchange, Greeting, ReplyLine }
 
@@ -51,16 +53,6 @@ spec fn is_same_piece(a: Piece, b: Piece) -> Bool {
     :text(text) => b is :text(other) and other == text
     :placeholder(found) => b is :placeholder(other) and other.name == found.name
   }
-}
-
-pub proof fn replies_mean_the_same(a: Exchange, b: Exchange) {
-  claim if agree(a, b) {
-    every at in 0..a.reply.size { marks_of(a.reply[at].pieces) == marks_of(b.reply[at].pieces) }
-  }
-}
-
-proof fn effects_match_if_agreed(a: Exchange, b: Exchange) {
-  claim (effect(a) == effect(b)) == agree(a, b)
 }
 
 // All that a caller could notice about an exchange, now or later. Samples aren't part of it.

@@ -223,10 +223,3 @@ spec fn word_beats(winner: Word, loser: Word) -> Bool {
       before.size > other_before.size
   }
 }
-
-// There are no ties, so the order of the pages never decides.
-pub proof fn rank_decides(a: Pattern, b: Pattern, words: [List<u8>]) {
-  require fits(a, words), fits(b, words)
-  claim if a.rank() <= b.rank() { a == b or beats(b, a) }
-  claim not (beats(a, b) and beats(b, a))
-}

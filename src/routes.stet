@@ -1,5 +1,7 @@
 // Follows the routes between states, to find where a caller can't go, gets stuck, or arrives
 // without a value that a reply needs.
+part proofs/routes
+
 import graph
 import ./template
 import ./transcript { Exchange, ReplyLine, Source, closed, start }
@@ -166,25 +168,6 @@ spec fn leads_into(
 ) -> Bool {
   every exchange in by_state.get(state) else [] {
     exchange.command.names.has(name) or arrivals.has(exchange.next)
-  }
-}
-
-proof fn route_arrives(
-  exchanges: [Exchange],
-  by_state: Map<Text, List<Exchange>>,
-  arrivals: Map<Text, Source?>,
-  name: Text,
-  route: [Exchange],
-) {
-  require has_all_arrivals(arrivals, by_state, name)
-  require every exchange in exchanges {
-    by_state.get(exchange.state) is some(group) and group.has(exchange)
-  }
-
-  claim if is_route(exchanges, route) and not captures(route, name) { arrivals.has(end_of(route)) }
-
-  if route.size > 0 {
-    route_arrives(exchanges, by_state, arrivals, name, route[..route.size - 1])
   }
 }
 

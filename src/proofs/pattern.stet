@@ -8,3 +8,10 @@ proof fn first_word_ends_at(text: [u8], end: Int) {
     text.word_list() == [text[..end]] + text[end..].trim_start_chars(spaces).word_list()
   }
 }
+
+// There are no ties, so the order of the pages never decides.
+pub proof fn rank_decides(a: Pattern, b: Pattern, words: [List<u8>]) {
+  require fits(a, words), fits(b, words)
+  claim if a.rank() <= b.rank() { a == b or beats(b, a) }
+  claim not (beats(a, b) and beats(b, a))
+}
