@@ -70,6 +70,12 @@ test "a greeting and a reply reach the caller to the byte, whatever space they h
   })
 }
 
+test "the rest of a line comes back with the caller's own spacing" {
+  with_server([("b.md", page_of("C: SAY \{text...}\nS: <\{text}>"))], () => {
+    expect say("ann", " SAY \t Hi  there\t\{x} \t") == "<Hi  there\t\{x}>\r\n"
+  })
+}
+
 test "callers who talk at once never get each other's values" {
   with_server(() => {
     replies = simulate(only: [], () => tasks.map(["ann", "bo", "cy"], name => {

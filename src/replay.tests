@@ -28,6 +28,8 @@ test "an example doesn't replay if a literal elsewhere takes its command" {
   root = "C: USER \{name=root}\nS: hi \{name}\n[named]"
   (literal, difference) = each(
     ("C: USER root\nS: no", "S: hi root / S: no"),
+    ("C: USER root\nS: hi root \n[named]", "S: hi root / S: hi root "),
+    ("C: USER root\nS: hi \nS: root\n[named]", "S: hi root / S: hi "),
     ("C: USER root", "S: hi root / (the reply ends)"),
     ("C: USER root\nS: hi root\nS: more\n[named]", "(the reply ends) / S: more"),
     ("C: USER root\nS: hi root\n[admin]", "[named] / [admin]"),

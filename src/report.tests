@@ -30,6 +30,20 @@ test "a conflict shows both source lines, and what each says" {
     """
 }
 
+test "however many findings there are, each is listed with all of its source lines" {
+  transcripts = List.filled_by(20, number => {
+    "S: hi {number}\nC: A{number % 5}\nS: {number}\nC: B{number}\n[stuck{number}]"
+  })
+
+  found = report_on([quit] + transcripts.map(text => text[..])).lines()
+  expect found[0] == "refused: 6 problems, 20 warnings"
+  for number in 0..20 {
+    name = "{Char(u8('b' + number))}.md"
+    expect found.has("  {name}:2:") and found.has("  {name}:3: C: A{number % 5}")
+    expect found.has("no way out: {name}:5: no commands lead from [stuck{number}] to [closed]")
+  }
+}
+
 test "a state with no way out doesn't refuse the set, and nor does a skipped block" {
   pages = pages_of([quit, "C: A\n[stuck]"]) + [Page { name: "c.md", text: "```\nC: B\n```" }]
   expect report_on_pages(pages) == """
