@@ -91,21 +91,38 @@ to load. The worst that were contrived took a minute, or 830 MB of memory. A cal
 Nothing is saved, so a restart forgets them.
 
 ## What's proved, checked and tested
-**Proved,** of the examples once they've been read from the pages:
-- Among a state's patterns, one that matches the line is chosen if there is any. One that's all
-  literal never loses to one with a placeholder, and where two begin alike, a placeholder never beats
-  a literal as the next word. Whether a pattern matches, and collecting a state's patterns, are only
-  tested.
-- If two examples of a pattern in a state disagree, the set is refused. Unless it's over a size limit,
-  one conflict then holds both of them. What counts as disagreeing, and printing their lines, are only
-  tested.
-- The search for states with no way out returns exactly those from which no commands lead to
-  `[closed]`. Turning them into warnings is only tested.
-- A command that gets no answer leaves the session's state and values as they were.
+**Proved,** with where each proof stops:
+- **No transcript is lost.** The examples, mistakes and shown transcripts add up to the number of
+  lines that open a transcript. Which lines those are, in quotes and lists too, and where a block
+  ends, are only tested.
+- **An example says what its block says.** It has the block's commands and replies in order, and each
+  reply to the byte, apart from its placeholders and `{{`. Reading states and samples, and turning a
+  command into a pattern, are only tested.
+- **Conflicts are caught.** If two examples of a pattern in a state differ in their reply, next state
+  or placeholder names, the set is refused. Unless it's over a size limit, one conflict then holds
+  both of them. Differing greetings refuse it too. Printing their lines is only tested.
+- **The right example answers.** In an accepted set, a line is answered exactly when an example in the
+  session's state matches it. No other example that matches is more literal than the one that answers,
+  whichever page comes first, and one that's written out in full always gets its own reply.
+- **A reply is filled with what was typed.** A command captures the text in each placeholder's place,
+  which is never empty, and changes no other value. The reply and the next state are the winning
+  example's, with the session's values. In an accepted set, every route to a reply captures the values
+  that it uses. Reading lines from the socket, sending replies, and giving each caller a session of
+  their own are only tested.
+- **An unexplained command** leaves the session's state and values as they were. It's counted under
+  its state and text, or as unlisted if it's new and the list is full. Listing and clearing them are
+  only tested.
+- **States with no way out.** Unless the set is empty, too large or has a mistake, the warnings name
+  exactly the states from which no commands lead to `[closed]`. Printing them is only tested.
+
+These cover the calls that return. It isn't proved that nothing panics, or that a good manual is
+accepted.
 
 **Checked on every load:** each example is replayed by the code that answers callers, and the set is
-refused unless every reply and state is as written.
+refused unless every reply and state is as written. That no set is accepted without this is proved.
+The comparison itself is only tested.
 
-**Only tested:** reading the pages, filling replies, missing values, unreachable states, the list of
-unexplained commands, reloading, and keeping callers apart. On 6,000 small random manuals, the verdict
-and every reply are compared with a model that tries every session a caller could have.
+**Only tested,** besides the above: finding the pages, unreachable states, the limits, and reloading.
+On 14,000 small random manuals, the verdict, every reply and every captured value are compared with a
+model that tries every session a caller could have with 19 chosen lines. The manuals have greetings,
+replies of several lines, two names and every kind of placeholder.
