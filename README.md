@@ -96,8 +96,8 @@ Nothing is saved, so a restart forgets them.
   lines that open a transcript. Which lines those are, in quotes and lists too, and where a block
   ends, are only tested.
 - **An example says what its block says.** It has the block's commands and replies in order, and each
-  reply to the byte, apart from its placeholders and `{{`. Reading states and samples, and turning a
-  command into a pattern, are only tested.
+  reply to the byte, apart from its placeholders and `{{`. Cutting the block's lines out of the page,
+  reading states and samples, and turning a command into a pattern are only tested.
 - **Conflicts are caught.** If two examples of a pattern in a state differ in their reply, next state
   or placeholder names, the set is refused. Unless it's over a size limit, one conflict then holds
   both of them. Differing greetings refuse it too. Printing their lines is only tested.
