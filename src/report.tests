@@ -67,6 +67,14 @@ test "a transcript inside another block is reported, and refuses the set unless 
       """
 }
 
+test "a conflict isn't accepted because its page was joined to another, byte order mark and all" {
+  text = "\u{feff}```transcript\n{quit}\n```\n\u{feff}```transcript\nC: QUIT\nS: no\n```\n"
+  expect report_on_pages([Page { name: "a.md", text }]) == """
+    refused: 1 problem, 0 warnings
+    mistake: a.md:5: this fence has a character that can't be seen, such as a no-break space
+    """
+}
+
 test "an example that no caller could replay refuses the set" {
   expect report_on([
     quit,
