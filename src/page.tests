@@ -96,6 +96,39 @@ test "a transcript that a stray fence swallows is a mistake" {
     == [Unreadable { source: Source { page: "a.md", line: 3 }, mistake: :inside_block }]
 }
 
+// Pasted text brings these along. A NUL follows each letter of UTF-16.
+const odd_spaces = ['\u{a0}', '\u{2003}', '\u{202f}', '\u{3000}', '\u{b}']
+const unseen = ['\u{feff}', '\u{200b}', '\u{200e}', '\u{2060}', '\u{ad}', '\u{0}']
+
+// Returns each line that looks like this one, but has one character that can't be seen.
+fn lookalikes(line: Str) -> List<Text> {
+  var found = List<Text>()
+  for at in 0..=line.size {
+    for c in unseen { found.push("{line[..at]}{c}{line[at..]}") }
+    if line.get(at) != ' ' { continue }
+    for c in odd_spaces { found.push("{line[..at]}{c}{line[at + 1..]}") }
+  }
+
+  found
+}
+
+test "whatever looks like a transcript's fence gives an example or a finding, wherever it is" {
+  above = each("Some prose", "```sh", "````markdown", "```transcript")
+  block = within([each(Container.all)], " {each("```", "~~~")} transcript \nS: hi\n```\n~~~")
+  (opening, rest) = block.cut('\n')
+  for lookalike in lookalikes(opening) {
+    contents = read("{above}\n{lookalike}\n{rest else ""}\n````")
+    greetings = contents.examples.filter_map(example => example.greeting?.source.line)
+    findings = contents.unreadable.map(found => found.source) + contents.shown
+    expect greetings == [3] or findings.any(source => source.line == 2)
+  }
+}
+
+test "a zero-width space can still keep a transcript that's only shown from closing its block" {
+  contents = read("```markdown\n\u{200b}```transcript\nC: A\n\u{200b}```\n```\n{sample}")
+  expect command_lines(contents) == [7] and contents.unreadable == []
+}
+
 test "a mistake in one example doesn't hide the others" {
   contents = read("```transcript\nC: A\nwhat\n```\n```transcript\nC: B\n```\n```transcript\nC: C")
   expect command_lines(contents) == [6]
