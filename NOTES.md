@@ -46,6 +46,8 @@
   mistake for each example. While there's a conflict, nothing is replayed.
 - A block runs from its opening fence to its closing one, however they're indented, and even in an
   HTML comment. One in a quote needs the `>` on every line. A page's lines may end in LF, CR LF or CR.
+- A transcript's fence that's spoiled by a character that can't be seen, such as a no-break space or a
+  byte order mark below the top of the page, is a mistake. Inside a closed block, it's only shown.
 - Files and folders whose names begin with `.` aren't read, and links to folders aren't followed. A
   page that can't be read or isn't UTF-8 refuses the set.
 - The server starts even if the manual is refused. Until one is accepted, it tells callers so and

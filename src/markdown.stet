@@ -2,6 +2,7 @@
 //
 // Unlike Markdown, it takes no notice of indentation. So a block that's indented carelessly still
 // runs from its opening fence to its closing one.
+import unicode
 
 // A line of Markdown may end with CR alone.
 pub fn with_line_feeds(page: Str) -> Text { page.replace("\r\n", "\n").replace("\r", "\n") }
@@ -61,6 +62,22 @@ pub fn opening_fence(line: Str) -> Fence? {
 
   (marks, info) = try split_fence(rest)
   Fence { marks, label: (info.words().first() else "").lower_ascii(), quote_depth }
+}
+
+// The fence that a person sees on this line. Markdown may see none, or one with another label.
+pub fn apparent_fence(line: Str) -> Fence? {
+  if not line.has('`') and not line.has('~') { return none }
+
+  var visible = ""
+  for c in line.chars {
+    if c.is_space() {
+      visible.push(' ')
+    } else if not c.is_unsafe_to_print() and not unicode.is_default_ignorable(c) {
+      visible.push_char(c)
+    }
+  }
+
+  opening_fence(visible)
 }
 
 // Whether this word begins an item of a list, a definition or a footnote.

@@ -18,5 +18,6 @@ pub table Mistake    | advice: Str {
   foreign_sample     | `this example hasn't captured that value, so write {name} with no sample`
   empty_example      | "this transcript has no command and no greeting"
   unclosed_block     | "this transcript has no closing fence"
+  disguised_fence    | "this fence has a character that can't be seen, such as a no-break space"
   inside_block       | "this transcript is inside a block, which needs closing or a longer fence"
 }

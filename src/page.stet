@@ -12,7 +12,8 @@ pub data Contents {
 }
 
 pub fn read_all(pages: [Page]) -> Contents {
-  // Each line that opens a transcript leads to one example or one finding, whatever is around it.
+  // Each line that opens a transcript, or looks as if it does, leads to one example or one finding,
+  // whatever is around it.
   claim outcome_count(result) == pages.sum(page => transcript_count(page))
 
   var contents = Contents {}
@@ -33,7 +34,8 @@ spec fn transcript_count(page: Page) -> Int {
 }
 
 spec fn opens_transcript(line: Str) -> Bool {
-  markdown.opening_fence(line) is some(fence) and fence.label == "transcript"
+  (markdown.opening_fence(line) is some(fence) and fence.label == "transcript")
+    or (markdown.apparent_fence(line) is some(seen) and seen.label == "transcript")
 }
 
 fn Contents.add_page(edit self, page: Str, lines: [Str]) {
@@ -45,16 +47,33 @@ fn Contents.add_page(edit self, page: Str, lines: [Str]) {
       @add_inner_line(Source { page, line: index + 1 }, line, block)
     } else {
       current = markdown.block_at(lines, index)
-      if current is some(block) { @add_block(page, block) }
+      if is_disguised(line) {
+        source = Source { page, line: index + 1 }
+        @unreadable.push(Unreadable { source, mistake: :disguised_fence })
+      } else if current is some(block) {
+        @add_block(page, block)
+      }
     }
   }
 }
 
+// Whether the line would open a transcript, but for a character that can't be seen.
+fn is_disguised(line: Str) -> Bool {
+  markdown.apparent_fence(line)?.label == "transcript"
+    and markdown.opening_fence(line)?.label != "transcript"
+}
+
 // A transcript inside another block isn't played, so its author has to hear of it.
 fn Contents.add_inner_line(edit self, source: Source, line: Str, outer: Block) {
-  fence = markdown.opening_fence(line) else return
-  if fence.label != "transcript" { return }
-  if outer.can_show(fence) {
+  is_shown = if is_disguised(line) {
+    outer.is_closed
+  } else {
+    fence = markdown.opening_fence(line) else return
+    if fence.label != "transcript" { return }
+    outer.can_show(fence)
+  }
+
+  if is_shown {
     @shown.push(source)
   } else {
     @unreadable.push(Unreadable { source, mistake: :inside_block })

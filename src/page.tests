@@ -114,7 +114,8 @@ fn lookalikes(line: Str) -> List<Text> {
 
 test "whatever looks like a transcript's fence gives an example or a finding, wherever it is" {
   above = each("Some prose", "```sh", "````markdown", "```transcript")
-  block = within([each(Container.all)], " {each("```", "~~~")} transcript \nS: hi\n```\n~~~")
+  marks = each("```", "~~~")
+  block = within([each(Container.all)], " {marks} transcript \nS: hi\n{marks}")
   (opening, rest) = block.cut('\n')
   for lookalike in lookalikes(opening) {
     contents = read("{above}\n{lookalike}\n{rest else ""}\n````")
