@@ -53,6 +53,14 @@ test "a state with no way out doesn't refuse the set, and nor does a skipped blo
     """
 }
 
+test "a mislabeled block is reported even if it has no space after C:" {
+  pages = pages_of([quit]) + [Page { name: "b.md", text: "```transcirpt\nC:QUIT\nS:no\n```" }]
+  expect report_on_pages(pages) == """
+    accepted: 1 example, 1 warning
+    skipped: b.md:1: this block has a C: line, but isn't labeled transcript
+    """
+}
+
 test "a transcript inside another block is reported, and refuses the set unless it's only shown" {
   greeting = "```transcript\nS: hi\n```"
   expect report_on_pages(pages_of([quit]) + [Page { name: "b.md", text: "~~~\n{greeting}\n~~~" }])
