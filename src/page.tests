@@ -30,6 +30,20 @@ test "only the blocks labeled transcript are examples" {
   expect contents.shown == [Source { page: "a.md", line: 11 }]
 }
 
+test "a block that has a command when it's labeled transcript is reported when it isn't" {
+  indent = each("", "  ", "\t")
+  command = each("", "A", "/join #a", `{x}`, "é", ":", "A\\b")
+  body = "{each("", "S: hi\n", "[a]\n")}{indent}C:{each("", " ", "\t", "  ")}{command}\n```"
+  expect command_lines(read("```transcript\n{body}")).size == 1
+  expect read("```{each("", "text", "transcripts")}\n{body}").unlabeled
+    == [Source { page: "a.md", line: 1 }]
+}
+
+test "a Windows path isn't taken for a command, unless there's a reply too" {
+  expect read("```bat\nC:\\Users> dir\n```").unlabeled == []
+  expect read("```\nC:\\quit\nS:bye\n```").unlabeled == [Source { page: "a.md", line: 1 }]
+}
+
 test "a page from Windows reads the same" {
   expect read("\u{feff}```transcript\r\nC: A\r\nS: ok\r\n```\r\n")
     == read("```transcript\nC: A\nS: ok\n```")
