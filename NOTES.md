@@ -48,6 +48,8 @@
   HTML comment. One in a quote needs the `>` on every line. A page's lines may end in LF, CR LF or CR.
 - A transcript's fence that's spoiled by a character that can't be seen, such as a no-break space or a
   byte order mark below the top of the page, is a mistake. Inside a closed block, it's only shown.
+- The space after `C:` or `S:` is optional. In a block that isn't labeled `transcript` and has no `S:`
+  line, `C:\` is taken for a Windows path, and gets no warning.
 - Files and folders whose names begin with `.` aren't read, and links to folders aren't followed. A
   page that can't be read or isn't UTF-8 refuses the set.
 - The server starts even if the manual is refused. Until one is accepted, it tells callers so and

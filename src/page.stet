@@ -83,7 +83,7 @@ fn Contents.add_inner_line(edit self, source: Source, line: Str, outer: Block) {
 fn Contents.add_block(edit self, page: Str, block: Block) {
   source = Source { page, line: block.opening + 1 }
   if block.fence.label != "transcript" {
-    if block.body.any(line => line.trim_start().starts_with("C: ")) { @unlabeled.push(source) }
+    if has_command(block.body) { @unlabeled.push(source) }
     return
   }
 
@@ -93,4 +93,12 @@ fn Contents.add_block(edit self, page: Str, block: Block) {
 
   example = transcript.parse(source, block.body) catch failure { return @unreadable.push(failure) }
   @examples.push(example)
+}
+
+// A line such as C:\Users is taken for a Windows path, unless the block has a reply.
+fn has_command(body: [Str]) -> Bool {
+  has_reply = body.any(line => line.trim_start().starts_with("S:"))
+  body.any(line => {
+    line.trim_start().strip_prefix("C:") is some(rest) and (has_reply or not rest.starts_with(`\`))
+  })
 }
