@@ -83,6 +83,11 @@ test "a conflict isn't accepted because its page was joined to another, byte ord
     """
 }
 
+test "a placeholder whose name begins with an accent isn't accepted as literal text" {
+  found = report_on([quit, "C: HELLO \{émetteur}\nS: hi \{émetteur}"])
+  expect found.starts_with("refused: 1 problem, 0 warnings\nmistake: b.md:2: ")
+}
+
 test "an example that no caller could replay refuses the set" {
   expect report_on([
     quit,
