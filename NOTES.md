@@ -37,7 +37,8 @@
 - Between placeholders, the one with more literal text before it wins, then the one with more after
   it, and then `{name}` over `{name...}`.
 - A word has one placeholder at most, which never captures empty text. Nothing can follow `{name...}`.
-- A name is a letter and then letters, digits, `-` or `_`, in 64 bytes at most.
+- A name is an ASCII letter and then ASCII letters, digits, `-` or `_`, 64 at most. A brace before any
+  other letter, as in `{émetteur}`, is a mistake.
 - A placeholder with no sample is replayed by typing the placeholder itself.
 - A reply can show a sample only for a value that its own example captured.
 - A captured value lasts for the connection, even if the caller returns to `[start]`.

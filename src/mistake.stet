@@ -1,14 +1,14 @@
 // The ways that a line of a page can be unreadable, each with what its author is told.
 
 pub table Mistake    | advice: Str {
-  bad_placeholder    | `write a placeholder as {name}, {name=sample} or {name...}, or a brace as {{`
+  bad_placeholder    | `write {name}, {name=sample} or {name...} with an ASCII name, or {{ for {`
   bad_sample         | `a sample is one word, or for {name...} several, with no space around it`
   crowded_word       | "a word of a command can have only one placeholder"
   rest_not_last      | `nothing can follow {name...}, which takes the rest of the line`
   repeated_name      | "a command can capture each name only once"
   command_too_long   | "this command is longer than a caller may send"
   unknown_line       | "a line of a transcript is `C: command`, `S: reply`, `[state]` or `# comment`"
-  bad_state_name     | "a state's name is a letter, then up to 63 letters, digits, dashes or underscores"
+  bad_state_name     | "a state's name is an ASCII letter, then up to 63 of those, digits, - or _"
   no_command_between | "the state can't change without a command"
   reply_after_state  | "a reply goes right below its command, before the next state"
   greeting_elsewhere | "a reply with no command is the greeting, which belongs in [start]"

@@ -1,6 +1,7 @@
 // Splits a line of a transcript into plain text and placeholders.
 part proofs/template
 
+import unicode
 import ./limits
 import ./mistake { Mistake }
 
@@ -24,6 +25,9 @@ pub fn parse(line: Str) -> List<Piece> {
     text.add(before)
     after = after_brace else break
     if not (after.get(0) is some(first) and first.is_letter()) {
+      // Names are ASCII, but any other letter was meant to begin one too.
+      if after.chars.first() is some(c) and unicode.is_letter(c) { fail Mistake.bad_placeholder }
+
       text.push('{')
       rest = after.trim_prefix(`{`)
       continue
