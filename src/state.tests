@@ -27,6 +27,25 @@ test "a full table keeps counting the commands that it has, and owns up to the r
   expect state.tally().counts.size == 1 and state.tally().unlisted_count == 0
 }
 
+fn State.load(edit self, transcript: Str) {
+  merged = machine.merge(examples_of([transcript]))
+  edition = Edition { machine: Frozen.of(merged), report: Frozen.of(["accepted"]) }
+  @finish_load(@begin_load(), edition)
+}
+
+test "once a page explains the commands that filled the list, a new one is listed" {
+  var state = State(refused())
+  for number in 0..max_unexplained {
+    state.count_unexplained(Attempt { state: "start", command: "GET {number}" })
+  }
+
+  state.load(`C: GET {key}`)
+  help = Attempt { state: "start", command: "HELP" }
+  state.count_unexplained(help)
+  expect state.tally().still_unexplained() == [(help, 1)]
+  expect state.tally().unlisted_count == 0
+}
+
 test "a slow load doesn't replace one that began after it" {
   var state = State(refused())
   (slow, quick) = (state.begin_load(), state.begin_load())
