@@ -46,6 +46,76 @@ test "once a page explains the commands that filled the list, a new one is liste
   expect state.tally().unlisted_count == 0
 }
 
+type Verb = get | put | list | help
+
+fn Verb.attempt(self) -> Attempt { Attempt { state: "start", command: @name } }
+
+// A caller who has an older manual may try a verb that the one in play explains.
+type Step = try_verb(Verb) | explain(Verb, Verb) | explain_none | refuse | clear
+
+type Steps = List<Step> where it.size <= 16
+
+const other_count = max_unexplained - 2
+
+// Leaves room for two of the four verbs.
+fn State.nearly_fill(edit self) {
+  for number in 0..other_count {
+    @count_unexplained(Attempt { state: "other", command: "{number}" })
+  }
+}
+
+fn State.verb_counts(self) -> List<Int> {
+  Verb.all.map(verb => @unexplained.get(verb.attempt()) else 0)
+}
+
+test "a try goes unlisted only if authors see a full list, and a count is only lost to make room" (
+  steps: Steps,
+) {
+  set_time_limit(120s)
+  var state = State(refused()), explained = List<Verb>()
+  state.nearly_fill()
+  for step in [Step.try_verb(:get), :try_verb(:put)] + steps {
+    var expected = state.verb_counts(), unlisted_count = state.unlisted_count
+    kept = Verb.all.filter(verb => expected[Int(verb)] > 0)
+    hidden = kept.filter(verb => explained.has(verb))
+    match step {
+      :try_verb(verb) => {
+        state.count_unexplained(verb.attempt())
+        needs_room = kept.size == 2 and not kept.has(verb)
+        if needs_room and hidden.is_empty() {
+          unlisted_count += 1
+        } else {
+          expected[Int(verb)] += 1
+        }
+
+        // Which of the hidden ones gives up its place is left open.
+        if needs_room
+            and hidden.min_by(old_verb => state.verb_counts()[Int(old_verb)]) is some(gone) {
+          expected[Int(gone)] = 0
+        }
+      }
+      :explain(one, other) => {
+        state.load("C: {one.name}\nC: {other.name}")
+        explained = [one, other]
+      }
+      :explain_none => {
+        state.load("C: QUIT")
+        explained = []
+      }
+      :refuse => state.finish_load(state.begin_load(), refused())
+      :clear => {
+        _ = state.take_tally()
+        state.nearly_fill()
+        expected = [0, 0, 0, 0]
+        unlisted_count = 0
+      }
+    }
+
+    expect state.verb_counts() == expected and state.unlisted_count == unlisted_count
+    expect state.unexplained.size() == other_count + expected.count(count => count > 0)
+  }
+}
+
 test "a slow load doesn't replace one that began after it" {
   var state = State(refused())
   (slow, quick) = (state.begin_load(), state.begin_load())
