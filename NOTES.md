@@ -57,6 +57,8 @@
   hangs up.
 - A caller keeps the manual that was in play when they connected.
 - A caller's line that's too long or isn't UTF-8 gets a `?` reply, and isn't listed as unexplained.
+- A command leaves the unexplained list once a page explains it. It comes back if that page is taken
+  away, unless there was a CLEAR or a new command needed its place.
 - Authors see unexplained commands in full, so callers shouldn't practice with real passwords. Control
   characters in them are replaced.
 - Author requests can be in either case. Any other line closes the author's connection.

@@ -110,8 +110,9 @@ Nothing is saved, so a restart forgets them.
   that it uses. Reading lines from the socket, sending replies, and giving each caller a session of
   their own are only tested.
 - **An unexplained command** leaves the session's state and values as they were. It's counted under
-  its state and text, or as unlisted if it's new and the list is full. Listing and clearing them are
-  only tested.
+  its state and text, or as unlisted if it's new and the list is full. Another command's count is
+  dropped only if a page now explains it and the list is full. That such a command does give up its
+  place is only tested, as are listing and clearing them.
 - **States with no way out.** Unless the set is empty, too large or has a mistake, the warnings name
   exactly the states from which no commands lead to `[closed]`. Printing them is only tested.
 

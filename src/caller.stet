@@ -40,9 +40,17 @@ pub fn handle_connection(edit connection: listener.Connection) {
       send_lines(edit connection, answer.lines)
     } else {
       attempt = Attempt { state: session.state, command }
+      make_room(attempt)
       shared_state.change(Shared, (state, _) => state.count_unexplained(attempt))
       connection.send("? no example explains that in [{session.state}]\r\n")
     }
+  }
+}
+
+// Counting would do this too, but all at once, and checking a full list can take seconds.
+fn make_room(attempt: Attempt) {
+  while shared_state.change(Shared, (state, _) => state.look_for_room(attempt)) {
+    if not tasks.yield_now() { return }
   }
 }
 

@@ -1,5 +1,5 @@
 // The state that all connections share.
-import shared_state { SharedState, Table, Visitor }
+import shared_state { Queue, SharedState, Table, Visitor }
 import ./limits { max_unexplained }
 import ./machine { Machine }
 import ./manual { Edition }
@@ -16,12 +16,16 @@ pub type State {
   latest_load: Int = 0,
   unexplained: Table<Attempt, Int> = Table(),  // How often each was tried.
   unlisted_count: Int = 0,                     // The tries that the table had no room for.
+  unchecked: Queue<Attempt> = Queue(),         // The rows that `in_play` may explain.
 }
   claim @unexplained.size() <= max_unexplained
 
 fn State.new(edition: Edition) -> State { State { latest: edition, in_play: edition.machine } }
 
-fn State.visit_tables(edit self, edit visitor: Visitor) { @unexplained.visit(edit visitor) }
+fn State.visit_tables(edit self, edit visitor: Visitor) {
+  @unexplained.visit(edit visitor)
+  @unchecked.visit(edit visitor)
+}
 
 pub fn new(edition: Edition) -> SharedState<State> {
   shared_state.new(State(edition), State.visit_tables)
@@ -41,24 +45,72 @@ pub fn State.finish_load(edit self, load: Int, edition: Edition) {
 
   @latest_load = load
   @latest = edition
-  if edition.machine is not none { @in_play = edition.machine }
+  if edition.machine is none { return }
+
+  @in_play = edition.machine
+  @unchecked.retain(_ => false)
+  for attempt in @unexplained.keys() { @unchecked.push_back(attempt) }
 }
 
 // ## Unexplained commands
 
 pub fn State.count_unexplained(edit self, attempt: Attempt) {
   // Each try is counted once: under its command, unless that's new and the table is full.
-  spec is_listed = (old @unexplained).has(attempt) or (old @unexplained).size() < max_unexplained
-  claim @tries(attempt) == (old self).tries(attempt) + Int(is_listed)
-  claim @unlisted_count == old @unlisted_count + Int(not is_listed)
-  claim every other: Attempt { other == attempt or @tries(other) == (old self).tries(other) }
+  claim @unexplained.has(attempt) or ((old self).is_full_for(attempt) and @is_full_for(attempt))
+  claim @tries(attempt) == (old self).tries(attempt) + Int(@unexplained.has(attempt))
+  claim @unlisted_count == old @unlisted_count + Int(not @unexplained.has(attempt))
+  claim @keeps_counts_of(old self, attempt)
 
-  if @unexplained.size() >= max_unexplained and not @unexplained.has(attempt) {
+  loop {
+    invariant @keeps_counts_of(old self, attempt) and identical(@in_play, old @in_play)
+    invariant identical(@unexplained.get(attempt), (old @unexplained).get(attempt))
+    invariant @unlisted_count == old @unlisted_count
+    invariant @unexplained.size() <= (old @unexplained).size()
+
+    if not @look_for_room(attempt) { break }
+  }
+
+  if not @has_room_for(attempt) {
     @unlisted_count += 1
     return
   }
 
+  if not @unexplained.has(attempt) { @unchecked.push_back(attempt) }
   @unexplained.put(attempt, (@unexplained.get(attempt) else 0) + 1)
+}
+
+// If the table has no room, checks one row, and drops it if a page explains it. Such a row is kept
+// until then, since the page may be taken away. Returns false once there's nothing more to do.
+pub fn State.look_for_room(edit self, attempt: Attempt) -> Bool {
+  claim @keeps_counts_of(old self, attempt)
+  claim identical(@unexplained.get(attempt), (old @unexplained).get(attempt))
+  claim @unexplained.size() <= (old @unexplained).size()
+
+  if @has_room_for(attempt) { return false }
+  row = @unchecked.pop_front() else return false
+  if explains(@in_play, row) { @unexplained.remove(row) }
+  true
+}
+
+fn State.has_room_for(self, attempt: Attempt) -> Bool {
+  @unexplained.size() < max_unexplained or @unexplained.has(attempt)
+}
+
+fn explains(machine: Frozen<Machine>?, attempt: Attempt) -> Bool {
+  machine is some(played) and played.rule_for(attempt.state, attempt.command) is not none
+}
+
+spec fn State.is_full_for(self, attempt: Attempt) -> Bool {
+  @unexplained.size() == max_unexplained and not @unexplained.has(attempt)
+}
+
+// No other count has changed, unless a page explains its command and `attempt` needed the room.
+spec fn State.keeps_counts_of(self, before: State, attempt: Attempt) -> Bool {
+  every other: Attempt {
+    other == attempt
+      or @tries(other) == before.tries(other)
+      or (explains(before.in_play, other) and before.is_full_for(attempt))
+  }
 }
 
 spec fn State.tries(self, attempt: Attempt) -> Int { @unexplained.get(attempt) else 0 }
@@ -75,15 +127,13 @@ pub fn State.tally(self) -> Tally {
 pub fn State.take_tally(edit self) -> Tally {
   tally = @tally()
   @unexplained.retain((_, _) => false)
+  @unchecked.retain(_ => false)
   @unlisted_count = 0
   tally
 }
 
 // Returns the commands that no page has explained since, the most tried first.
 pub fn Tally.still_unexplained(self) -> List<(Attempt, Int)> {
-  counts = @counts.filter(((attempt, _)) => {
-    not (@machine is some(machine) and machine.rule_for(attempt.state, attempt.command) is not none)
-  })
-
+  counts = @counts.filter(((attempt, _)) => not explains(@machine, attempt))
   counts.sorted_by(((attempt, count)) => (-count, attempt.state[..], attempt.command[..]))
 }

@@ -95,8 +95,15 @@ fn fill_unexplained_list(port: net.Port, edit author: Client) {
     caller.check("? no example explains that in [start]")
   }
 
+  // A page for one of them makes room for one more.
+  io.save("manual/largest.md", "```transcript\nC: {"7".pad_end(1_024, 'x')}\n[closed]\n```")
+  _ = author.ask("RELOAD")
+  caller.say("HELP")
+  caller.check("? no example explains that in [start]")
+
   lines = author.ask("CLEAR")
   if lines.size != 10_001 or not lines[10_000].contains(" 5 more ") { panic("the list is wrong") }
+  if not lines.has("unexplained: tried 1 time in [start]: HELP") { panic("HELP got no room") }
 }
 
 fn main() {
