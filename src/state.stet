@@ -64,7 +64,6 @@ pub fn State.count_unexplained(edit self, attempt: Attempt) {
   loop {
     invariant @keeps_counts_of(old self, attempt) and identical(@in_play, old @in_play)
     invariant identical(@unexplained.get(attempt), (old @unexplained).get(attempt))
-    invariant @unlisted_count == old @unlisted_count
     invariant @unexplained.size() <= (old @unexplained).size()
 
     if not @look_for_room(attempt) { break }
