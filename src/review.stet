@@ -41,6 +41,13 @@ pub fn review(contents: Contents) -> Review {
   // The machine is made of all the examples, and greets callers as each of them says.
   claim if result.verdict is :accepted(played) { is_made_of(played, contents.examples) }
 
+  // Every example has been replayed against that machine.
+  claim if result.verdict is :accepted(played) {
+    every example in contents.examples {
+      replay.first_mismatch(played, example, names_in(all_exchanges)) is none
+    }
+  }
+
   // No caller can reach a reply without having given each value that it uses.
   claim if result.verdict is :accepted(_) {
     every exchange in all_exchanges { routes.always_has_values(all_exchanges, exchange) }
