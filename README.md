@@ -93,8 +93,8 @@ Nothing is saved, so a restart forgets them.
 ## What's proved, checked and tested
 **Proved,** with where each proof stops:
 - **No transcript is lost.** The examples, mistakes and shown transcripts add up to the number of
-  lines that open a transcript. Which lines those are, in quotes and lists too, and where a block
-  ends, are only tested.
+  lines that open a transcript, or look as if they do. Which lines those are, in quotes and lists too,
+  and where a block ends, are only tested.
 - **An example says what its block says.** It has the block's commands and replies in order, and each
   reply to the byte, apart from its placeholders and `{{`. Cutting the block's lines out of the page,
   reading states and samples, and turning a command into a pattern are only tested.
@@ -114,7 +114,8 @@ Nothing is saved, so a restart forgets them.
   dropped only if a page now explains it and the list is full. That such a command does give up its
   place is only tested, as are listing and clearing them.
 - **States with no way out.** Unless the set is empty, too large or has a mistake, the warnings name
-  exactly the states from which no commands lead to `[closed]`. Printing them is only tested.
+  exactly the states from which no examples lead to `[closed]`. An example counts even if it's
+  reported as one that doesn't replay. Printing them is only tested.
 
 These cover the calls that return. It isn't proved that nothing panics, or that a good manual is
 accepted.
@@ -123,7 +124,8 @@ accepted.
 refused unless every reply and state is as written. That no set is accepted without this is proved.
 The comparison itself is only tested.
 
-**Only tested,** besides the above: finding the pages, unreachable states, the limits, and reloading.
-On 14,000 small random manuals, the verdict, every reply and every captured value are compared with a
-model that tries every session a caller could have with 19 chosen lines. The manuals have greetings,
+**Only tested,** besides the above: finding the pages, mislabeled blocks, unreachable states, the
+limits, and giving callers the last accepted manual, at the start and after a reload. On 14,000
+small random manuals, the verdict, every reply and every captured value are compared with a model
+that tries every session a caller could have with 19 chosen lines. The manuals have greetings,
 replies of several lines, two names and every kind of placeholder.
