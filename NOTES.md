@@ -12,6 +12,15 @@
 - **Is a transcript inside another block an example?** Taken as no. If the outer block is closed, and
   its fence is longer or of the other kind, the transcript is only shown, and gets a warning.
   Otherwise a closing fence was probably forgotten, and the set is refused.
+- **Is a transcript in an HTML comment, or indented as code, an example?** Taken as yes. So callers can
+  get a reply that the published manual doesn't show. The alternative is to skip it with a warning.
+- **Should a link to a folder be followed?** Taken as no, and nobody is told, so rule 7 doesn't cover
+  the pages behind it. The alternative is to warn of the link, or follow those that stay in the manual.
+- **May one caller fill the unexplained list?** Taken as yes. Sending 10,000 different lines takes under
+  a second, and then anyone's new commands are only counted until CLEAR, which falls short of rule 5.
+  A quota for each address would stop it, but a classroom may share one address.
+- **Are `GET a` and `GET  a` one unexplained command?** Taken as no: each is listed as it was typed,
+  so their tries aren't added up. The alternative is to list both with single spaces.
 - **Who may use author mode?** Taken as: anyone on the server's own machine, at a port of its own.
   It shows what callers typed, so it's never offered to the network.
 
@@ -31,7 +40,7 @@
 - Commands are case-sensitive. Space around and between their words doesn't matter, though
   `{name...}` keeps the spacing inside what it captures. `C:` alone matches a blank line.
 - A reply is sent exactly as it's written after `S: `. Every line that the server sends ends in CR LF,
-  and callers may end theirs with LF.
+  and callers may end theirs with LF. A last line with no ending is ignored.
 - Placeholder names and samples aren't part of a pattern. But two examples of a pattern conflict if
   their names differ, since they would fill different later replies.
 - Between placeholders, the one with more literal text before it wins, then the one with more after
@@ -52,7 +61,7 @@
 - The space after `C:` or `S:` is optional. In a block that isn't labeled `transcript` and has no `S:`
   line, `C:\` is taken for a Windows path, and gets no warning.
 - Files and folders whose names begin with `.` aren't read, and links to folders aren't followed. A
-  page that can't be read or isn't UTF-8 refuses the set.
+  page that can't be read, isn't UTF-8 or is a link out of the manual's folder refuses the set.
 - The server starts even if the manual is refused. Until one is accepted, it tells callers so and
   hangs up.
 - A caller keeps the manual that was in play when they connected.
@@ -61,5 +70,7 @@
   away, unless there was a CLEAR or a new command needed its place.
 - Authors see unexplained commands in full, so callers shouldn't practice with real passwords. Control
   characters in them are replaced.
+- Control characters in the pages that a report quotes are replaced too, even tabs.
+- CLEAR forgets the list even if its author hangs up before reading it.
 - Author requests can be in either case. Any other line closes the author's connection.
 - A silent caller is disconnected after 15 minutes, and a silent author after an hour.
