@@ -1,7 +1,8 @@
 // These tests run the real main on a simulated network, disk and clock.
+import file_details
 import tasks
 import server/scenarios {
-  checkpoint, close, connect_to, remove_file, send_sigterm, write_bytes, write_file,
+  checkpoint, close, connect_to, main_host, remove_file, send_sigterm, write_bytes, write_file,
 }
 
 with scenarios
@@ -46,6 +47,16 @@ fn ask(request: Str, connection: Str = "author") -> Text {
   lines = reply.strip_suffix(".\r\n") else panic("the reply has no end: {reply}")
   lines.replace("\r\n", "\n").trim_end()
 }
+
+fn make_link(at: Path, target: Path) {
+  main_host().edit_disk(disk => {
+    with Fs, Disk, FileInfo, FileControl = edit disk {
+      file_details.make_symlink(target, at) catch error { panic("{error}") }
+    }
+  })
+}
+
+const quit_page = page_of("C: QUIT\nS: bye\n[closed]")
 
 const unexplained_reply = "? no example explains that in [start]\r\n"
 
@@ -176,6 +187,35 @@ test "hidden files, and files that aren't Markdown, aren't pages" {
     [(".b.md", broken), (".git/c.md", broken), ("d/.e.md", broken), ("f.txt", broken)],
     () => { expect ask("REPORT") == "accepted: 1 example, 0 warnings" },
   )
+}
+
+test "a link to a folder of shared pages isn't followed, and authors are told" {
+  with_server(() => {
+    write_file("manual/a.md", quit_page)
+    write_file("shared/b.md", page_of("C: QUIT\nS: later\n[closed]"))
+    make_link("manual/common", "../shared")
+    _ = ask("RELOAD")
+    expect ask("REPORT") == """
+      accepted: 1 example, 1 warning
+      skipped: common: this is a link, and isn't followed
+      """
+    expect say("ann", "QUIT") == "bye\r\n"
+  })
+}
+
+test "a link is reported even if it stays in the manual or leads nowhere, unless it's hidden" {
+  with_server([("v2/a.md", quit_page)], () => {
+    remove_file("manual/a.md")
+    make_link("manual/latest", "v2")
+    make_link("manual/.cache", "v2")
+    make_link("manual/v2/gone", "nothing")
+    _ = ask("RELOAD")
+    expect ask("REPORT") == """
+      accepted: 1 example, 2 warnings
+      skipped: latest: this is a link, and isn't followed
+      skipped: v2/gone: this is a link, and isn't followed
+      """
+  })
 }
 
 test "a reload reaches new callers, and a session that has begun keeps its manual" {
