@@ -48,7 +48,10 @@ fn ask(request: Str, connection: Str = "author") -> Text {
   lines.replace("\r\n", "\n").trim_end()
 }
 
-fn make_link(at: Path, target: Path) {
+// Puts a symbolic link in or below the manual's folder.
+fn make_link(name: Str, target: Path) {
+  folder: Path = "manual"
+  at = folder.inside(name) else panic("{name} isn't in the manual")
   main_host().edit_disk(disk => {
     with Fs, Disk, FileInfo, FileControl = edit disk {
       file_details.make_symlink(target, at) catch error { panic("{error}") }
@@ -193,7 +196,7 @@ test "a link to a folder of shared pages isn't followed, and authors are told" {
   with_server(() => {
     write_file("manual/a.md", quit_page)
     write_file("shared/b.md", page_of("C: QUIT\nS: later\n[closed]"))
-    make_link("manual/common", "../shared")
+    make_link("common", "../shared")
     _ = ask("RELOAD")
     expect ask("REPORT") == """
       accepted: 1 example, 1 warning
@@ -206,15 +209,79 @@ test "a link to a folder of shared pages isn't followed, and authors are told" {
 test "a link is reported even if it stays in the manual or leads nowhere, unless it's hidden" {
   with_server([("v2/a.md", quit_page)], () => {
     remove_file("manual/a.md")
-    make_link("manual/latest", "v2")
-    make_link("manual/.cache", "v2")
-    make_link("manual/v2/gone", "nothing")
+    make_link("latest", "v2")
+    make_link(".cache", "v2")
+    make_link("v2/gone", "nothing")
     _ = ask("RELOAD")
     expect ask("REPORT") == """
       accepted: 1 example, 2 warnings
       skipped: latest: this is a link, and isn't followed
       skipped: v2/gone: this is a link, and isn't followed
       """
+  })
+}
+
+// Where a link can stand, in order of name.
+table LinkPlace | path: Str    | is_hidden: Bool {
+  hidden        | ".cache"     | true
+  in_hidden     | ".git/hooks" | true
+  capital       | "Z"          | false
+  before_slash  | "d-1"        | false
+  hidden_below  | "d/.cache"   | true
+  below         | "d/e"        | false
+  far_below     | "d/f.md/g"   | false
+  after_slash   | "d0"         | false
+  nearly_page   | "h.md.old"   | false
+  no_dot        | "md"         | false
+  accented      | "é x"        | false
+}
+
+table LinkTarget | path: Path {
+  outer_folder   | "/here/shared"
+  outer_page     | "/here/shared/b.md"
+  inner_folder   | "/here/manual/d"
+  inner_page     | "/here/manual/a.md"
+  own_folder     | "."
+  other_link     | "/here/manual/md"
+  nothing        | "nothing"
+}
+
+type Standing = accepted | mistaken | empty
+
+test "each link that isn't hidden or a page gets one warning, and changes nothing else" (
+  links: Map<LinkPlace, LinkTarget>,
+  standing: Standing,
+) {
+  set_time_limit(120s)
+  with_server([(".git/config", ""), ("d/f.md/notes.txt", "")], () => {
+    write_file("shared/b.md", page_of("oops"))
+    write_file("manual/a.md", match standing {
+      :accepted => quit_page
+      :mistaken => page_of("oops")
+      :empty => ""
+    })
+
+    var expected = ask("RELOAD").lines().map(line => Text(line))
+    for place, target in links { make_link(place.path, target.path) }
+    reported = LinkPlace.all.filter(place => links.has(place) and not place.is_hidden)
+    expected[0] = expected[0].replace("0 warnings", reported.size.with_noun("warning", "warnings"))
+    for place in reported {
+      expected.push("skipped: {place.path}: this is a link, and isn't followed")
+    }
+
+    expect ask("RELOAD") == expected.join("\n")
+  })
+}
+
+test "a link that's named as a page is read as one, or else refuses the manual" {
+  with_server([("noop.txt", page_of("C: NOOP"))], () => {
+    make_link("b.MD", "noop.txt")
+    expect ask("RELOAD") == "accepted: 2 examples, 0 warnings"
+
+    write_file("shared/b.md", quit_page)
+    targets: List<Path> = ["../shared", "../shared/b.md", ".", "nothing"]
+    make_link("c.md", targets[each(0..4)])
+    expect ask("RELOAD").starts_with("refused: can't read manual/c.md: ")
   })
 }
 
