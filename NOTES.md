@@ -14,8 +14,6 @@
   Otherwise a closing fence was probably forgotten, and the set is refused.
 - **Is a transcript in an HTML comment, or indented as code, an example?** Taken as yes. So callers can
   get a reply that the published manual doesn't show. The alternative is to skip it with a warning.
-- **Should a link to a folder be followed?** Taken as no, and nobody is told, so rule 7 doesn't cover
-  the pages behind it. The alternative is to warn of the link, or follow those that stay in the manual.
 - **May one caller fill the unexplained list?** Taken as yes. Sending 10,000 different lines takes under
   a second, and then anyone's new commands are only counted until CLEAR, which falls short of rule 5.
   A quota for each address would stop it, but a classroom may share one address.
@@ -34,7 +32,8 @@
    typed.
 5. A command that no page explains leaves my session as it was, and the authors get to see it.
 6. Every state with no way out is reported, and no other state is.
-7. Every block that I label `transcript` is taken as an example, or else I'm told about it.
+7. Every block that I label `transcript` is taken as an example, or else I'm told about it or about
+   the link that hides it.
 
 ## Other rules
 - Commands are case-sensitive. Space around and between their words doesn't matter, though
@@ -60,8 +59,10 @@
   byte order mark below the top of the page, is a mistake. Inside a closed block, it's only shown.
 - The space after `C:` or `S:` is optional. In a block that isn't labeled `transcript` and has no `S:`
   line, `C:\` is taken for a Windows path, and gets no warning.
-- Files and folders whose names begin with `.` aren't read, and links to folders aren't followed. A
-  page that can't be read, isn't UTF-8 or is a link out of the manual's folder refuses the set.
+- Files, folders and links whose names begin with `.` are ignored.
+- A link whose name ends in `.md`, in either case, is read as a page. Any other link gets one warning,
+  wherever it leads, even nowhere. Those warnings come in order of name.
+- A page that can't be read, isn't UTF-8 or is a link out of the manual's folder refuses the set.
 - The server starts even if the manual is refused. Until one is accepted, it tells callers so and
   hangs up.
 - A caller keeps the manual that was in play when they connected.

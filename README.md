@@ -80,7 +80,7 @@ Say that a new page, leaving.md, gives its own reply to `QUIT`, and adds a `NAP`
 | `unreachable` | An example is in a state that no caller can reach | Yes |
 | `mistake`, `empty`, `too large` | A line can't be read, there are no examples, or a limit is passed | Yes |
 | `no way out` | No commands lead from a state to `[closed]` | No |
-| `skipped` | A block has a `C:` line, but isn't labeled `transcript`. Or a transcript is shown inside a block with a longer or different fence | No |
+| `skipped` | A block has a `C:` line, but isn't labeled `transcript`. Or a transcript is shown inside a block with a longer or different fence. Or a link's name doesn't end in `.md`, so it isn't followed | No |
 | `unexplained` | A caller tried this in that state, and still no example explains it | No |
 
 ## Limits
@@ -124,8 +124,8 @@ accepted.
 refused unless every reply and state is as written. That no set is accepted without this is proved.
 The comparison itself is only tested.
 
-**Only tested,** besides the above: finding the pages, mislabeled blocks, unreachable states, the
-limits, and giving callers the last accepted manual, at the start and after a reload. On 14,000
+**Only tested,** besides the above: finding the pages and links, mislabeled blocks, unreachable
+states, the limits, and giving callers the last accepted manual, at the start and after a reload. On 14,000
 small random manuals, the verdict, every reply and every captured value are compared with a model
 that tries every session a caller could have with 19 chosen lines. The manuals have greetings,
 replies of several lines, two names and every kind of placeholder.

@@ -3,7 +3,7 @@ import cores
 import io
 import ./limits { max_manual_size }
 import ./machine { Machine }
-import ./page { Page }
+import ./page { Contents, Page }
 import ./report
 import ./review
 
@@ -11,7 +11,7 @@ import ./review
 pub data Edition { machine: Frozen<Machine>? = none, report: Frozen<List<Text>> }
 
 pub fn load(folder: Path) -> Edition {
-  pages = read_pages(folder) catch failure {
+  listing = read_folder(folder) catch failure {
     return match failure {
       io.Error(error) => refused("can't read {error.unquoted()}")
       TooLarge(_) => refused("the pages come to more than {max_manual_size} bytes")
@@ -19,13 +19,13 @@ pub fn load(folder: Path) -> Edition {
   }
 
   // Callers are still served while a large manual is replayed.
-  cores.compute(() => edition_of(pages)) else refused("the server is stopping")
+  cores.compute(() => edition_of(listing)) else refused("the server is stopping")
 }
 
 fn refused(reason: Str) -> Edition { Edition { report: Frozen.of(["refused: {reason}"]) } }
 
-fn edition_of(pages: [Page]) -> Edition {
-  contents = page.read_all(pages)
+fn edition_of(listing: Listing) -> Edition {
+  contents = Contents { ..page.read_all(listing.pages), links: listing.links }
   found = review.review(contents)
   lines = Frozen.of(report.lines(found, contents.examples.size))
   match take found.verdict {
@@ -36,12 +36,17 @@ fn edition_of(pages: [Page]) -> Edition {
 
 data TooLarge {}
 
-// Returns the .md files in and below the folder, in order of their names.
-fn read_pages(folder: Path) -> List<Page> {
-  var pages = List<Page>(), room = max_manual_size
+// The .md files in and below a folder, and the names of its other links, each in order of name.
+data Listing { pages: List<Page> = [], links: List<Text> = [] }
+
+fn read_folder(folder: Path) -> Listing {
+  var listing = Listing {}, room = max_manual_size
   for entry in io.walk(folder, enter: name => not is_hidden(name)) {
-    is_page = entry.name.lower_ascii().ends_with(".md") and entry.stat.kind is not :folder
-    if not is_page or is_hidden(entry.name) { continue }
+    if is_hidden(entry.name) or entry.stat.kind is :folder { continue }
+    if not entry.name.lower_ascii().ends_with(".md") {
+      if entry.stat.kind is :link { listing.links.push(entry.name) }
+      continue
+    }
 
     text = io.read_text(entry.path, room) catch error {
       if error.reason is :too_large { fail TooLarge {} }
@@ -49,10 +54,10 @@ fn read_pages(folder: Path) -> List<Page> {
     }
 
     room -= text.size
-    pages.push(Page { name: entry.name, text })
+    listing.pages.push(Page { name: entry.name, text })
   }
 
-  pages
+  listing
 }
 
 // Editors keep their locks and backups under such names.

@@ -9,6 +9,7 @@ pub data Contents {
   unreadable: List<Unreadable> = [],
   unlabeled: List<Source> = [],  // Blocks that look like transcripts, but aren't labeled as one.
   shown: List<Source> = [],      // Transcripts that are only the text of another block.
+  links: List<Text> = [],        // Links in the manual's folder that may hide pages.
 }
 
 pub fn read_all(pages: [Page]) -> Contents {

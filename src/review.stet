@@ -22,7 +22,11 @@ pub type Problem =
   | mismatch(Mismatch)
 
 // `entered_at` is the first command that leads to the state from another.
-pub type Warning = unlabeled(Source) | shown(Source) | dead_end(state: Text, entered_at: Source?)
+pub type Warning =
+  | unlabeled(Source)
+  | shown(Source)
+  | link(name: Text)
+  | dead_end(state: Text, entered_at: Source?)
 
 pub type Verdict = accepted(Machine) | refused(List<Problem>)
 
@@ -73,6 +77,7 @@ pub fn review(contents: Contents) -> Review {
 
   var warnings = contents.unlabeled.map(source => Warning.unlabeled(source))
     + contents.shown.map(source => Warning.shown(source))
+    + contents.links.map(name => Warning.link(name))
   exchanges = contents.examples.flat_map(example => example.exchanges)
   if size_problem(contents, exchanges) is some(problem) {
     return Review { verdict: :refused([problem]), warnings }
