@@ -285,6 +285,35 @@ test "a link that's named as a page is read as one, or else refuses the manual" 
   })
 }
 
+test "a transcript that's commented out isn't played, so authors see who tries it" {
+  old_page = "<!-- withdrawn\n{page_of("C: PURGE\nS: gone")}-->\n{page_of("C: NOOP\nS: ok")}"
+  with_server([("old.md", old_page)], () => {
+    write_file("manual/a.md", quit_page)
+    _ = ask("RELOAD")
+    expect ask("REPORT") == """
+      accepted: 2 examples, 1 warning
+      skipped: old.md:2: this transcript is inside an HTML comment
+      """
+    expect say("ann", "NOOP") == "ok\r\n"
+    expect say("ann", "PURGE") == unexplained_reply
+    expect ask("UNEXPLAINED") == "unexplained: tried 1 time in [start]: PURGE"
+  })
+}
+
+test "a comment that's never closed runs to the end of its page, and no further" {
+  old_page = "<!-- withdrawn\n{page_of("C: PURGE\nS: gone")}{page_of("C: NOOP\nS: ok")}"
+  with_server([("old.md", old_page), ("quit.md", quit_page)], () => {
+    remove_file("manual/a.md")
+    _ = ask("RELOAD")
+    expect ask("REPORT") == """
+      accepted: 1 example, 2 warnings
+      skipped: old.md:2: this transcript is inside an HTML comment
+      skipped: old.md:6: this transcript is inside an HTML comment
+      """
+    for line in ["PURGE", "NOOP"] { expect say("ann", line) == unexplained_reply }
+  })
+}
+
 test "a reload reaches new callers, and a session that has begun keeps its manual" {
   with_server(() => {
     _ = say("ann", "USER ann")

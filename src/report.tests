@@ -75,6 +75,12 @@ test "a transcript inside another block is reported, and refuses the set unless 
       """
 }
 
+test "a comment can end on its first line, and none begins inside a block" {
+  text = "<!-- check this -->\n```html\n<!--\n```\n```transcript\nC: NOOP\nS: ok\n```"
+  expect report_on_pages(pages_of([quit]) + [Page { name: "b.md", text }])
+    == "accepted: 2 examples, 0 warnings"
+}
+
 test "a conflict isn't accepted because its page was joined to another, byte order mark and all" {
   text = "\u{feff}```transcript\n{quit}\n```\n\u{feff}```transcript\nC: QUIT\nS: no\n```\n"
   expect report_on_pages([Page { name: "a.md", text }]) == """
