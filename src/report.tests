@@ -81,6 +81,104 @@ test "a comment can end on its first line, and none begins inside a block" {
     == "accepted: 2 examples, 0 warnings"
 }
 
+// What a page can have outside its comments. None of these begins one, or leaves a block open.
+table Visible | text: Str {
+  example     | "```transcript\nC: GET\nS: <!--\n```"
+  rival       | "> ```transcript\n> C: GET\n> S: -->\n> ```"
+  mistaken    | "```transcript\n<!--\n```"
+  html        | "```html\n<!--\n```"
+  shown       | "````\n<!--\n```transcript\nC: GET\n```\n-->\n````"
+  partway     | "Some prose <!--"
+  quoted      | "> <!--"
+  nearly      | "<!- - <!--"
+  stray_end   | "-->"
+}
+
+// What a comment can have. Where it has a transcript, that's opened by the first line.
+table Withdrawn | text: Str                               | is_transcript: Bool {
+  example       | "```transcript\nC: PURGE\nS: gone\n```" | true
+  rival         | "~~~Transcript\nC: QUIT\nS: later\n~~~" | true
+  mistaken      | "```transcript\noops\n```"              | true
+  unclosed      | "```transcript"                         | true
+  quoted        | "> - ```transcript\n>   S: hi\n>   ```" | true
+  disguised     | "\u{200b}```transcript\nC: PURGE\n```"  | true
+  mislabeled    | "```text\nC: PURGE\n```"                | false
+  stray_fence   | "````sh"                                | false
+  blank         | ""                                      | false
+  second_start  | "<!--"                                  | false
+  nearly_end    | "-> -- >"                               | false
+}
+
+table CommentStart | text: Str {
+  alone            | "<!--"
+  with_prose       | "<!--withdrawn"
+  indented         | "     <!-- withdrawn"
+  tabbed           | "\t<!--"
+}
+
+table CommentEnd   | text: Str                     | is_transcript: Bool {
+  alone            | "-->"                         | false
+  in_prose         | "that's all--> and <!-- more" | false
+  after_fence      | "``` -->"                     | false
+  after_transcript | "```transcript -->"           | true
+}
+
+type Section =
+  | visible(Visible)
+  | one_line_comment(CommentStart)
+  | comment(CommentStart, List<Withdrawn>, CommentEnd)
+
+// Returns the section's parts, each with whether it's a transcript in a comment.
+fn Section.parts(self) -> List<(Text, Bool)> {
+  match self {
+    :visible(part) => [(part.text, false)]
+    :one_line_comment(start) => [("{start.text}-->", false)]
+    :comment(start, body, end) => {
+      var parts: List<(Text, Bool)> = [(start.text, false)]
+      for part in body { parts.push((part.text, part.is_transcript)) }
+      parts.push((end.text, end.is_transcript))
+      parts
+    }
+  }
+}
+
+test "a page is judged as if its comments were blank, with a warning for each transcript in them" (
+  sections: List<Section>,
+) {
+  var text = "", blanked = "", warnings = List<Text>()
+  for section in sections {
+    for (part, is_withdrawn) in section.parts() {
+      line = text.count("\n") + 1
+      if is_withdrawn {
+        warnings.push("skipped: b.md:{line}: this transcript is inside an HTML comment")
+      }
+
+      text.add("{part}\n")
+
+      // The page to compare with has no comment, however a reader might look for one.
+      blanked.add(
+        if section is :visible(_) {
+          part.replace("<!--", "<!++")
+        } else {
+          "\n".repeat(part.count("\n"))
+        }
+      )
+      blanked.add("\n")
+    }
+  }
+
+  found = report_on_pages(pages_of([quit]) + [Page { name: "b.md", text }])
+    .lines()
+    .map(line => Text(line))
+  plain = report_on_pages(pages_of([quit]) + [Page { name: "b.md", text: blanked }])
+    .replace("<!++", "<!--")
+  expect found.filter(line => line.ends_with("HTML comment")) == warnings
+  expect found[1..].filter(line => not warnings.has(line)).join("\n") == (plain.cut('\n').1 else "")
+
+  count = warnings.size + plain.count("\nskipped: ")
+  expect found[0] == "{plain.cut(',').0}, {count.with_noun("warning", "warnings")}"
+}
+
 test "a conflict isn't accepted because its page was joined to another, byte order mark and all" {
   text = "\u{feff}```transcript\n{quit}\n```\n\u{feff}```transcript\nC: QUIT\nS: no\n```\n"
   expect report_on_pages([Page { name: "a.md", text }]) == """
