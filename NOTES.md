@@ -12,8 +12,10 @@
 - **Is a transcript inside another block an example?** Taken as no. If the outer block is closed, and
   its fence is longer or of the other kind, the transcript is only shown, and gets a warning.
   Otherwise a closing fence was probably forgotten, and the set is refused.
-- **Is a transcript in an HTML comment, or indented as code, an example?** Taken as yes. So callers can
-  get a reply that the published manual doesn't show. The alternative is to skip it with a warning.
+- **Should a fence on the same line as `<!--` get a warning?** Taken as no, since that line would never
+  have opened a transcript. An editor's "toggle comment" writes it that way, and the example is then
+  withdrawn with no warning. The alternative is to look for a fence after the `<!--` too.
+- **Is a transcript that's indented as code an example?** Taken as yes.
 - **May one caller fill the unexplained list?** Taken as yes. Sending 10,000 different lines takes under
   a second, and then anyone's new commands are only counted until CLEAR, which falls short of rule 5.
   A quota for each address would stop it, but a classroom may share one address.
@@ -34,6 +36,7 @@
 6. Every state with no way out is reported, and no other state is.
 7. Every block that I label `transcript` is taken as an example, or else I'm told about it or about
    the link that hides it.
+8. A transcript that I've commented out never answers a caller or conflicts with another.
 
 ## Other rules
 - Commands are case-sensitive. Space around and between their words doesn't matter, though
@@ -53,8 +56,10 @@
 - An example may leave the greeting out. Callers still get it.
 - While an example has a mistake, only mistakes, conflicts and skipped blocks are reported, with one
   mistake for each example. While there's a conflict, nothing is replayed.
-- A block runs from its opening fence to its closing one, however they're indented, and even in an
-  HTML comment. One in a quote needs the `>` on every line. A page's lines may end in LF, CR LF or CR.
+- A block runs from its opening fence to its closing one, however they're indented. One in a quote
+  needs the `>` on every line. A page's lines may end in LF, CR LF or CR.
+- Each line in an HTML comment that would have opened a transcript, or looks as if it would, gets one
+  warning. Nothing else there is played, checked or reported. A `-->` ends the comment even in a reply.
 - A transcript's fence that's spoiled by a character that can't be seen, such as a no-break space or a
   byte order mark below the top of the page, is a mistake. Inside a closed block, it's only shown.
 - The space after `C:` or `S:` is optional. In a block that isn't labeled `transcript` and has no `S:`

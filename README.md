@@ -41,6 +41,11 @@ even if it's in a quote or a list:
 | `{{` | A plain `{`. One that isn't followed by a letter or a brace is plain already |
 | `# text` | A comment |
 
+**To withdraw an example,** put it in an HTML comment. It then gets a warning, and isn't played or
+checked. A comment begins at a line outside any block that starts with `<!--`, indented or not. It runs
+through the first line that has `-->`, or else to the end of the page. One that begins partway along a
+line, even after a quote's `>` or a list's `-`, isn't recognized.
+
 **A literal wins over a placeholder.** If several patterns match a line, the first word where they
 differ decides. So `HELLO pigeon` beats `HELLO {name}`, and `TO <{name}>` beats `TO {name}`.
 
@@ -80,7 +85,7 @@ Say that a new page, leaving.md, gives its own reply to `QUIT`, and adds a `NAP`
 | `unreachable` | An example is in a state that no caller can reach | Yes |
 | `mistake`, `empty`, `too large` | A line can't be read, there are no examples, or a limit is passed | Yes |
 | `no way out` | No commands lead from a state to `[closed]` | No |
-| `skipped` | A block has a `C:` line, but isn't labeled `transcript`. Or a transcript is shown inside a block with a longer or different fence. Or a link's name doesn't end in `.md`, so it isn't followed | No |
+| `skipped` | A block has a `C:` line, but isn't labeled `transcript`. Or a transcript is shown inside a block with a longer or different fence, or is inside an HTML comment. Or a link's name doesn't end in `.md`, so it isn't followed | No |
 | `unexplained` | A caller tried this in that state, and still no example explains it | No |
 
 ## Limits
@@ -92,9 +97,9 @@ Nothing is saved, so a restart forgets them.
 
 ## What's proved, checked and tested
 **Proved,** with where each proof stops:
-- **No transcript is lost.** The examples, mistakes and shown transcripts add up to the number of
-  lines that open a transcript, or look as if they do. Which lines those are, in quotes and lists too,
-  and where a block ends, are only tested.
+- **No transcript is lost.** The examples, mistakes, and shown or commented transcripts add up to the
+  number of lines that open a transcript, or look as if they do. Which lines those are, in quotes and
+  lists too, where a block ends, and that a comment's transcripts aren't played, are only tested.
 - **An example says what its block says.** It has the block's commands and replies in order, and each
   reply to the byte, apart from its placeholders and `{{`. Cutting the block's lines out of the page,
   reading states and samples, and turning a command into a pattern are only tested.

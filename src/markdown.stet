@@ -1,4 +1,4 @@
-// Finds the fenced blocks of a Markdown page, in quotes and lists too.
+// Finds the fenced blocks of a Markdown page, in quotes and lists too, and its HTML comments.
 //
 // Unlike Markdown, it takes no notice of indentation. So a block that's indented carelessly still
 // runs from its opening fence to its closing one.
@@ -79,6 +79,11 @@ pub fn apparent_fence(line: Str) -> Fence? {
 
   opening_fence(visible)
 }
+
+// An HTML comment is taken as whole lines, and one that begins partway along a line isn't seen.
+pub fn begins_comment(line: Str) -> Bool { line.trim_start().starts_with("<!--") }
+
+pub fn ends_comment(line: Str) -> Bool { line.contains("-->") }
 
 // Whether this word begins an item of a list, a definition or a footnote.
 fn begins_item(word: Str) -> Bool {

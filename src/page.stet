@@ -9,6 +9,7 @@ pub data Contents {
   unreadable: List<Unreadable> = [],
   unlabeled: List<Source> = [],  // Blocks that look like transcripts, but aren't labeled as one.
   shown: List<Source> = [],      // Transcripts that are only the text of another block.
+  commented: List<Source> = [],  // Transcripts inside an HTML comment.
   links: List<Text> = [],        // Links in the manual's folder that may hide pages.
 }
 
@@ -27,7 +28,7 @@ pub fn read_all(pages: [Page]) -> Contents {
 }
 
 spec fn outcome_count(contents: Contents) -> Int {
-  contents.examples.size + contents.unreadable.size + contents.shown.size
+  contents.examples.size + contents.unreadable.size + contents.shown.size + contents.commented.size
 }
 
 spec fn transcript_count(page: Page) -> Int {
@@ -42,10 +43,15 @@ spec fn opens_transcript(line: Str) -> Bool {
 fn Contents.add_page(edit self, page: Str, lines: [Str]) {
   claim outcome_count(self) == outcome_count(old self) + lines.count(line => opens_transcript(line))
 
-  var current: Block? = none
+  var current: Block? = none, is_in_comment = false
   for index, line in lines {
     if current is some(block) and index < block.end {
       @add_inner_line(Source { page, line: index + 1 }, line, block)
+    } else if is_in_comment or markdown.begins_comment(line) {
+      is_in_comment = not markdown.ends_comment(line)
+      if is_disguised(line) or markdown.opening_fence(line)?.label == "transcript" {
+        @commented.push(Source { page, line: index + 1 })
+      }
     } else {
       current = markdown.block_at(lines, index)
       if is_disguised(line) {

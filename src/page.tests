@@ -49,6 +49,12 @@ test "a page from Windows reads the same" {
     == read("```transcript\nC: A\nS: ok\n```")
 }
 
+test "a comment is seen below a byte order mark, however its lines end" {
+  text = "\u{feff}<!--\n{sample}\n-->\n{sample}".replace("\n", each("\n", "\r\n", "\r"))
+  expect read(text).commented == [Source { page: "a.md", line: 2 }]
+  expect command_lines(read(text)) == [11]
+}
+
 test "a page whose lines end with CR alone reads the same" {
   expect read("Hi\r```transcript\rC: A\rS: ok\r```\r")
     == read("Hi\n```transcript\nC: A\nS: ok\n```")
@@ -103,7 +109,7 @@ test "a fence opens no block after prose, and closes none from a quote or list i
 }
 
 test "a transcript that a stray fence swallows is a mistake" {
-  stray = each("```sh\nls", "- ```sh\n  ls", "\n    ```", "~~~\nls", "````\nls", "<!--\n``` -->")
+  stray = each("```sh\nls", "- ```sh\n  ls", "\n    ```", "~~~\nls", "````\nls", "Hi <!--\n``` -->")
   contents = read("{stray}\n{within([each(Container.all)], "```transcript\nS: hi\n```")}")
   expect contents.examples == [] and contents.shown == []
   expect contents.unreadable

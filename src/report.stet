@@ -75,6 +75,7 @@ fn warning_line(warning: Warning) -> Text {
     :unlabeled(source) =>
       "skipped: {source}: this block has a C: line, but isn't labeled transcript"
     :shown(source) => "skipped: {source}: this transcript is only the text of another block"
+    :commented(source) => "skipped: {source}: this transcript is inside an HTML comment"
     :link(name) => "skipped: {name}: this is a link, and isn't followed"
     :dead_end(state, entered_at) => {
       place: Text = if entered_at is some(source) { "{source}: " } else { "" }
