@@ -394,6 +394,37 @@ test "authors see the commands that no page explains, the most tried first" {
   })
 }
 
+// Sends `count` different commands that no page explains, from "VERB 1" on.
+fn flood(connection: Str, verb: Str, count: Size) {
+  for batch in List.filled_by(count, index => "{verb} {index + 1}").chunks(500) {
+    expect say(connection, batch.join("\r\n")) == unexplained_reply.repeat(batch.size)
+  }
+}
+
+fn over_quota_line(count: Int) -> Text {
+  "unexplained: {count} more came from connections that had each added 1000"
+}
+
+test "a runaway client doesn't hide another caller's commands, and CLEAR doesn't start it afresh" {
+  set_time_limit(120s)
+  with_server(() => {
+    flood("ann", "RETR", 10_000)
+    expect say("ann", "RETR 1") == unexplained_reply
+    for _ in 0..2 { _ = say("bo", "HELP") }
+
+    twice =
+      ["HELP", "RETR 1", "RETR 5000"].map(line => "unexplained: tried 2 times in [start]: {line}")
+    once = List.filled_by(999, index => "unexplained: tried 1 time in [start]: RETR {index + 2}")
+    rest = once.sorted() + [over_quota_line(9_000)]
+    expect ask("UNEXPLAINED") == (twice[..2] + rest).join("\n")
+
+    for caller in ["bo", "ann"] { _ = say(caller, "RETR 5000") }
+    expect ask("CLEAR") == (twice + rest).join("\n")
+    expect say("ann", "RETR 1") == unexplained_reply
+    expect ask("UNEXPLAINED") == over_quota_line(1)
+  })
+}
+
 test "callers who try a command at once are all counted" {
   with_server(() => {
     _ = simulate(only: [], () => tasks.map_index(3, i => say("caller-{i}", "HELP")))
