@@ -425,6 +425,50 @@ test "a runaway client doesn't hide another caller's commands, and CLEAR doesn't
   })
 }
 
+type Word = get | put | list | help | noop
+type Visit = try_words(Caller, Word, Word) | reconnect(Caller) | clear
+type Visits = List<Visit> where it.size <= 12
+
+// Ann begins two short of her 1,000, and all the callers have the same address.
+test "a connection's tries are listed until it has added 1,000 commands, and are all counted" (
+  visits: Visits,
+) {
+  set_time_limit(120s)
+  with_server(() => {
+    flood("ann", "RETR", 998)
+    _ = ask("CLEAR")
+    var added = [998, 0, 0], tries = Map<Word, Int>(), over_count = 0
+    for visit in visits + [:try_words(:ann, :get, :put), :try_words(:ann, :list, :help), :clear] {
+      match visit {
+        :try_words(caller, first, second) => for word in [first, second] {
+          expect say(caller.name, word.name) == unexplained_reply
+          if not tries.has(word) and added[Int(caller)] == 1_000 {
+            over_count += 1
+          } else {
+            added[Int(caller)] += Int(not tries.has(word))
+            tries.increment(word)
+          }
+        }
+        :reconnect(caller) => {
+          _ = say(caller.name, "USER {caller.name}\r\nQUIT")
+          close(caller.name)
+          added[Int(caller)] = 0
+        }
+        :clear => {
+          var lines = tries.keys().sorted_by(word => (-tries[word], word.name)).map(word => {
+            "unexplained: tried {tries[word].with_noun("time", "times")} in [start]: {word.name}"
+          })
+
+          if over_count > 0 { lines.push(over_quota_line(over_count)) }
+          expect ask("CLEAR") == lines.join("\n")
+          tries.clear()
+          over_count = 0
+        }
+      }
+    }
+  })
+}
+
 test "callers who try a command at once are all counted" {
   with_server(() => {
     _ = simulate(only: [], () => tasks.map_index(3, i => say("caller-{i}", "HELP")))
