@@ -16,9 +16,6 @@
   have opened a transcript. An editor's "toggle comment" writes it that way, and the example is then
   withdrawn with no warning. The alternative is to look for a fence after the `<!--` too.
 - **Is a transcript that's indented as code an example?** Taken as yes.
-- **May one caller fill the unexplained list?** Taken as yes. Sending 10,000 different lines takes under
-  a second, and then anyone's new commands are only counted until CLEAR, which falls short of rule 5.
-  A quota for each address would stop it, but a classroom may share one address.
 - **Are `GET a` and `GET  a` one unexplained command?** Taken as no: each is listed as it was typed,
   so their tries aren't added up. The alternative is to list both with single spaces.
 - **Who may use author mode?** Taken as: anyone on the server's own machine, at a port of its own.
@@ -37,6 +34,7 @@
 7. Every block that I label `transcript` is taken as an example, or else I'm told about it or about
    the link that hides it.
 8. A transcript that I've commented out never answers a caller or conflicts with another.
+9. One connection can never take more than 1,000 places in the unexplained list.
 
 ## Other rules
 - Commands are case-sensitive. Space around and between their words doesn't matter, though
@@ -74,6 +72,11 @@
 - A caller's line that's too long or isn't UTF-8 gets a `?` reply, and isn't listed as unexplained.
 - A command leaves the unexplained list once a page explains it. It comes back if that page is taken
   away, unless there was a CLEAR or a new command needed its place.
+- Only a command that a connection really adds uses up one of its 1,000. After those, its tries of
+  listed commands still count. Its other tries go on the list's last line, even if the list is also
+  full. That line is left out while its count is 0, and CLEAR forgets the count.
+- A command that has left the list but could still come back holds a place. So a caller with an older
+  manual uses up one of their 1,000 by adding it, and it counts as listed once they have none left.
 - Authors see unexplained commands in full, so callers shouldn't practice with real passwords. Control
   characters in them are replaced.
 - Control characters in the pages that a report quotes are replaced too, even tabs.

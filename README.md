@@ -92,8 +92,11 @@ Say that a new page, leaving.md, gives its own reply to `QUIT`, and adds a `NAP`
 A manual may have 4 MiB of pages, 10,000 commands with 50,000 words in all, 250 placeholder names,
 and 250 placeholders in a reply. One with 10,000 commands in a single state takes about five seconds
 to load. The worst that were contrived took a minute, or 830 MB of memory. A caller's line may have
-1,024 bytes. Up to 10,000 different unexplained commands are listed, and others are only counted.
-Nothing is saved, so a restart forgets them.
+1,024 bytes.
+
+Up to 10,000 different unexplained commands are listed, and others are only counted. One connection may
+add 1,000 of them, and `CLEAR` doesn't renew that. Nothing goes by address, since a classroom may share
+one, so ten such connections can still fill the list. Nothing is saved, so a restart forgets it.
 
 ## What's proved, checked and tested
 **Proved,** with where each proof stops:
@@ -115,9 +118,12 @@ Nothing is saved, so a restart forgets them.
   that it uses. Reading lines from the socket, sending replies, and giving each caller a session of
   their own are only tested.
 - **An unexplained command** leaves the session's state and values as they were. It's counted under
-  its state and text, or as unlisted if it's new and the list is full. Another command's count is
-  dropped only if a page now explains it and the list is full. That such a command does give up its
-  place is only tested, as are listing and clearing them.
+  its state and text, unless it's new and either its connection has added 1,000 or the list is full.
+  Then it's counted under the first of those reasons that applies. Another command's count is dropped
+  only if a page now explains it and the list is full. That such a command does give up its place is
+  only tested, as are listing and clearing them.
+- **One connection adds at most 1,000 commands** to the list, and isn't held back until it has really
+  added that many.
 - **States with no way out.** Unless the set is empty, too large or has a mistake, the warnings name
   exactly the states from which no examples lead to `[closed]`. An example counts even if it's
   reported as one that doesn't replay. Printing them is only tested.

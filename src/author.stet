@@ -5,6 +5,7 @@ import printf
 import shared_state
 import tasks
 import server/listener
+import ./limits { max_added_per_connection }
 import ./manual
 import ./state { Shared, Tally }
 
@@ -69,6 +70,13 @@ fn unexplained_lines(tally: Tally) -> List<Text> {
   if tally.unlisted_count > 0 {
     lines.push(
       "unexplained: {tally.unlisted_count} more came while the list was full. CLEAR makes room"
+    )
+  }
+
+  if tally.over_quota_count > 0 {
+    lines.push(
+      "unexplained: {tally.over_quota_count} more came from connections that had each added "
+        + "{max_added_per_connection}"
     )
   }
 

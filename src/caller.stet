@@ -2,7 +2,7 @@
 import shared_state
 import tasks
 import server/listener
-import ./limits { max_command_size, max_names }
+import ./limits { max_added_per_connection, max_command_size, max_names }
 import ./machine { Session }
 import ./state { Attempt, Shared, State }
 import ./transcript
@@ -22,29 +22,45 @@ pub const options: listener.Options = listener.Options {
 pub fn handle_connection(edit connection: listener.Connection) {
   // Each command that gets no answer is counted for the authors, as it was typed, and no other is.
   claim after Session.answer(_, _, _) returned none { State.count_unexplained called }
-  claim before State.count_unexplained(_, attempt) {
+  claim before State.count_unexplained(_, attempt, _) {
     last Session.answer(asked, _, line) returned none
       and attempt.state == asked.state
       and attempt.command == line
   }
+
+  // A connection may add commands until it has really added its quota, and never adds more.
+  claim before count_try(_, may_add) {
+    may_add == (count_try.calls.count(call => call.result == true) < max_added_per_connection)
+  }
+
+  claim count_try.calls.count(call => call.result == true) <= max_added_per_connection
 
   // A session keeps the machine that it began with, whatever is loaded later.
   machine = shared_state.read(Shared, state => state.in_play)
     else return connection.send("? the manual hasn't been accepted yet\r\n")
   send_lines(edit connection, machine.greeting)
 
-  var session = Session {}
+  var session = Session {}, added_count = 0
   while session.state != transcript.closed {
     command = read_command(edit connection)
     if session.answer(machine.value, command) is some(answer) {
       send_lines(edit connection, answer.lines)
     } else {
       attempt = Attempt { state: session.state, command }
-      make_room(attempt)
-      shared_state.change(Shared, (state, _) => state.count_unexplained(attempt))
+      if count_try(attempt, may_add: added_count < max_added_per_connection) { added_count += 1 }
       connection.send("? no example explains that in [{session.state}]\r\n")
     }
   }
+}
+
+// Returns whether this try put its command on the list.
+fn count_try(attempt: Attempt, may_add: Bool) -> Bool {
+  claim before State.count_unexplained(_, _, allowed) { allowed == may_add }
+  claim last State.count_unexplained returned is_added and result == is_added
+  claim may_add or not result
+
+  if may_add { make_room(attempt) }
+  shared_state.change(Shared, (state, _) => state.count_unexplained(attempt, may_add))
 }
 
 // Counting would do this too, but all at once, and checking a full list can take seconds.

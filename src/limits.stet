@@ -6,6 +6,9 @@ pub const max_command_size = 1_024
 // How many different unexplained commands are kept for the authors.
 pub const max_unexplained = 10_000
 
+// How many of those one connection may add, however long it stays open.
+pub const max_added_per_connection = 1_000
+
 // The longest name of a state or a placeholder, in bytes.
 pub const max_name_size = 64
 

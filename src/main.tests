@@ -425,6 +425,20 @@ test "a runaway client doesn't hide another caller's commands, and CLEAR doesn't
   })
 }
 
+test "a command that two callers add at once uses up the quota of only one" {
+  set_time_limit(120s)
+  with_server(() => {
+    for name in ["ann", "bo"] { flood(name, name, 999) }
+    _ = simulate(only: [], () => tasks.map(["ann", "bo"], name => say(name, "HELP")))
+    for name in ["ann", "bo"] { _ = say(name, "last of {name}") }
+
+    listed = ask("UNEXPLAINED")
+    expect listed.starts_with("unexplained: tried 2 times in [start]: HELP\n")
+    expect listed.count("last of") == 1 and listed.lines().size == 2_001
+    expect listed.ends_with(over_quota_line(1))
+  })
+}
+
 type Word = get | put | list | help | noop
 type Visit = try_words(Caller, Word, Word) | reconnect(Caller) | clear
 type Visits = List<Visit> where it.size <= 12

@@ -16,6 +16,7 @@ pub type State {
   latest_load: Int = 0,
   unexplained: Table<Attempt, Int> = Table(),  // How often each was tried.
   unlisted_count: Int = 0,                     // The tries that the table had no room for.
+  over_quota_count: Int = 0,                   // The tries that their connections couldn't add.
   unchecked: Queue<Attempt> = Queue(),         // The rows that `in_play` may explain.
 }
   claim @unexplained.size() <= max_unexplained
@@ -54,12 +55,32 @@ pub fn State.finish_load(edit self, load: Int, edition: Edition) {
 
 // ## Unexplained commands
 
-pub fn State.count_unexplained(edit self, attempt: Attempt) {
-  // Each try is counted once: under its command, unless that's new and the table is full.
-  claim @unexplained.has(attempt) or ((old self).is_full_for(attempt) and @is_full_for(attempt))
+// `may_add` is whether the caller's connection may still add a command. Returns whether this try
+// did.
+pub fn State.count_unexplained(edit self, attempt: Attempt, may_add: Bool) -> Bool {
+  // Each try is counted once: under its command, unless that's new and either the connection may
+  // add no more or the table is full.
+  claim @unexplained.has(attempt)
+    or not may_add
+    or ((old self).is_full_for(attempt) and @is_full_for(attempt))
   claim @tries(attempt) == (old self).tries(attempt) + Int(@unexplained.has(attempt))
-  claim @unlisted_count == old @unlisted_count + Int(not @unexplained.has(attempt))
+  claim @unlisted_count == old @unlisted_count + Int(not @unexplained.has(attempt) and may_add)
+  claim @over_quota_count
+    == old @over_quota_count + Int(not @unexplained.has(attempt) and not may_add)
   claim @keeps_counts_of(old self, attempt)
+
+  // No place is taken without saying so, and a connection that may add no more takes nobody's.
+  claim result == (@unexplained.has(attempt) and not (old @unexplained).has(attempt))
+  claim @unexplained.size() <= (old @unexplained).size() + Int(result)
+  claim may_add
+    or (not result
+      and every other: Attempt { other == attempt or @tries(other) == (old self).tries(other) })
+
+  is_new = not @unexplained.has(attempt)
+  if is_new and not may_add {
+    @over_quota_count += 1
+    return false
+  }
 
   loop {
     invariant @keeps_counts_of(old self, attempt) and identical(@in_play, old @in_play)
@@ -71,11 +92,12 @@ pub fn State.count_unexplained(edit self, attempt: Attempt) {
 
   if not @has_room_for(attempt) {
     @unlisted_count += 1
-    return
+    return false
   }
 
-  if not @unexplained.has(attempt) { @unchecked.push_back(attempt) }
+  if is_new { @unchecked.push_back(attempt) }
   @unexplained.put(attempt, (@unexplained.get(attempt) else 0) + 1)
+  is_new
 }
 
 // If the table has no room, checks one row, and drops it if a page explains it. Such a row is kept
@@ -115,11 +137,21 @@ spec fn State.keeps_counts_of(self, before: State, attempt: Attempt) -> Bool {
 spec fn State.tries(self, attempt: Attempt) -> Int { @unexplained.get(attempt) else 0 }
 
 // A copy of the counts, with the machine that was in play when it was made.
-pub data Tally { counts: List<(Attempt, Int)>, unlisted_count: Int, machine: Frozen<Machine>? }
+pub data Tally {
+  counts: List<(Attempt, Int)>,
+  unlisted_count: Int,
+  over_quota_count: Int,
+  machine: Frozen<Machine>?,
+}
 
 pub fn State.tally(self) -> Tally {
   counts = @unexplained.keys().map(attempt => (attempt, @unexplained.at(attempt)))
-  Tally { counts, unlisted_count: @unlisted_count, machine: @in_play }
+  Tally {
+    counts,
+    unlisted_count: @unlisted_count,
+    over_quota_count: @over_quota_count,
+    machine: @in_play,
+  }
 }
 
 // Empties the table, and returns what it had, so that no command is dropped unseen.
@@ -128,6 +160,7 @@ pub fn State.take_tally(edit self) -> Tally {
   @unexplained.retain((_, _) => false)
   @unchecked.retain(_ => false)
   @unlisted_count = 0
+  @over_quota_count = 0
   tally
 }
 

@@ -12,18 +12,18 @@ fn accepted(greeting: Str) -> Edition {
 test "a full table keeps counting the commands that it has, and owns up to the rest" {
   var state = State(refused())
   for number in 0..max_unexplained + 3 {
-    state.count_unexplained(Attempt { state: "start", command: "GET {number}" })
+    _ = state.count_unexplained(Attempt { state: "start", command: "GET {number}" }, may_add: true)
   }
 
   repeated = Attempt { state: "start", command: "GET 7" }
-  state.count_unexplained(repeated)
+  _ = state.count_unexplained(repeated, may_add: true)
   rows = state.tally().still_unexplained()
   expect rows.size == max_unexplained
   expect rows[0] == (repeated, 2)
   expect state.tally().unlisted_count == 3
 
   _ = state.take_tally()
-  state.count_unexplained(Attempt { state: "start", command: "NEW" })
+  _ = state.count_unexplained(Attempt { state: "start", command: "NEW" }, may_add: true)
   expect state.tally().counts.size == 1 and state.tally().unlisted_count == 0
 }
 
@@ -36,14 +36,35 @@ fn State.load(edit self, transcript: Str) {
 test "once a page explains the commands that filled the list, a new one is listed" {
   var state = State(refused())
   for number in 0..max_unexplained {
-    state.count_unexplained(Attempt { state: "start", command: "GET {number}" })
+    _ = state.count_unexplained(Attempt { state: "start", command: "GET {number}" }, may_add: true)
   }
 
   state.load(`C: GET {key}`)
   help = Attempt { state: "start", command: "HELP" }
-  state.count_unexplained(help)
+  _ = state.count_unexplained(help, may_add: true)
   expect state.tally().still_unexplained() == [(help, 1)]
   expect state.tally().unlisted_count == 0
+}
+
+test "a connection that has added its quota takes no place, even one that a page has freed" {
+  var state = State(refused())
+  for number in 0..max_unexplained {
+    expect state.count_unexplained(
+      Attempt { state: "start", command: "GET {number}" },
+      may_add: true,
+    )
+  }
+
+  // A try that finds the list full doesn't use up any of the quota.
+  help = Attempt { state: "start", command: "HELP" }
+  expect not state.count_unexplained(help, may_add: true)
+  expect not state.count_unexplained(help, may_add: false)
+  state.load(`C: GET {key}`)
+  expect not state.count_unexplained(help, may_add: false)
+
+  tally = state.tally()
+  expect tally.counts.size == max_unexplained and tally.still_unexplained() == []
+  expect tally.unlisted_count == 1 and tally.over_quota_count == 2
 }
 
 type Verb = get | put | list | help
@@ -60,7 +81,7 @@ const other_count = max_unexplained - 2
 // Leaves room for two of the four verbs.
 fn State.nearly_fill(edit self) {
   for number in 0..other_count {
-    @count_unexplained(Attempt { state: "other", command: "{number}" })
+    _ = @count_unexplained(Attempt { state: "other", command: "{number}" }, may_add: true)
   }
 }
 
@@ -80,7 +101,7 @@ test "a try goes unlisted only if authors see a full list, and a count is only l
     hidden = kept.filter(verb => explained.has(verb))
     match step {
       :try_verb(verb) => {
-        state.count_unexplained(verb.attempt())
+        _ = state.count_unexplained(verb.attempt(), may_add: true)
         needs_room = kept.size == 2 and not kept.has(verb)
         if needs_room and hidden.is_empty() {
           unlisted_count += 1

@@ -88,21 +88,34 @@ fn play_largest_manual(port: net.Port, edit author: Client) {
   caller.check(value.repeat(250))
 }
 
-fn fill_unexplained_list(port: net.Port, edit author: Client) {
-  var caller = Client(port)
-  for number in 0..10_005 {
-    caller.say("{number}".pad_end(1_024, 'x'))
-    caller.check("? no example explains that in [start]")
-  }
+fn Client.try_unexplained(edit self, command: Str) {
+  @say(command)
+  @check("? no example explains that in [start]")
+}
 
-  // A page for one of them makes room for one more.
-  io.save("manual/largest.md", "```transcript\nC: {"7".pad_end(1_024, 'x')}\n[closed]\n```")
+fn long_command(number: Int) -> Text { "{number}".pad_end(1_024, 'x') }
+
+fn fill_unexplained_list(port: net.Port, edit author: Client) {
+  // Ten connections fill it, and each tries two more than it may add.
+  var floods = List<Client>()
+  for _ in 0..10 { floods.push(Client(port)) }
+  for number in 0..10_020 { floods[number % 10].try_unexplained(long_command(number)) }
+
+  var caller = Client(port)
+  for number in 10_020..10_025 { caller.try_unexplained(long_command(number)) }
+
+  // A page for one of them makes room for one more, though not for those ten.
+  io.save("manual/largest.md", "```transcript\nC: {long_command(7)}\n[closed]\n```")
   _ = author.ask("RELOAD")
-  caller.say("HELP")
-  caller.check("? no example explains that in [start]")
+  floods[0].try_unexplained("NOOP")
+  caller.try_unexplained("HELP")
 
   lines = author.ask("CLEAR")
-  if lines.size != 10_001 or not lines[10_000].contains(" 5 more ") { panic("the list is wrong") }
+  if lines.size != 10_002 or not lines[10_000].contains(" 5 more ") { panic("the list is wrong") }
+  if lines[10_001] != "unexplained: 21 more came from connections that had each added 1000" {
+    panic("the tries over the quota are wrong")
+  }
+
   if not lines.has("unexplained: tried 1 time in [start]: HELP") { panic("HELP got no room") }
 }
 
