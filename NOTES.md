@@ -1,25 +1,9 @@
 # Notes
 
 ## Open questions about the spec
-- **What makes a set "accepted"?** Taken here as: every page can be read, no examples conflict, and
-  every example replays. One such problem refuses the whole set. A state with no way out is only a
-  warning, since a manual that's half written can still be practiced.
-- **May a reply use a value that a caller could skip giving?** Taken as no. `SET {value}` and a `GET`
-  that shows it can't share a state, since no page says what `GET` does first. The set is refused
-  until the author names the state after `SET`.
-- **What is "no way out"?** Taken as: no commands lead from that state to the end of the connection.
-  So if no example ever ends the connection, every state is reported.
-- **Is a transcript inside another block an example?** Taken as no. If the outer block is closed, and
-  its fence is longer or of the other kind, the transcript is only shown, and gets a warning.
-  Otherwise a closing fence was probably forgotten, and the set is refused.
 - **Should a fence on the same line as `<!--` get a warning?** Taken as no, since that line would never
   have opened a transcript. An editor's "toggle comment" writes it that way, and the example is then
   withdrawn with no warning. The alternative is to look for a fence after the `<!--` too.
-- **Is a transcript that's indented as code an example?** Taken as yes.
-- **Are `GET a` and `GET  a` one unexplained command?** Taken as no: each is listed as it was typed,
-  so their tries aren't added up. The alternative is to list both with single spaces.
-- **Who may use author mode?** Taken as: anyone on the server's own machine, at a port of its own.
-  It shows what callers typed, so it's never offered to the network.
 
 ## Rules that must always hold
 1. If my transcripts were accepted, a caller who types one of them gets exactly the replies that I
@@ -37,6 +21,10 @@
 9. One connection can never take more than 1,000 places in the unexplained list.
 
 ## Other rules
+- One problem refuses the whole set. So does a value that a caller could skip giving: `SET {value}` and
+  a `GET` that shows it can't share a state, until the author names the state after `SET`.
+- "No way out" is a warning about reaching `[closed]`. If no example ever ends the connection, every
+  state is reported.
 - Commands are case-sensitive. Space around and between their words doesn't matter, though
   `{name...}` keeps the spacing inside what it captures. `C:` alone matches a blank line.
 - A reply is sent exactly as it's written after `S: `. Every line that the server sends ends in CR LF,
@@ -58,6 +46,9 @@
   needs the `>` on every line. A page's lines may end in LF, CR LF or CR.
 - Each line in an HTML comment that would have opened a transcript, or looks as if it would, gets one
   warning. Nothing else there is played, checked or reported. A `-->` ends the comment even in a reply.
+- A transcript that's only indented is an example, and one inside another block isn't. If the outer
+  block is closed, and its fence is longer or of the other kind, the transcript gets a warning.
+  Otherwise a closing fence was probably forgotten, and the set is refused.
 - A transcript's fence that's spoiled by a character that can't be seen, such as a no-break space or a
   byte order mark below the top of the page, is a mistake. Inside a closed block, it's only shown.
 - The space after `C:` or `S:` is optional. In a block that isn't labeled `transcript` and has no `S:`
@@ -70,6 +61,7 @@
   hangs up.
 - A caller keeps the manual that was in play when they connected.
 - A caller's line that's too long or isn't UTF-8 gets a `?` reply, and isn't listed as unexplained.
+- `GET a` and `GET  a` are listed apart as unexplained commands, each as it was typed.
 - A command leaves the unexplained list once a page explains it. It comes back if that page is taken
   away, unless there was a CLEAR or a new command needed its place.
 - Only a command that a connection really adds uses up one of its 1,000. After those, its tries of
@@ -81,5 +73,6 @@
   characters in them are replaced.
 - Control characters in the pages that a report quotes are replaced too, even tabs.
 - CLEAR forgets the list even if its author hangs up before reading it.
+- Author mode is for the server's own machine alone, since it shows what callers typed.
 - Author requests can be in either case. Any other line closes the author's connection.
 - A silent caller is disconnected after 15 minutes, and a silent author after an hour.
