@@ -42,6 +42,9 @@ pub fn handle_connection(edit connection: listener.Connection) {
 
   var session = Session {}, added_count = 0
   while session.state != transcript.closed {
+    // This spares the prover a long search.
+    invariant added_count == count_try.calls.count(call => call.result == true)
+
     command = read_command(edit connection)
     if session.answer(machine.value, command) is some(answer) {
       send_lines(edit connection, answer.lines)
