@@ -1,9 +1,10 @@
 # Notes
 
 ## Open questions about the spec
-- **Should a fence on the same line as `<!--` get a warning?** Taken as no, since that line would never
-  have opened a transcript. An editor's "toggle comment" writes it that way, and the example is then
-  withdrawn with no warning. The alternative is to look for a fence after the `<!--` too.
+- **Which bytes of an example count again for each further state?** Taken as every line between its
+  fences, with its state line and comments, and one byte for each line's ending. Indentation and a
+  quote's `>` count only once, so an example costs the same wherever it stands. The alternative is to
+  count the block exactly as it's on the page, with its fences.
 
 ## Rules that must always hold
 1. If my transcripts were accepted, a caller who types one of them gets exactly the replies that I
@@ -19,6 +20,11 @@
    the link that hides it.
 8. A transcript that I've commented out never answers a caller or conflicts with another.
 9. One connection can never take more than 1,000 places in the unexplained list.
+10. If my manual is accepted, an example for several states replays exactly as written from every one
+    of them.
+11. An example never answers in a state that I left out of its list or named after `except`. Once a
+    line of it names a single state, the commands below are that state's own, whichever it is.
+12. Writing an example once gives callers just what copying it into each of its states would.
 
 ## Other rules
 - One problem refuses the whole set. So does a value that a caller could skip giving: `SET {value}` and
@@ -42,10 +48,24 @@
 - An example may leave the greeting out. Callers still get it.
 - While an example has a mistake, only mistakes, conflicts and skipped blocks are reported, with one
   mistake for each example. While there's a conflict, nothing is replayed.
+- A line for several states has a comma or begins with `*`. So `[ ready ]` is still a mistake.
+- If such a line clashes with a greeting or another state line, the later of the two is cited.
+- The states of an example that can't be read aren't among those that `*` means. An example with a
+  mistake after `except` still names its states, but isn't counted or checked for conflicts.
+- Conflicts in several states are one finding only if they're among exactly the same lines. It has an
+  `in:` line if any of those is shared.
+- An example is replayed from each of its states as far as the first command that goes wrong there.
+- Each unreachable state gets its own finding, even if they all cite one shared command.
+- A `bare state` warning cites the first command that leads there from another state, or nothing if
+  none does. Those warnings come in order of name.
+- Copies that pass the limit on bytes get the same one-line refusal as pages that do. If they pass
+  another limit too, that one is reported.
 - A block runs from its opening fence to its closing one, however they're indented. One in a quote
   needs the `>` on every line. A page's lines may end in LF, CR LF or CR.
 - Each line in an HTML comment that would have opened a transcript, or looks as if it would, gets one
   warning. Nothing else there is played, checked or reported. A `-->` ends the comment even in a reply.
+- A transcript's fence that follows `<!--` on its line gets that warning too, anywhere outside a block.
+  If there are words between the two, the fence and its label have to be the line's last word.
 - A transcript that's only indented is an example, and one inside another block isn't. If the outer
   block is closed, and its fence is longer or of the other kind, the transcript gets a warning.
   Otherwise a closing fence was probably forgotten, and the set is refused.
