@@ -43,8 +43,9 @@ even if it's in a quote or a list:
 
 **To withdraw an example,** put it in an HTML comment. It then gets a warning, and isn't played or
 checked. A comment begins at a line outside any block that starts with `<!--`, indented or not. It runs
-through the first line that has `-->`, or else to the end of the page. One that begins partway along a
-line, even after a quote's `>` or a list's `-`, isn't recognized.
+through the first line that has `-->`, or else to the end of the page. The example's fence may follow
+the `<!--` on the same line. A comment that begins partway along a line, even after a quote's `>` or a
+list's `-`, doesn't withdraw the examples that begin below it.
 
 **A literal wins over a placeholder.** If several patterns match a line, the first word where they
 differ decides. So `HELLO pigeon` beats `HELLO {name}`, and `TO <{name}>` beats `TO {name}`.
@@ -102,7 +103,8 @@ one, so ten such connections can still fill the list. Nothing is saved, so a res
 **Proved,** with where each proof stops:
 - **No transcript is lost.** The examples, mistakes, and shown or commented transcripts add up to the
   number of lines that open a transcript, or look as if they do. Which lines those are, in quotes and
-  lists too, where a block ends, and that a comment's transcripts aren't played, are only tested.
+  lists too, where a block ends, the warning for a fence that follows `<!--` on its line, and that a
+  comment's transcripts aren't played, are only tested.
 - **An example says what its block says.** It has the block's commands and replies in order, and each
   reply to the byte, apart from its placeholders and `{{`. Cutting the block's lines out of the page,
   reading states and samples, and turning a command into a pattern are only tested.

@@ -300,6 +300,16 @@ test "a transcript that's commented out isn't played, so authors see who tries i
   })
 }
 
+test "a transcript whose fence is on the comment's first line gets the same warning" {
+  with_server([("old.md", "<!-- ```transcript\nC: PURGE\nS: gone\n``` -->\n")], () => {
+    expect ask("REPORT") == """
+      accepted: 1 example, 1 warning
+      skipped: old.md:1: this transcript is inside an HTML comment
+      """
+    expect say("ann", "PURGE") == unexplained_reply
+  })
+}
+
 test "a comment that's never closed runs to the end of its page, and no further" {
   old_page = "<!-- withdrawn\n{page_of("C: PURGE\nS: gone")}{page_of("C: NOOP\nS: ok")}"
   with_server([("old.md", old_page), ("quit.md", quit_page)], () => {

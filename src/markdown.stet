@@ -85,6 +85,13 @@ pub fn begins_comment(line: Str) -> Bool { line.trim_start().starts_with("<!--")
 
 pub fn ends_comment(line: Str) -> Bool { line.contains("-->") }
 
+// The fence that a person sees after `<!--` on this line. It comes first there, or else it's the
+// last word, so that a comment can mention a fence in a sentence.
+pub fn fence_after_comment_start(line: Str) -> Fence? {
+  comment = try line.cut_text("<!--").1
+  apparent_fence(comment.cut_text("-->").0) else apparent_fence(try comment.words().last())
+}
+
 // Whether this word begins an item of a list, a definition or a footnote.
 fn begins_item(word: Str) -> Bool {
   number = word.strip_suffix(".") else word.strip_suffix(")")

@@ -10,6 +10,7 @@ pub data Contents {
   unlabeled: List<Source> = [],  // Blocks that look like transcripts, but aren't labeled as one.
   shown: List<Source> = [],      // Transcripts that are only the text of another block.
   commented: List<Source> = [],  // Transcripts inside an HTML comment.
+  toggled: List<Source> = [],    // Those whose fence follows the `<!--`, as an editor writes it.
   links: List<Text> = [],        // Links in the manual's folder that may hide pages.
 }
 
@@ -51,6 +52,8 @@ fn Contents.add_page(edit self, page: Str, lines: [Str]) {
       is_in_comment = not markdown.ends_comment(line)
       if is_disguised(line) or markdown.opening_fence(line)?.label == "transcript" {
         @commented.push(Source { page, line: index + 1 })
+      } else if is_toggled(line) {
+        @toggled.push(Source { page, line: index + 1 })
       }
     } else {
       current = markdown.block_at(lines, index)
@@ -59,6 +62,8 @@ fn Contents.add_page(edit self, page: Str, lines: [Str]) {
         @unreadable.push(Unreadable { source, mistake: :disguised_fence })
       } else if current is some(block) {
         @add_block(page, block)
+      } else if is_toggled(line) {
+        @toggled.push(Source { page, line: index + 1 })
       }
     }
   }
@@ -68,6 +73,10 @@ fn Contents.add_page(edit self, page: Str, lines: [Str]) {
 fn is_disguised(line: Str) -> Bool {
   markdown.apparent_fence(line)?.label == "transcript"
     and markdown.opening_fence(line)?.label != "transcript"
+}
+
+fn is_toggled(line: Str) -> Bool {
+  markdown.fence_after_comment_start(line)?.label == "transcript"
 }
 
 // A transcript inside another block isn't played, so its author has to hear of it.

@@ -81,17 +81,29 @@ test "a comment can end on its first line, and none begins inside a block" {
     == "accepted: 2 examples, 0 warnings"
 }
 
+test "a fence after <!-- gets a warning, even after some words or partway along a line" {
+  opening = each("<!-- old: ", "<!-- <!-- ", "- <!-- ", "> <!--", "Some prose <!-- ")
+  text = "{opening}```transcript\nC: QUIT\nS: later\n```\n-->"
+  expect report_on_pages(pages_of([quit]) + [Page { name: "b.md", text }]) == """
+    accepted: 1 example, 1 warning
+    skipped: b.md:1: this transcript is inside an HTML comment
+    """
+}
+
 // What a page can have outside its comments. None of these begins one, or leaves a block open.
-table Visible | text: Str {
-  example     | "```transcript\nC: GET\nS: <!--\n```"
-  rival       | "> ```transcript\n> C: GET\n> S: -->\n> ```"
-  mistaken    | "```transcript\n<!--\n```"
-  html        | "```html\n<!--\n```"
-  shown       | "````\n<!--\n```transcript\nC: GET\n```\n-->\n````"
-  partway     | "Some prose <!--"
-  quoted      | "> <!--"
-  nearly      | "<!- - <!--"
-  stray_end   | "-->"
+table Visible  | text: Str {
+  example      | "```transcript\nC: GET\nS: <!--\n```"
+  rival        | "> ```transcript\n> C: GET\n> S: -->\n> ```"
+  mistaken     | "```transcript\n<!--\n```"
+  html         | "```html\n<!--\n```"
+  shown        | "````\n<!--\n```transcript\nC: GET\n```\n-->\n````"
+  partway      | "Some prose <!--"
+  quoted       | "> <!--"
+  nearly       | "<!- - <!--"
+  stray_end    | "-->"
+  toggle_shown | "````markdown\n<!-- ```transcript\n````"
+  toggle_reply | "```transcript\nC: SHOW\nS: <!-- ```transcript\n```"
+  toggle_told  | "Write `<!-- ```transcript` to withdraw one"
 }
 
 // What a comment can have. Where it has a transcript, that's opened by the first line.
@@ -102,6 +114,7 @@ table Withdrawn | text: Str                               | is_transcript: Bool 
   unclosed      | "```transcript"                         | true
   quoted        | "> - ```transcript\n>   S: hi\n>   ```" | true
   disguised     | "\u{200b}```transcript\nC: PURGE\n```"  | true
+  toggled       | "<!-- ```transcript\nC: PURGE\n```"     | true
   mislabeled    | "```text\nC: PURGE\n```"                | false
   stray_fence   | "````sh"                                | false
   blank         | ""                                      | false
@@ -109,11 +122,17 @@ table Withdrawn | text: Str                               | is_transcript: Bool 
   nearly_end    | "-> -- >"                               | false
 }
 
-table CommentStart | text: Str {
-  alone            | "<!--"
-  with_prose       | "<!--withdrawn"
-  indented         | "     <!-- withdrawn"
-  tabbed           | "\t<!--"
+table CommentStart | text: Str                          | is_transcript: Bool {
+  alone            | "<!--"                             | false
+  with_prose       | "<!--withdrawn"                    | false
+  indented         | "     <!-- withdrawn"              | false
+  tabbed           | "\t<!--"                           | false
+  mention          | "<!-- add a ```transcript block"   | false
+  other_fence      | "<!-- ```text"                     | false
+  toggled          | "<!-- ```transcript"               | true
+  tight            | "  <!--~~~Transcript with a title" | true
+  quoted           | "<!-- > - ```transcript"           | true
+  disguised        | "<!--\u{a0}```\u{200b}transcript"  | true
 }
 
 table CommentEnd   | text: Str                     | is_transcript: Bool {
@@ -132,9 +151,9 @@ type Section =
 fn Section.parts(self) -> List<(Text, Bool)> {
   match self {
     :visible(part) => [(part.text, false)]
-    :one_line_comment(start) => [("{start.text}-->", false)]
+    :one_line_comment(start) => [("{start.text}-->", start.is_transcript)]
     :comment(start, body, end) => {
-      var parts: List<(Text, Bool)> = [(start.text, false)]
+      var parts: List<(Text, Bool)> = [(start.text, start.is_transcript)]
       for part in body { parts.push((part.text, part.is_transcript)) }
       parts.push((end.text, end.is_transcript))
       parts

@@ -78,7 +78,7 @@ pub fn review(contents: Contents) -> Review {
 
   var warnings = contents.unlabeled.map(source => Warning.unlabeled(source))
     + contents.shown.map(source => Warning.shown(source))
-    + contents.commented.map(source => Warning.commented(source))
+    + (contents.commented + contents.toggled).sorted().map(source => Warning.commented(source))
     + contents.links.map(name => Warning.link(name))
   exchanges = contents.examples.flat_map(example => example.exchanges)
   if size_problem(contents, exchanges) is some(problem) {

@@ -9,6 +9,8 @@ pub const closed = "closed"  // The server hangs up on a caller who reaches this
 
 pub data Source { page: Text, line: Int }
 
+pub Source is Ordered  // Pages are read in order of name, so this is the order of the manual.
+
 pub Source is Shown {
   fn text(self) -> Text { "{@page}:{@line}" }
 }
