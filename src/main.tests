@@ -26,8 +26,12 @@ fn page_of(transcript: Str) -> Text { "```transcript\n{transcript}\n```\n" }
 
 // Starts the server with the page above, and with these other files in the manual's folder.
 fn with_server(files: [(Str, Str)] = [], scenario: fn()) {
+  with_pages([("a.md", sign_in_page[..])] + files, scenario)
+}
+
+fn with_pages(files: [(Str, Str)], scenario: fn()) {
   paths = files.map(((name, _)) => "manual/{name}")
-  var all_files: List<(Str, [u8])> = [("manual/a.md", sign_in_page.bytes)]
+  var all_files = List<(Str, [u8])>()
   for index, (_, text) in files { all_files.push((paths[index], text.bytes)) }
 
   settings = ["--manual", "manual", "--listen", "127.0.0.1:8090", "--author-port", "7001"]
@@ -548,5 +552,44 @@ test "a shutdown doesn't wait for an idle caller" {
     send_sigterm()
     expect since.exit_codes() == [0]
     expect checkpoint().at - since.at < 1000
+  })
+}
+
+// ## Examples for several states
+
+// Makes a page of a transcript whose lines are separated by " / ".
+fn page_from(lines: Str) -> Text { page_of(lines.replace(" / ", "\n")) }
+
+const mail = `S: 220 ready / C: HELO {host=a} / S: 250 Hello {host} / [ready] / `
+  + `C: MAIL {from=ann} / S: 250 OK / [mail] / C: DATA / S: 354 Go on / [data] / `
+  + `C: {text...=Hi Bo} / C: . / S: 250 Queued / [ready]`
+
+// Starts the server with just mail.md and these other transcripts, each on a page.
+fn with_mail_server(others: [(Str, Str)], scenario: fn()) {
+  pages = others.map(((name, lines)) => (name, page_from(lines)))
+  files: List<(Str, Str)> = pages.map(((name, text)) => (name, text[..]))
+  mail_page = page_from(mail)
+  with_pages([("mail.md", mail_page[..])] + files, scenario)
+}
+
+// Sends each line in turn, and returns the replies without their last line ending.
+fn converse(connection: Str, lines: [Str]) -> List<Text> {
+  _ = write_bytes(connection, "", 1s)
+  lines.map(line => Text(say(connection, line).trim_suffix("\r\n")))
+}
+
+fn unexplained_in(state: Str) -> Text { "? no example explains that in [{state}]" }
+
+test "an example for a list of states answers in those, and in no other" {
+  reset = `[ready, mail] / C: RSET / S: 250 Reset, {host} / [ready]`
+  with_mail_server([("any.md", "C: QUIT / [closed]"), ("b.md", reset)], () => {
+    expect converse("ann", ["RSET", "HELO me", "RSET", "MAIL x", "RSET", "DATA"]) == [
+      unexplained_in("start"),
+      "250 Hello me",
+      "250 Reset, me",
+      "250 OK",
+      "250 Reset, me",
+      unexplained_in("ready"),
+    ]
   })
 }

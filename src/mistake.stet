@@ -12,6 +12,12 @@ pub table Mistake    | advice: Str {
   no_command_between | "the state can't change without a command"
   reply_after_state  | "a reply goes right below its command, before the next state"
   greeting_elsewhere | "a reply with no command is the greeting, which belongs in [start]"
+  late_state_line    | "a line for several states goes before the example's first command"
+  second_state_line  | "a line for several states has to be the only state line before the first command"
+  shared_greeting    | "an example for several states can't have a greeting, so give that one of its own"
+  empty_state_name   | "a state's name is missing from this list"
+  repeated_state     | "this list has the same state twice"
+  closed_in_list     | "the connection has ended at [closed], so leave it out of this list"
   after_closed       | "the connection has ended at [closed], so no command can follow"
   crowded_reply      | "a reply can have at most 250 placeholders"
   nothing_captured   | "a greeting comes before any command, so it can't have a placeholder"

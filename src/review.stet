@@ -5,6 +5,7 @@ import ./machine { Machine }
 import ./page { Contents }
 import ./replay { Mismatch }
 import ./routes { Uncaptured }
+import ./sharing
 import ./template
 import ./transcript { Example, Exchange, Greeting, Source, Unreadable }
 
@@ -34,7 +35,8 @@ pub type Verdict = accepted(Machine) | refused(List<Problem>)
 pub data Review { verdict: Verdict, warnings: List<Warning> }
 
 pub fn review(contents: Contents) -> Review {
-  spec all_exchanges = contents.examples.flat_map(example => example.exchanges)
+  spec all_copies = sharing.copies(contents.examples)
+  spec all_exchanges = all_copies.flat_map(example => example.exchanges)
 
   // A set is never accepted with a contradiction in it, or with an example left out.
   claim if result.verdict is :accepted(_) {
@@ -44,11 +46,11 @@ pub fn review(contents: Contents) -> Review {
   }
 
   // The machine is made of all the examples, and greets callers as each of them says.
-  claim if result.verdict is :accepted(played) { is_made_of(played, contents.examples) }
+  claim if result.verdict is :accepted(played) { is_made_of(played, all_copies) }
 
   // Every example has been replayed against that machine.
   claim if result.verdict is :accepted(played) {
-    every example in contents.examples {
+    every example in all_copies {
       replay.first_mismatch(played, example, names_in(all_exchanges)) is none
     }
   }
@@ -80,7 +82,8 @@ pub fn review(contents: Contents) -> Review {
     + contents.shown.map(source => Warning.shown(source))
     + (contents.commented + contents.toggled).sorted().map(source => Warning.commented(source))
     + contents.links.map(name => Warning.link(name))
-  exchanges = contents.examples.flat_map(example => example.exchanges)
+  copies = sharing.copies(contents.examples)
+  exchanges = copies.flat_map(example => example.exchanges)
   if size_problem(contents, exchanges) is some(problem) {
     return Review { verdict: :refused([problem]), warnings }
   }
@@ -88,7 +91,7 @@ pub fn review(contents: Contents) -> Review {
   // An unreadable example may be the one that joins two states, so routes wait until there's none.
   if contents.unreadable.is_empty() { warnings.append(dead_end_warnings(exchanges)) }
 
-  Review { verdict: judge(contents, exchanges), warnings }
+  Review { verdict: judge(contents.unreadable, copies, exchanges), warnings }
 }
 
 fn size_problem(contents: Contents, exchanges: [Exchange]) -> Problem? {
@@ -136,11 +139,11 @@ spec fn is_made_of(played: Machine, examples: [Example]) -> Bool {
     }
 }
 
-fn judge(contents: Contents, exchanges: [Exchange]) -> Verdict {
-  proved require exchanges == contents.examples.flat_map(example => example.exchanges)
+fn judge(unreadable: [Unreadable], examples: [Example], exchanges: [Exchange]) -> Verdict {
+  proved require exchanges == examples.flat_map(example => example.exchanges)
   claim if result is :accepted(played) {
-    contents.unreadable.is_empty()
-      and is_made_of(played, contents.examples)
+    unreadable.is_empty()
+      and is_made_of(played, examples)
       and every exchange in exchanges { routes.always_has_values(exchanges, exchange) }
   }
 
@@ -153,24 +156,23 @@ fn judge(contents: Contents, exchanges: [Exchange]) -> Verdict {
 
   // No machine is played unless every example has been replayed against it.
   claim if result is :accepted(played) {
-    every example in contents.examples {
+    every example in examples {
       replay.first_mismatch(played, example, names_in(exchanges)) is none
     }
   }
 
-  contradictions = find_contradictions(contents.examples, exchanges)
-  if not contents.unreadable.is_empty() {
-    return :refused(contents.unreadable.map(found => Problem.unreadable(found)) + contradictions)
+  contradictions = find_contradictions(examples, exchanges)
+  if not unreadable.is_empty() {
+    return :refused(unreadable.map(found => Problem.unreadable(found)) + contradictions)
   }
 
   // With a conflict there's no one machine to replay the examples against.
   gaps = find_gaps(exchanges)
   if not contradictions.is_empty() { return :refused(contradictions + gaps) }
 
-  merged = machine.merge(contents.examples)
+  merged = machine.merge(examples)
   names = names_in(exchanges)
-  mismatches =
-    contents.examples.filter_map(example => replay.first_mismatch(merged, example, names))
+  mismatches = examples.filter_map(example => replay.first_mismatch(merged, example, names))
   problems = gaps + mismatches.map(found => Problem.mismatch(found))
   if problems.is_empty() { :accepted(merged) } else { :refused(problems) }
 }

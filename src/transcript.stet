@@ -7,6 +7,9 @@ import ./template { Mark, Piece, marks_in, marks_of, plain }
 pub const start = "start"    // Every caller begins in this state.
 pub const closed = "closed"  // The server hangs up on a caller who reaches this one.
 
+// Stands for each of an example's states, until it's copied into them. No state can have this name.
+pub const each_state = "*"
+
 pub data Source { page: Text, line: Int }
 
 pub Source is Ordered  // Pages are read in order of name, so this is the order of the manual.
@@ -32,7 +35,14 @@ pub fn Exchange.situation(self) -> (Text, Pattern) { (@state, @command.pattern) 
 
 pub data Greeting { source: Source, lines: List<Text> }
 
-pub data Example { greeting: Greeting? = none, exchanges: List<Exchange> = [] }
+// A line that names several states, such as `[ready, mail]`.
+pub data StateLine { names: Set<Text> }
+
+pub data Example {
+  greeting: Greeting? = none,
+  state_line: StateLine? = none,
+  exchanges: List<Exchange> = [],
+}
 
 pub data Unreadable { source: Source, mistake: Mistake }
 
@@ -54,7 +64,10 @@ pub fn parse(opening: Source, lines: [Str]) -> Example {
     }
   }
 
-  if reader.example == Example {} { fail Unreadable { source: opening, mistake: :empty_example } }
+  if reader.example.greeting is none and reader.example.exchanges.is_empty() {
+    fail Unreadable { source: opening, mistake: :empty_example }
+  }
+
   reader.example
 }
 
@@ -95,7 +108,7 @@ fn Reader.read_line(edit self, source: Source, line: Str) {
   if line.strip_prefix("S:") is some(reply) { return @read_reply(source, reply.trim_prefix(" ")) }
 
   name = line.trim_end().strip_prefix("[")?.strip_suffix("]") else fail Mistake.unknown_line
-  @read_state(name)
+  if name.has(',') { @read_states(name) } else { @read_state(name) }
 }
 
 fn Reader.read_command(edit self, source: Source, written: Str) {
@@ -134,6 +147,7 @@ fn Reader.read_reply(edit self, source: Source, written: Str) {
 }
 
 fn Reader.read_greeting(edit self, source: Source, pieces: [Piece]) {
+  if @state == each_state { fail Mistake.shared_greeting }
   if @state != start { fail Mistake.greeting_elsewhere }
   text: Str = match pieces {
     [] => ""
@@ -152,6 +166,7 @@ fn Reader.read_state(edit self, name: Str) {
   claim dialogue_of(@example) == dialogue_of(old @example)
 
   if not template.is_name(name) { fail Mistake.bad_state_name }
+  if @is_marked and @state == each_state { fail Mistake.second_state_line }
   if @is_marked and name != @state { fail Mistake.no_command_between }
   if edit @example.exchanges.last() is some(exchange) {
     exchange.next = name
@@ -161,4 +176,30 @@ fn Reader.read_state(edit self, name: Str) {
 
   @state = name
   @is_marked = true
+}
+
+// `inside` is what stands between the brackets of a line for several states.
+fn Reader.read_states(edit self, inside: Str) {
+  claim dialogue_of(@example) == dialogue_of(old @example)
+
+  if not @example.exchanges.is_empty() { fail Mistake.late_state_line }
+  if @example.greeting is not none { fail Mistake.shared_greeting }
+  if @is_marked { fail Mistake.second_state_line }
+
+  @example.state_line = StateLine { names: parse_names(inside) }
+  @state = each_state
+  @is_marked = true
+}
+
+fn parse_names(list: Str) -> Set<Text> {
+  var names = Set<Text>()
+  for item in list.split(',') {
+    name = item.trim()
+    if name.is_empty() { fail Mistake.empty_state_name }
+    if not template.is_name(name) { fail Mistake.bad_state_name }
+    if name == closed { fail Mistake.closed_in_list }
+    if not names.add(name) { fail Mistake.repeated_state }
+  }
+
+  names
 }

@@ -34,6 +34,11 @@ test "an example can begin in any state" {
   expect parse_text("[named]\nC: WHO\nS: \{name}").exchanges[0].state == "named"
 }
 
+test "a list of states can have any space around its names" {
+  list = each("[a,b]", "[a, b]", " [ \ta  ,\tb ] ")
+  expect parse_text("# Either\n\n{list}\nC: A").state_line?.names.keys() == ["a", "b"]
+}
+
 test "a mistake is reported with its line" {
   cases: List<(Str, Int, Mistake)> = [
     ("C: A\nhello", 2, :unknown_line),
@@ -50,6 +55,20 @@ test "a mistake is reported with its line" {
     ("C: A \{x}\nS: {`{x}`.repeat(250)}\nS: \{x}", 3, :crowded_reply),
     ("C: A\nS: \{x", 2, :bad_placeholder),
     ("[a]\n# nothing", 0, :empty_example),
+    ("[a, b]", 0, :empty_example),
+    ("C: A\n[a, b]", 2, :late_state_line),
+    ("[a, b]\nC: A\n[a, b]", 3, :late_state_line),
+    ("[start]\n[start, a]", 2, :second_state_line),
+    ("[a, b]\n[a]", 2, :second_state_line),
+    ("[a, b]\n[a, b]", 2, :second_state_line),
+    ("S: hi\n[start, a]", 2, :shared_greeting),
+    ("[start, a]\nS: hi", 2, :shared_greeting),
+    ("[a,]", 1, :empty_state_name),
+    ("[a, , b]", 1, :empty_state_name),
+    ("[a, b, a]", 1, :repeated_state),
+    ("[a, closed]", 1, :closed_in_list),
+    ("[a, b c]", 1, :bad_state_name),
+    ("[ a ]", 1, :bad_state_name),
   ]
   for (text, line, mistake) in cases {
     expected = Unreadable { source: Source { page: "a.md", line }, mistake }
