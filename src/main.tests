@@ -564,6 +564,12 @@ const mail = `S: 220 ready / C: HELO {host=a} / S: 250 Hello {host} / [ready] / 
   + `C: MAIL {from=ann} / S: 250 OK / [mail] / C: DATA / S: 354 Go on / [data] / `
   + `C: {text...=Hi Bo} / C: . / S: 250 Queued / [ready]`
 
+fn any_in(states: Str) -> Text {
+  "[{states}] / C: NOOP / S: 250 OK / C: QUIT / S: 221 Bye / [closed]"
+}
+
+const anywhere = any_in("* except data")
+
 // Starts the server with just mail.md and these other transcripts, each on a page.
 fn with_mail_server(others: [(Str, Str)], scenario: fn()) {
   pages = others.map(((name, lines)) => (name, page_from(lines)))
@@ -580,9 +586,45 @@ fn converse(connection: Str, lines: [Str]) -> List<Text> {
 
 fn unexplained_in(state: Str) -> Text { "? no example explains that in [{state}]" }
 
+test "one example explains QUIT and NOOP in every state but those after except" {
+  with_mail_server([], () => {
+    expect converse("ann", ["NOOP"]) == [unexplained_in("start")]
+    expect ask("REPORT").count("\nno way out: ") == 4
+
+    write_file("manual/any.md", page_from(anywhere))
+    expect ask("RELOAD") == "accepted: 2 examples, 0 warnings"
+    expect write_bytes("bo", "", 1s).bytes() == "220 ready\r\n"
+    lines: List<Str> = ["NOOP", "HELO me", "MAIL x", "NOOP", "DATA", "QUIT", ".", "QUIT"]
+    expect converse("bo", lines)
+      == ["250 OK", "250 Hello me", "250 OK", "250 OK", "354 Go on", "", "250 Queued", "221 Bye"]
+
+    write_file("manual/any.md", page_from(any_in("*")))
+    expect ask("RELOAD") == "accepted: 2 examples, 0 warnings"
+    expect converse("cy", lines[..6])[5] == "221 Bye"
+  })
+}
+
+test "a line for several states that's wrong is one mistake" {
+  states = each(
+    "* except dta",
+    "* except start, ready, mail, data",
+    "* except",
+    "ready,",
+    "ready, ready",
+    "ready, closed",
+  )
+  with_mail_server([("any.md", any_in(states))], () => {
+    found = ask("REPORT")
+    expect found.starts_with("refused: 1 problem, 0 warnings\nmistake: any.md:2: ")
+    expect found.lines().size == 2 and found.contains("dta") == states.contains("dta")
+  })
+}
+
+const reset = `C: RSET / S: 250 Reset, {host} / [ready]`
+
 test "an example for a list of states answers in those, and in no other" {
-  reset = `[ready, mail] / C: RSET / S: 250 Reset, {host} / [ready]`
-  with_mail_server([("any.md", "C: QUIT / [closed]"), ("b.md", reset)], () => {
+  with_mail_server([("any.md", anywhere), ("b.md", "[ready, mail] / {reset}")], () => {
+    expect ask("REPORT") == "accepted: 3 examples, 0 warnings"
     expect converse("ann", ["RSET", "HELO me", "RSET", "MAIL x", "RSET", "DATA"]) == [
       unexplained_in("start"),
       "250 Hello me",

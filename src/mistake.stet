@@ -18,6 +18,9 @@ pub table Mistake    | advice: Str {
   empty_state_name   | "a state's name is missing from this list"
   repeated_state     | "this list has the same state twice"
   closed_in_list     | "the connection has ended at [closed], so leave it out of this list"
+  bad_star           | "write [*] for every state, or [* except one, another] to leave some out"
+  unknown_exception  | "only a state that an example names can follow except, so check the spelling of"
+  no_state_left      | "except leaves this example no state, so name fewer"
   after_closed       | "the connection has ended at [closed], so no command can follow"
   crowded_reply      | "a reply can have at most 250 placeholders"
   nothing_captured   | "a greeting comes before any command, so it can't have a placeholder"

@@ -1,5 +1,6 @@
 // Finds the examples in the manual's Markdown pages. Each is a fenced block labeled "transcript".
 import ./markdown { Block }
+import ./sharing
 import ./transcript { Example, Source, Unreadable }
 
 pub data Page { name: Text, text: Text }
@@ -12,6 +13,7 @@ pub data Contents {
   commented: List<Source> = [],  // Transcripts inside an HTML comment.
   toggled: List<Source> = [],    // Those whose fence follows the `<!--`, as an editor writes it.
   links: List<Text> = [],        // Links in the manual's folder that may hide pages.
+  star: Set<Text> = Set(),       // The states that `*` means.
 }
 
 pub fn read_all(pages: [Page]) -> Contents {
@@ -25,7 +27,23 @@ pub fn read_all(pages: [Page]) -> Contents {
     contents.add_page(page.name, text.lines())
   }
 
+  contents.star = sharing.star_states(contents.examples)
+
+  // An unreadable example may be the one that names a state, so `except` waits until there's none.
+  if contents.unreadable.is_empty() { contents.check_exceptions() }
   contents
+}
+
+fn Contents.check_exceptions(edit self) {
+  claim outcome_count(self) == outcome_count(old self)
+
+  for example in take replace(edit @examples, []) {
+    if sharing.bad_exception(example, @star) is some(found) {
+      @unreadable.push(found)
+    } else {
+      @examples.push(example)
+    }
+  }
 }
 
 spec fn outcome_count(contents: Contents) -> Int {

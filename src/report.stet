@@ -22,7 +22,10 @@ pub fn lines(found: Review, example_count: Size) -> List<Text> {
 
 fn problem_lines(problem: Problem) -> List<Text> {
   match problem {
-    :unreadable(found) => ["mistake: {found.source}: {found.mistake.advice}"]
+    :unreadable(found) => {
+      states: Text = if found.states.is_empty() { "" } else { " {state_list(found.states)}" }
+      ["mistake: {found.source}: {found.mistake.advice}{states}"]
+    }
     :no_examples => ["empty: no .md page has a block that begins with ```transcript"]
     :too_many_commands => ["too large: a manual can have at most {max_commands} commands"]
     :too_many_words => ["too large: a manual's commands can have at most {max_command_words} words"]
@@ -57,6 +60,8 @@ fn problem_lines(problem: Problem) -> List<Text> {
     ]
   }
 }
+
+fn state_list(states: [Text]) -> Text { states.map(state => "[{state}]").join(", ") }
 
 fn greeting_lines(greeting: Greeting) -> List<Text> {
   heading: List<Text> = ["  {greeting.source}:"]

@@ -262,3 +262,27 @@ test "an empty manual is refused, and so is one over a limit" {
   expect report_on([commands[..250].join("\n")]).starts_with("accepted")
   expect report_on([commands.join("\n")]).ends_with("at most 250 placeholder names")
 }
+
+// ## Examples for several states
+
+const typo_advice = "only a state that an example names can follow except, so check the spelling of"
+
+test "a name after except has to be named somewhere else, and has to leave a state" {
+  expect report_on([
+    "C: GO\n[far]\n{quit}",
+    "[* except fra, far, near]\nC: QUIT\nS: no conflict is reported",
+    "[* except near]\nC: A",
+    "# Nowhere\n[* except far, start]\nC: B",
+  ]) == """
+    refused: 3 problems, 0 warnings
+    mistake: b.md:2: {typo_advice} [fra], [near]
+    mistake: c.md:2: {typo_advice} [near]
+    mistake: d.md:3: except leaves this example no state, so name fewer
+    """
+}
+
+test "but those are only looked for once there's no other mistake" {
+  exception = each("far", "start", "start, far")
+  found = report_on(["C: GO\n[far]\noops", "[* except {exception}]\n{quit}"])
+  expect found.starts_with("refused: 1 problem, 0 warnings\nmistake: a.md:4: ")
+}

@@ -35,7 +35,7 @@ pub type Verdict = accepted(Machine) | refused(List<Problem>)
 pub data Review { verdict: Verdict, warnings: List<Warning> }
 
 pub fn review(contents: Contents) -> Review {
-  spec all_copies = sharing.copies(contents.examples)
+  spec all_copies = sharing.copies(contents.examples, contents.star)
   spec all_exchanges = all_copies.flat_map(example => example.exchanges)
 
   // A set is never accepted with a contradiction in it, or with an example left out.
@@ -82,7 +82,7 @@ pub fn review(contents: Contents) -> Review {
     + contents.shown.map(source => Warning.shown(source))
     + (contents.commented + contents.toggled).sorted().map(source => Warning.commented(source))
     + contents.links.map(name => Warning.link(name))
-  copies = sharing.copies(contents.examples)
+  copies = sharing.copies(contents.examples, contents.star)
   exchanges = copies.flat_map(example => example.exchanges)
   if size_problem(contents, exchanges) is some(problem) {
     return Review { verdict: :refused([problem]), warnings }

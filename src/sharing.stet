@@ -1,15 +1,47 @@
 // Copies an example that's written for several states into each of them.
-import ./transcript { Example, Exchange, StateLine, each_state, start }
+import ./transcript { Example, Exchange, StateLine, Unreadable, closed, each_state, start }
+
+// Returns the states that `*` means.
+pub fn star_states(examples: [Example]) -> Set<Text> {
+  var states = Set.of<Text>([start])
+  for example in examples {
+    if example.state_line is some(line) and not line.has_star { states.add_all(line.names) }
+    for exchange in example.exchanges {
+      states.add(exchange.state)
+      states.add(exchange.next)
+    }
+  }
+
+  states.swap_remove(each_state)
+  states.swap_remove(closed)
+  states
+}
+
+// Returns the mistake after the example's `except`, if there is one.
+pub fn bad_exception(example: Example, star: Set<Text>) -> Unreadable? {
+  line = try example.state_line
+  if not line.has_star { return none }
+
+  unknown = line.names.keys().filter(name => not star.has(name))
+  if not unknown.is_empty() {
+    return Unreadable { source: line.source, mistake: :unknown_exception, states: unknown }
+  }
+
+  if line.names.size < star.size { return none }
+  Unreadable { source: line.source, mistake: :no_state_left }
+}
 
 // Returns the examples as they'd be if none had a line for several states.
-pub fn copies(examples: [Example]) -> List<Example> {
+pub fn copies(examples: [Example], star: Set<Text>) -> List<Example> {
   examples.flat_map(example => {
     line = example.state_line else return [example]
-    states_of(line).map(state => copy_in(example, state))
+    states_of(line, star).map(state => copy_in(example, state))
   })
 }
 
-fn states_of(line: StateLine) -> List<Text> { in_order(line.names.keys()) }
+fn states_of(line: StateLine, star: Set<Text>) -> List<Text> {
+  in_order(if line.has_star { star.difference(line.names).keys() } else { line.names.keys() })
+}
 
 // [start] comes first, and the rest are in order of name.
 fn in_order(states: [Text]) -> List<Text> { states.sorted_by(state => (state != start, state[..])) }

@@ -35,8 +35,8 @@ pub fn Exchange.situation(self) -> (Text, Pattern) { (@state, @command.pattern) 
 
 pub data Greeting { source: Source, lines: List<Text> }
 
-// A line that names several states, such as `[ready, mail]`.
-pub data StateLine { names: Set<Text> }
+// A line for several states. With a star, its `names` are those after `except`.
+pub data StateLine { source: Source, has_star: Bool, names: Set<Text> }
 
 pub data Example {
   greeting: Greeting? = none,
@@ -44,7 +44,8 @@ pub data Example {
   exchanges: List<Exchange> = [],
 }
 
-pub data Unreadable { source: Source, mistake: Mistake }
+// `states` are the ones that the mistake is about, if its advice needs them.
+pub data Unreadable { source: Source, mistake: Mistake, states: List<Text> = [] }
 
 // `opening` is where the transcript's fence is, and `lines` are the ones below it.
 pub fn parse(opening: Source, lines: [Str]) -> Example {
@@ -108,7 +109,8 @@ fn Reader.read_line(edit self, source: Source, line: Str) {
   if line.strip_prefix("S:") is some(reply) { return @read_reply(source, reply.trim_prefix(" ")) }
 
   name = line.trim_end().strip_prefix("[")?.strip_suffix("]") else fail Mistake.unknown_line
-  if name.has(',') { @read_states(name) } else { @read_state(name) }
+  is_for_several = name.has(',') or name.trim().starts_with("*")
+  if is_for_several { @read_states(source, name) } else { @read_state(name) }
 }
 
 fn Reader.read_command(edit self, source: Source, written: Str) {
@@ -179,16 +181,24 @@ fn Reader.read_state(edit self, name: Str) {
 }
 
 // `inside` is what stands between the brackets of a line for several states.
-fn Reader.read_states(edit self, inside: Str) {
+fn Reader.read_states(edit self, source: Source, inside: Str) {
   claim dialogue_of(@example) == dialogue_of(old @example)
 
   if not @example.exchanges.is_empty() { fail Mistake.late_state_line }
   if @example.greeting is not none { fail Mistake.shared_greeting }
   if @is_marked { fail Mistake.second_state_line }
 
-  @example.state_line = StateLine { names: parse_names(inside) }
+  @example.state_line = parse_state_line(source, inside)
   @state = each_state
   @is_marked = true
+}
+
+fn parse_state_line(source: Source, inside: Str) -> StateLine {
+  rest = inside.trim().strip_prefix("*")?.trim_start()
+    else return StateLine { source, has_star: false, names: parse_names(inside) }
+  if rest.is_empty() { return StateLine { source, has_star: true, names: Set() } }
+  if rest.words().first() != "except" { fail Mistake.bad_star }
+  StateLine { source, has_star: true, names: parse_names(rest.trim_prefix("except")) }
 }
 
 fn parse_names(list: Str) -> Set<Text> {

@@ -35,7 +35,7 @@ test "an example can begin in any state" {
 }
 
 test "a list of states can have any space around its names" {
-  list = each("[a,b]", "[a, b]", " [ \ta  ,\tb ] ")
+  list = each("[a,b]", "[a, b]", " [ \ta  ,\tb ] ", "[* except a,b]", "[ *\texcept\ta , b ]")
   expect parse_text("# Either\n\n{list}\nC: A").state_line?.names.keys() == ["a", "b"]
 }
 
@@ -69,6 +69,17 @@ test "a mistake is reported with its line" {
     ("[a, closed]", 1, :closed_in_list),
     ("[a, b c]", 1, :bad_state_name),
     ("[ a ]", 1, :bad_state_name),
+    ("C: A\n[*]", 2, :late_state_line),
+    ("[*]\n[*]", 2, :second_state_line),
+    ("[*]\nS: hi", 2, :shared_greeting),
+    ("[*, a]", 1, :bad_star),
+    ("[* but a]", 1, :bad_star),
+    ("[* excepta]", 1, :bad_star),
+    ("[a, *]", 1, :bad_state_name),
+    ("[* except]", 1, :empty_state_name),
+    ("[* except a,]", 1, :empty_state_name),
+    ("[* except a, a]", 1, :repeated_state),
+    ("[* except closed]", 1, :closed_in_list),
   ]
   for (text, line, mistake) in cases {
     expected = Unreadable { source: Source { page: "a.md", line }, mistake }
