@@ -1,4 +1,5 @@
-// The server's sizes and quotas. README.md lists them too.
+// The server's sizes and quotas. README.md lists them too. An example's commands, words and bytes
+// count once for each of its states.
 
 // The longest line that a caller may send, in bytes, without its line ending.
 pub const max_command_size = 1_024

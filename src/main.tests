@@ -635,3 +635,17 @@ test "an example for a list of states answers in those, and in no other" {
     ]
   })
 }
+
+test "all of an example's lines count toward the manual's bytes once for each of its states" {
+  lines = "[* except data]\n# {"x".repeat(1 << 20)}\n\nC: QUIT\n[closed]"
+  with_mail_server([("any.md", lines)], () => {
+    room = (4 << 20) - page_from(mail).size - page_of(lines).size - 2 * "{lines}\n".size
+    write_file("manual/prose.md", "x".repeat(room))
+    expect ask("RELOAD") == "accepted: 2 examples, 0 warnings"
+    write_file("manual/prose.md", "x".repeat(room + 1))
+    expect ask("RELOAD") == """
+      refused: the pages come to more than 4194304 bytes
+      callers still get the last manual that was accepted
+      """
+  })
+}

@@ -14,7 +14,7 @@ pub fn load(folder: Path) -> Edition {
   listing = read_folder(folder) catch failure {
     return match failure {
       io.Error(error) => refused("can't read {error.unquoted()}")
-      TooLarge(_) => refused("the pages come to more than {max_manual_size} bytes")
+      TooLarge(_) => refused(report.too_many_bytes)
     }
   }
 
@@ -25,7 +25,8 @@ pub fn load(folder: Path) -> Edition {
 fn refused(reason: Str) -> Edition { Edition { report: Frozen.of(["refused: {reason}"]) } }
 
 fn edition_of(listing: Listing) -> Edition {
-  contents = Contents { ..page.read_all(listing.pages), links: listing.links }
+  size = listing.pages.sum(found => found.text.size)
+  contents = Contents { ..page.read_all(listing.pages), links: listing.links, size }
   found = review.review(contents)
   lines = Frozen.of(report.lines(found, contents.examples.size))
   match take found.verdict {

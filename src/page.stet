@@ -14,6 +14,7 @@ pub data Contents {
   toggled: List<Source> = [],    // Those whose fence follows the `<!--`, as an editor writes it.
   links: List<Text> = [],        // Links in the manual's folder that may hide pages.
   star: Set<Text> = Set(),       // The states that `*` means.
+  size: Int = 0,                 // The bytes of all the pages.
 }
 
 pub fn read_all(pages: [Page]) -> Contents {

@@ -1,10 +1,15 @@
 // Words a review for the authors. Each finding begins with its kind, and its details are indented.
-import ./limits { max_command_words, max_commands, max_names }
+import ./limits { max_command_words, max_commands, max_manual_size, max_names }
 import ./review { Problem, Review, Warning }
 import ./transcript { Exchange, Greeting }
 
+pub const too_many_bytes = "the pages come to more than {max_manual_size} bytes"
+
 // The first line is the verdict.
 pub fn lines(found: Review, example_count: Size) -> List<Text> {
+  // This is all that's said of pages that are too large to read, and copies get the same.
+  if found.verdict is :refused([:too_many_bytes]) { return problem_lines(:too_many_bytes) }
+
   examples = example_count.with_noun("example", "examples")
   warnings = found.warnings.size.with_noun("warning", "warnings")
   verdict_lines: List<Text> = match found.verdict {
@@ -30,6 +35,7 @@ fn problem_lines(problem: Problem) -> List<Text> {
     :too_many_commands => ["too large: a manual can have at most {max_commands} commands"]
     :too_many_words => ["too large: a manual's commands can have at most {max_command_words} words"]
     :too_many_names => ["too large: a manual can have at most {max_names} placeholder names"]
+    :too_many_bytes => ["refused: {too_many_bytes}"]
     :greeting_conflict(greetings) => {
       heading: List<Text> = ["conflict: these examples begin with different greetings"]
       heading + greetings.flat_map(greeting => greeting_lines(greeting))

@@ -286,3 +286,37 @@ test "but those are only looked for once there's no other mistake" {
   found = report_on(["C: GO\n[far]\noops", "[* except {exception}]\n{quit}"])
   expect found.starts_with("refused: 1 problem, 0 warnings\nmistake: a.md:4: ")
 }
+
+// Leads from [start] through `state_count` states in all, with one command in each.
+fn chain(state_count: Size) -> Text {
+  List.filled_by(state_count - 1, number => "C: NEXT\n[s{number + 1}]\n").join("") + quit
+}
+
+fn numbered_commands(count: Size) -> Text {
+  List.filled_by(count, number => "C: X{number + 1}\n").join("")
+}
+
+const too_many_commands =
+  "refused: 1 problem, 0 warnings\ntoo large: a manual can have at most 10000 commands"
+
+test "an example's commands count once for each of its states" {
+  set_time_limit(120s)
+  expect report_on([chain(100), "[*]\n{numbered_commands(99)}"])
+    == "accepted: 2 examples, 0 warnings"
+  expect report_on([chain(100), "[*]\n{numbered_commands(100)}"]) == too_many_commands
+}
+
+test "so do its words, and the commands after its shared ones" {
+  states = each("[s1, s2, s3, s4]", "[* except start]")
+  brief = "{states}\nC: A\n[s1]\n{"C: B\n".repeat(2_497)}"
+  expect report_on([chain(5), brief, "C: C\n".repeat(3)]).starts_with("accepted")
+  expect report_on([chain(5), brief, "C: C\n".repeat(4)]) == too_many_commands
+
+  wordy = "{states}\nC: A\n[s1]\n{"C: {"B ".repeat(480)}\n".repeat(26)}"
+  expect report_on([chain(5), wordy, "C: {"C ".repeat(71)}"]).starts_with("accepted")
+  expect report_on([chain(5), wordy, "C: {"C ".repeat(72)}"]).ends_with("at most 50000 words")
+}
+
+test "a manual that asks for 25 million copies of its commands is refused without making them" {
+  expect report_on([chain(5_000), "[*]\n{numbered_commands(5_000)}"]) == too_many_commands
+}

@@ -1,6 +1,6 @@
 // Decides whether a set of examples is accepted. Only an accepted set gets a machine to play.
 import ./conflicts
-import ./limits { max_command_words, max_commands, max_names }
+import ./limits { max_command_words, max_commands, max_manual_size, max_names }
 import ./machine { Machine }
 import ./page { Contents }
 import ./replay { Mismatch }
@@ -16,6 +16,7 @@ pub type Problem =
   | too_many_commands
   | too_many_words
   | too_many_names
+  | too_many_bytes
   | greeting_conflict(List<Greeting>)
   | conflict(List<Exchange>)
   | unreachable(Exchange)
@@ -51,7 +52,7 @@ pub fn review(contents: Contents) -> Review {
   // Every example has been replayed against that machine.
   claim if result.verdict is :accepted(played) {
     every example in all_copies {
-      replay.first_mismatch(played, example, names_in(all_exchanges)) is none
+      replay.first_mismatch(played, example, names_in(all_copies)) is none
     }
   }
 
@@ -61,14 +62,14 @@ pub fn review(contents: Contents) -> Review {
   }
 
   // Once every example can be read, the states with no way out are reported, and no others.
-  claim if size_problem(contents, all_exchanges) is none and contents.unreadable.is_empty() {
+  claim if size_problem(contents) is none and contents.unreadable.is_empty() {
     every state: Text {
       warns_of(result.warnings, state) == routes.dead_ends(all_exchanges).has(state)
     }
   }
 
   // Unless the set is too large to look at, each contradiction is among its problems.
-  claim if size_problem(contents, all_exchanges) is none {
+  claim if size_problem(contents) is none {
     every a in all_exchanges {
       every b in all_exchanges {
         if conflicts.contradict(a, b) {
@@ -82,11 +83,14 @@ pub fn review(contents: Contents) -> Review {
     + contents.shown.map(source => Warning.shown(source))
     + (contents.commented + contents.toggled).sorted().map(source => Warning.commented(source))
     + contents.links.map(name => Warning.link(name))
-  copies = sharing.copies(contents.examples, contents.star)
-  exchanges = copies.flat_map(example => example.exchanges)
-  if size_problem(contents, exchanges) is some(problem) {
+
+  // This comes before any copy is made, since a small manual can ask for billions.
+  if size_problem(contents) is some(problem) {
     return Review { verdict: :refused([problem]), warnings }
   }
+
+  copies = sharing.copies(contents.examples, contents.star)
+  exchanges = copies.flat_map(example => example.exchanges)
 
   // An unreadable example may be the one that joins two states, so routes wait until there's none.
   if contents.unreadable.is_empty() { warnings.append(dead_end_warnings(exchanges)) }
@@ -94,23 +98,32 @@ pub fn review(contents: Contents) -> Review {
   Review { verdict: judge(contents.unreadable, copies, exchanges), warnings }
 }
 
-fn size_problem(contents: Contents, exchanges: [Exchange]) -> Problem? {
+fn size_problem(contents: Contents) -> Problem? {
   if contents.examples.is_empty() and contents.unreadable.is_empty() { return :no_examples }
-  if exchanges.size > max_commands { return :too_many_commands }
-  if exchanges.sum(exchange => exchange.command.pattern.words.size) > max_command_words {
-    return :too_many_words
+
+  var commands = 0, words = 0, bytes = contents.size
+  for example in contents.examples {
+    count = sharing.copy_count(example, contents.star)
+    commands += count * example.exchanges.size
+    words += count * example.exchanges.sum(exchange => exchange.command.pattern.words.size)
+    if count > 1 { bytes += (count - 1) * example.size }
   }
 
-  if names_in(exchanges).size > max_names { return :too_many_names }
+  if commands > max_commands { return :too_many_commands }
+  if words > max_command_words { return :too_many_words }
+  if names_in(contents.examples).size > max_names { return :too_many_names }
+  if bytes > max_manual_size { return :too_many_bytes }
   none
 }
 
-fn names_in(exchanges: [Exchange]) -> List<Text> {
+fn names_in(examples: [Example]) -> List<Text> {
   var names = Set<Text>()
-  for exchange in exchanges {
-    names.extend(exchange.command.names)
-    for line in exchange.reply {
-      for placeholder in template.placeholders(line.pieces) { names.add(placeholder.name) }
+  for example in examples {
+    for exchange in example.exchanges {
+      names.extend(exchange.command.names)
+      for line in exchange.reply {
+        for placeholder in template.placeholders(line.pieces) { names.add(placeholder.name) }
+      }
     }
   }
 
@@ -157,7 +170,7 @@ fn judge(unreadable: [Unreadable], examples: [Example], exchanges: [Exchange]) -
   // No machine is played unless every example has been replayed against it.
   claim if result is :accepted(played) {
     every example in examples {
-      replay.first_mismatch(played, example, names_in(exchanges)) is none
+      replay.first_mismatch(played, example, names_in(examples)) is none
     }
   }
 
@@ -171,7 +184,7 @@ fn judge(unreadable: [Unreadable], examples: [Example], exchanges: [Exchange]) -
   if not contradictions.is_empty() { return :refused(contradictions + gaps) }
 
   merged = machine.merge(examples)
-  names = names_in(exchanges)
+  names = names_in(examples)
   mismatches = examples.filter_map(example => replay.first_mismatch(merged, example, names))
   problems = gaps + mismatches.map(found => Problem.mismatch(found))
   if problems.is_empty() { :accepted(merged) } else { :refused(problems) }

@@ -31,6 +31,12 @@ pub fn bad_exception(example: Example, star: Set<Text>) -> Unreadable? {
   Unreadable { source: line.source, mistake: :no_state_left }
 }
 
+// Returns how many copies an example would have, without making them or listing its states.
+pub fn copy_count(example: Example, star: Set<Text>) -> Int {
+  line = example.state_line else return 1
+  if line.has_star { star.size - line.names.count(name => star.has(name)) } else { line.names.size }
+}
+
 // Returns the examples as they'd be if none had a line for several states.
 pub fn copies(examples: [Example], star: Set<Text>) -> List<Example> {
   examples.flat_map(example => {
@@ -48,7 +54,8 @@ fn in_order(states: [Text]) -> List<Text> { states.sorted_by(state => (state != 
 
 fn copy_in(example: Example, state: Text) -> Example {
   Example {
-    greeting: example.greeting,
+    ..example,
+    state_line: none,
     exchanges: example.exchanges.map(exchange => Exchange {
       ..exchange,
       state: if exchange.state == each_state { state } else { exchange.state },

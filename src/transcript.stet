@@ -42,6 +42,7 @@ pub data Example {
   greeting: Greeting? = none,
   state_line: StateLine? = none,
   exchanges: List<Exchange> = [],
+  size: Int = 0,  // The bytes of its lines as written, with their endings but no indentation.
 }
 
 // `states` are the ones that the mistake is about, if its advice needs them.
@@ -54,7 +55,8 @@ pub fn parse(opening: Source, lines: [Str]) -> Example {
     dialogue_of(result) == lines.flat_map(line => dialogue_in(line.trim_start()))
   }
 
-  var reader = Reader {}
+  size = lines.sum(line => line.trim_start().size + 1)
+  var reader = Reader { example: Example { size } }
   for index, line in lines {
     invariant dialogue_of(reader.example)
       == lines[..index].flat_map(done => dialogue_in(done.trim_start()))
@@ -92,7 +94,7 @@ spec fn said_in(exchange: Exchange) -> List<Said> {
 }
 
 type Reader {
-  example: Example = Example {},
+  example: Example,
   state: Text = start,
   is_marked: Bool = false,  // Whether a line has named the state since the last command.
   captured: Set<Text> = Set(),
