@@ -649,3 +649,55 @@ test "all of an example's lines count toward the manual's bytes once for each of
       """
   })
 }
+
+test "a shared reply's missing value is reported once, with the states that lack it" {
+  with_mail_server([("any.md", anywhere), ("b.md", "[* except data] / {reset}")], () => {
+    expect ask("REPORT") == """
+      refused: 1 problem, 0 warnings
+      missing value: b.md:4: a caller can get here with no \{host}, just by connecting
+        in: [start], [mail], [ready]
+      """
+  })
+}
+
+test "shared commands that disagree are one conflict, until except makes room" {
+  later = "[ready, mail] / C: QUIT / S: 221 Later / [closed]"
+  with_mail_server([("any.md", anywhere), ("b.md", later)], () => {
+    expect ask("REPORT") == """
+      refused: 1 problem, 0 warnings
+      conflict: these examples of one command in [mail] disagree
+        any.md:5: C: QUIT
+            S: 221 Bye
+            [closed]
+        b.md:3: C: QUIT
+            S: 221 Later
+            [closed]
+        in: [mail], [ready]
+      """
+
+    write_file("manual/any.md", page_from(any_in("* except data, mail, ready")))
+    expect ask("RELOAD") == "accepted: 3 examples, 0 warnings"
+    expect converse("ann", ["QUIT"]) == ["221 Bye"]
+    expect converse("bo", ["HELO me", "QUIT"])[1] == "221 Later"
+  })
+}
+
+test "a state's own literal wins over a shared placeholder, so it mustn't take the sample" {
+  help = `[* except data] / C: HELP {topic=MAIL} / S: 214 See {topic}`
+  done = "[mail] / C: HELP MAIL / S: 214 Done"
+  with_mail_server([("any.md", anywhere), ("b.md", help), ("c.md", done)], () => {
+    expect ask("REPORT") == """
+      refused: 1 problem, 0 warnings
+      doesn't replay: b.md:3: C: HELP MAIL
+        as written:  S: 214 See MAIL
+        as played:   S: 214 Done
+        answered by: c.md:3
+        in: [mail]
+      """
+
+    write_file("manual/b.md", page_from(help.replace("MAIL", "DATA")))
+    expect ask("RELOAD") == "accepted: 4 examples, 0 warnings"
+    expect converse("ann", ["HELO me", "HELP MAIL", "MAIL x", "HELP MAIL"])
+      == ["250 Hello me", "214 See MAIL", "250 OK", "214 Done"]
+  })
+}

@@ -1,7 +1,7 @@
 // Words a review for the authors. Each finding begins with its kind, and its details are indented.
 import ./limits { max_command_words, max_commands, max_manual_size, max_names }
 import ./review { Problem, Review, Warning }
-import ./transcript { Exchange, Greeting }
+import ./transcript { Exchange, Greeting, Source }
 
 pub const too_many_bytes = "the pages come to more than {max_manual_size} bytes"
 
@@ -15,14 +15,71 @@ pub fn lines(found: Review, example_count: Size) -> List<Text> {
   verdict_lines: List<Text> = match found.verdict {
     :accepted(_) => ["accepted: {examples}, {warnings}"]
     :refused(problems) => {
+      findings = gather(problems)
       summary: List<Text> = [
-        "refused: {problems.size.with_noun("problem", "problems")}, {warnings}",
+        "refused: {findings.size.with_noun("problem", "problems")}, {warnings}",
       ]
-      summary + problems.flat_map(problem => problem_lines(problem))
+      summary + findings.flat_map(finding => finding_lines(finding))
     }
   }
 
   verdict_lines + found.warnings.map(warning => warning_line(warning))
+}
+
+// A problem as it is in the first state that has it. If it's about a shared command, `states` are
+// all those that have it.
+data Finding { problem: read Problem, states: List<Text> = [] }
+
+// Makes one finding of the problems that differ only in which copy of an example had them. The
+// copies are made in order of state, so their problems come in that order too.
+fn gather(problems: [Problem]) -> List<Finding> {
+  var findings = List<Finding>(), places = Map<Subject, Size>()
+  for problem in problems {
+    place = if subject_of(problem) is some(subject) {
+      places.get_or_insert(subject, findings.size)
+    } else {
+      findings.size
+    }
+
+    if place == findings.size { findings.push(Finding { problem }) }
+    if shared_in(problem) is some(state) { findings[place].states.push(state) }
+  }
+
+  findings
+}
+
+// What the pages say that a problem is about, whichever copy had it.
+type Subject = conflict(List<Source>) | value(Source, name: Text) | command(Source)
+
+fn subject_of(problem: Problem) -> Subject? {
+  match problem {
+    :conflict(group) => :conflict(as_on_pages(group).map(exchange => exchange.source))
+    :uncaptured(found) => :value(found.source, found.name)
+    :mismatch(found) => :command(found.exchange.source)
+    else => none
+  }
+}
+
+fn shared_in(problem: Problem) -> Text? {
+  match problem {
+    :conflict(group) => group.filter_map(exchange => exchange.shared_in()).first()
+    :uncaptured(found) => found.shared_in
+    :mismatch(found) => found.exchange.shared_in()
+    else => none
+  }
+}
+
+// Each copy of an example repeats the commands that follow its shared ones.
+fn as_on_pages(group: [Exchange]) -> List<Exchange> {
+  var quoted = group.sorted_by(exchange => exchange.source)
+  quoted.dedup_by(exchange => exchange.source)
+  quoted
+}
+
+fn finding_lines(finding: Finding) -> List<Text> {
+  var worded = problem_lines(finding.problem)
+  if not finding.states.is_empty() { worded.push("  in: {state_list(finding.states)}") }
+  worded
 }
 
 fn problem_lines(problem: Problem) -> List<Text> {
@@ -44,7 +101,7 @@ fn problem_lines(problem: Problem) -> List<Text> {
       heading: List<Text> = [
         "conflict: these examples of one command in [{group[0].state}] disagree",
       ]
-      heading + group.flat_map(exchange => exchange_lines(exchange))
+      heading + as_on_pages(group).flat_map(exchange => exchange_lines(exchange))
     }
     :unreachable(first) => [
       "unreachable: {first.source}: no commands lead from [start] to [{first.state}]",

@@ -320,3 +320,93 @@ test "so do its words, and the commands after its shared ones" {
 test "a manual that asks for 25 million copies of its commands is refused without making them" {
   expect report_on([chain(5_000), "[*]\n{numbered_commands(5_000)}"]) == too_many_commands
 }
+
+test "a conflict is one finding for each group of lines, and quotes each line once" {
+  expect report_on([
+    chain(4),
+    "[*]\nC: A\nS: 1\n[s1]\nC: B\nS: 1",
+    "[s3, s2, start]\nC: A\nS: 2\n[s1]",
+    "[s2]\nC: A\nS: 1\n[s1]\nC: B\nS: 2",
+  ]) == """
+    refused: 3 problems, 0 warnings
+    conflict: these examples of one command in [start] disagree
+      b.md:3: C: A
+          S: 1
+          [s1]
+      c.md:3: C: A
+          S: 2
+          [s1]
+      in: [start], [s3]
+    conflict: these examples of one command in [s1] disagree
+      b.md:6: C: B
+          S: 1
+          [s1]
+      d.md:6: C: B
+          S: 2
+          [s1]
+    conflict: these examples of one command in [s2] disagree
+      b.md:3: C: A
+          S: 1
+          [s1]
+      c.md:3: C: A
+          S: 2
+          [s1]
+      d.md:3: C: A
+          S: 1
+          [s1]
+      in: [s2]
+    """
+}
+
+test "a shared command can conflict with a later line of its own example" {
+  expect report_on([chain(3), "[*]\nC: A\n[s2]\nC: A\nS: again"]) == """
+    refused: 1 problem, 0 warnings
+    conflict: these examples of one command in [s2] disagree
+      b.md:3: C: A
+          [s2]
+      b.md:5: C: A
+          S: again
+          [s2]
+      in: [s2]
+    """
+}
+
+test "a missing value is one finding for each reply line and name" {
+  expect report_on([
+    "C: GO\n[s1]\nC: SET \{x}\n[s2]\n{quit}",
+    "[s2, s1]\nC: GET\nS: \{x} \{y}\n[s2]\nC: MORE\nS: \{y}",
+  ]) == """
+    refused: 3 problems, 0 warnings
+    missing value: b.md:4: a caller can get here with no \{x}, by way of a.md:2
+      in: [s1], [s2]
+    missing value: b.md:4: a caller can get here with no \{y}, by way of a.md:2
+      in: [s1], [s2]
+    missing value: b.md:7: a caller can get here with no \{y}, by way of a.md:4
+    """
+}
+
+test "each command that doesn't replay is one finding, with the states where it doesn't" {
+  expect report_on([
+    chain(5),
+    "[*]\nC: A \{x=1}\nC: B \{x=2}\n[s1]\nC: C \{x=3}",
+    "[s4, s2]\nC: A 1\nS: a",
+    "[s3]\nC: B 2\nS: b",
+    "[s1]\nC: C 3\nS: c",
+  ]) == """
+    refused: 3 problems, 0 warnings
+    doesn't replay: b.md:6: C: C 3
+      as written:  (the reply ends)
+      as played:   S: c
+      answered by: e.md:3
+    doesn't replay: b.md:3: C: A 1
+      as written:  (the reply ends)
+      as played:   S: a
+      answered by: c.md:3
+      in: [s2], [s4]
+    doesn't replay: b.md:4: C: B 2
+      as written:  (the reply ends)
+      as played:   S: b
+      answered by: d.md:3
+      in: [s3]
+    """
+}

@@ -74,7 +74,8 @@ fn states_with_way_out(exchanges: [Exchange]) -> Set<Text> {
 
 // A reply at `source` uses `name`, but a caller can get to its state without having given one.
 // `arrival` is the last exchange on such a route, or none if the caller only has to connect.
-pub data Uncaptured { source: Source, name: Text, arrival: Source? }
+// `shared_in` is that state, if the reply is to a shared command.
+pub data Uncaptured { source: Source, name: Text, arrival: Source?, shared_in: Text? }
 
 pub fn uncaptured(exchanges: [Exchange]) -> List<Uncaptured> {
   claim if result.is_empty() {
@@ -110,7 +111,8 @@ pub fn uncaptured(exchanges: [Exchange]) -> List<Uncaptured> {
       }
 
       arrival = arrivals.get(exchange.state) else continue
-      found.push(Uncaptured { source: Source { page: exchange.source.page, line }, name, arrival })
+      source = Source { page: exchange.source.page, line }
+      found.push(Uncaptured { source, name, arrival, shared_in: exchange.shared_in() })
     }
   }
 

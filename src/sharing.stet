@@ -37,7 +37,8 @@ pub fn copy_count(example: Example, star: Set<Text>) -> Int {
   if line.has_star { star.size - line.names.count(name => star.has(name)) } else { line.names.size }
 }
 
-// Returns the examples as they'd be if none had a line for several states.
+// Returns the examples as they'd be if none had a line for several states. Each one's copies come
+// in the order that reports list their states in.
 pub fn copies(examples: [Example], star: Set<Text>) -> List<Example> {
   examples.flat_map(example => {
     line = example.state_line else return [example]

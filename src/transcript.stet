@@ -20,10 +20,14 @@ pub Source is Shown {
 
 pub data ReplyLine { line: Int, written: Text, pieces: List<Piece> }
 
+// What put a command in its state: a line for that state alone, a list of states, or a `*`.
+pub type Placement = own | listed | starred
+
 // A command in a state, the reply to it, and the state after that.
 pub data Exchange {
   source: Source,
   state: Text,
+  placement: Placement,
   written: Text,
   command: Command,
   reply: List<ReplyLine> = [],
@@ -32,6 +36,11 @@ pub data Exchange {
 
 // Exchanges in the same situation are examples of the same thing.
 pub fn Exchange.situation(self) -> (Text, Pattern) { (@state, @command.pattern) }
+
+// Returns its state, if it's one copy of a shared command.
+pub fn Exchange.shared_in(self) -> Text? {
+  if @placement is :own { none } else { @state }
+}
 
 pub data Greeting { source: Source, lines: List<Text> }
 
@@ -96,6 +105,7 @@ spec fn said_in(exchange: Exchange) -> List<Said> {
 type Reader {
   example: Example,
   state: Text = start,
+  placement: Placement = :own,
   is_marked: Bool = false,  // Whether a line has named the state since the last command.
   captured: Set<Text> = Set(),
   reply_placeholder_count: Int = 0,
@@ -123,7 +133,15 @@ fn Reader.read_command(edit self, source: Source, written: Str) {
   if @state == closed { fail Mistake.after_closed }
   command = pattern.parse(written)
   @captured.extend(command.names)
-  @example.exchanges.push(Exchange { source, state: @state, written, command, next: @state })
+  @example.exchanges.push(Exchange {
+    source,
+    state: @state,
+    placement: @placement,
+    written,
+    command,
+    next: @state,
+  })
+
   @is_marked = false
   @reply_placeholder_count = 0
 }
@@ -179,6 +197,7 @@ fn Reader.read_state(edit self, name: Str) {
   }
 
   @state = name
+  @placement = :own
   @is_marked = true
 }
 
@@ -190,8 +209,10 @@ fn Reader.read_states(edit self, source: Source, inside: Str) {
   if @example.greeting is not none { fail Mistake.shared_greeting }
   if @is_marked { fail Mistake.second_state_line }
 
-  @example.state_line = parse_state_line(source, inside)
+  line = parse_state_line(source, inside)
   @state = each_state
+  @placement = if line.has_star { :starred } else { :listed }
+  @example.state_line = line
   @is_marked = true
 }
 
