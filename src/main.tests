@@ -701,3 +701,21 @@ test "a state's own literal wins over a shared placeholder, so it mustn't take t
       == ["250 Hello me", "214 See MAIL", "250 OK", "214 Done"]
   })
 }
+
+test "a star doesn't hide a misspelled state" {
+  with_mail_server([("any.md", anywhere), ("b.md", "[ready] / C: LOGOUT / [strat]")], () => {
+    expect ask("REPORT") == """
+      accepted: 3 examples, 1 warning
+      bare state: b.md:3: only * examples have commands in [strat]
+      """
+  })
+}
+
+test "nor does it take the blame for one that's unreachable" {
+  with_mail_server([("any.md", anywhere), ("b.md", "[raedy] / C: HELP")], () => {
+    expect ask("REPORT") == """
+      refused: 1 problem, 0 warnings
+      unreachable: b.md:3: no commands lead from [start] to [raedy]
+      """
+  })
+}

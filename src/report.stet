@@ -145,9 +145,13 @@ fn warning_line(warning: Warning) -> Text {
     :shown(source) => "skipped: {source}: this transcript is only the text of another block"
     :commented(source) => "skipped: {source}: this transcript is inside an HTML comment"
     :link(name) => "skipped: {name}: this is a link, and isn't followed"
-    :dead_end(state, entered_at) => {
-      place: Text = if entered_at is some(source) { "{source}: " } else { "" }
-      "no way out: {place}no commands lead from [{state}] to [closed]"
-    }
+    :dead_end(state, entered_at) =>
+      "no way out: {citation(entered_at)}no commands lead from [{state}] to [closed]"
+    :bare(state, entered_at) =>
+      "bare state: {citation(entered_at)}only * examples have commands in [{state}]"
   }
+}
+
+fn citation(place: Source?) -> Text {
+  if place is some(source) { "{source}: " } else { "" }
 }

@@ -410,3 +410,40 @@ test "each command that doesn't replay is one finding, with the states where it 
       in: [s3]
     """
 }
+
+test "an unreachable state is cited by its first command that isn't there by a star" {
+  expect report_on(["[*]\n{quit}", "[x, y]\nC: A\n[y]\nC: B\n[z]"]) == """
+    refused: 3 problems, 1 warning
+    unreachable: b.md:3: no commands lead from [start] to [x]
+    unreachable: b.md:3: no commands lead from [start] to [y]
+    unreachable: a.md:3: no commands lead from [start] to [z]
+    bare state: b.md:5: only * examples have commands in [z]
+    """
+}
+
+test "a state is bare if it has commands and all are there by a star, unless it's [start]" {
+  expect report_on([
+    "[* except silent]\nC: A\n[z]",
+    "[* except silent, own]\nC: B\n[own]\nC: C\n[listed]",
+    "[own, listed]\nC: D\n[silent]",
+    "[listed]\nC: E\n[m]",
+    "[* except silent]\n{quit}",
+  ]) == """
+    accepted: 5 examples, 3 warnings
+    no way out: c.md:3: no commands lead from [silent] to [closed]
+    bare state: d.md:3: only * examples have commands in [m]
+    bare state: a.md:3: only * examples have commands in [z]
+    """
+}
+
+test "a warning cites the first command that leads to its state, whichever copy has it" {
+  expect report_on(["[a, b]\nC: A\n[a]\nC: B\n[b]\nC: C\n[a]", quit])
+    .contains("no way out: a.md:3: no commands lead from [a] to [closed]")
+}
+
+test "bare states are reported whenever states with no way out would be" {
+  bare: List<Str> = ["[*]\n{quit}", "C: A\n[typo]"]
+  expect report_on(bare + ["C: QUIT"]).ends_with("only * examples have commands in [typo]")
+  other: Text = each("oops", "[* except tpyo]\nC: B", "C: B\n".repeat(10_000))
+  expect report_on(bare + [other[..]]).starts_with("refused: 1 problem, 0 warnings")
+}

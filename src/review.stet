@@ -30,6 +30,7 @@ pub type Warning =
   | commented(Source)
   | link(name: Text)
   | dead_end(state: Text, entered_at: Source?)
+  | bare(state: Text, entered_at: Source?)
 
 pub type Verdict = accepted(Machine) | refused(List<Problem>)
 
@@ -93,7 +94,7 @@ pub fn review(contents: Contents) -> Review {
   exchanges = copies.flat_map(example => example.exchanges)
 
   // An unreadable example may be the one that joins two states, so routes wait until there's none.
-  if contents.unreadable.is_empty() { warnings.append(dead_end_warnings(exchanges)) }
+  if contents.unreadable.is_empty() { warnings.append(state_warnings(exchanges)) }
 
   Review { verdict: judge(contents.unreadable, copies, exchanges), warnings }
 }
@@ -134,15 +135,14 @@ spec fn warns_of(warnings: [Warning], state: Text) -> Bool {
   any warning in warnings { warning is :dead_end(reported, _) and reported == state }
 }
 
-fn dead_end_warnings(exchanges: [Exchange]) -> List<Warning> {
+fn state_warnings(exchanges: [Exchange]) -> List<Warning> {
   claim every state: Text {
     warns_of(result, state) == routes.dead_ends(exchanges).has(state)
   }
 
-  routes.dead_ends(exchanges).map(state => {
-    entrance = exchanges.first_where(exchange => exchange.next == state and exchange.state != state)
-    :dead_end(state, entrance?.source)
-  })
+  entrances = routes.entrances(exchanges)
+  routes.dead_ends(exchanges).map(state => Warning.dead_end(state, entrances.get(state)))
+    + sharing.bare_states(exchanges).map(state => Warning.bare(state, entrances.get(state)))
 }
 
 spec fn is_made_of(played: Machine, examples: [Example]) -> Bool {

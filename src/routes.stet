@@ -6,11 +6,27 @@ import graph
 import ./template
 import ./transcript { Exchange, ReplyLine, Source, closed, start }
 
-// Returns the first exchange of each state that no caller can reach.
+// Returns the first exchange of each state that no caller can reach. One that's there by `*` says
+// nothing about where the state came from, so it's the last resort.
 pub fn unreachable(exchanges: [Exchange]) -> List<Exchange> {
   by_state = exchanges.group_by(exchange => exchange.state)
   reached = reached_from_start(by_state, _ => true)
-  by_state.filter_map((state, group) => if reached.has(state) { none } else { group[0] })
+  by_state.filter_map((state, group) => {
+    if reached.has(state) { return none }
+    group.min_by(exchange => (exchange.placement is :starred, exchange.source))
+  })
+}
+
+// Returns the first command in the manual that leads to each state from another.
+pub fn entrances(exchanges: [Exchange]) -> Map<Text, Source> {
+  var firsts = Map<Text, Source>()
+  for exchange in exchanges {
+    if exchange.next == exchange.state { continue }
+    edit first = firsts.get_or_insert(exchange.next, exchange.source)
+    if exchange.source < first { first = exchange.source }
+  }
+
+  firsts
 }
 
 fn reached_from_start(

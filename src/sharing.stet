@@ -50,6 +50,21 @@ fn states_of(line: StateLine, star: Set<Text>) -> List<Text> {
   in_order(if line.has_star { star.difference(line.names).keys() } else { line.names.keys() })
 }
 
+// Returns the states other than [start] whose commands are all there by `*`. Each is probably a
+// misspelling.
+pub fn bare_states(exchanges: [Exchange]) -> List<Text> {
+  var starred = Set<Text>(), intended = Set.of<Text>([start])
+  for exchange in exchanges {
+    if exchange.placement is :starred {
+      starred.add(exchange.state)
+    } else {
+      intended.add(exchange.state)
+    }
+  }
+
+  in_order(starred.difference(intended).keys())
+}
+
 // [start] comes first, and the rest are in order of name.
 fn in_order(states: [Text]) -> List<Text> { states.sorted_by(state => (state != start, state[..])) }
 
