@@ -3,6 +3,8 @@
 import random
 import ./helpers { pages_of }
 import ./machine { Session }
+import ./page { Page }
+import ./report
 
 // In a shape, `*` stands for a placeholder, and `...` for one that takes the rest of the line.
 table Command  | written: Str               | typed: Str    | shape: Str   | names: Str {
@@ -54,6 +56,7 @@ const readings: List<(Text, List<Text>)> = [
 ]
 
 // What the random manuals are made of. A reply or a greeting has a "\n" after each of its lines.
+// One of the `states` may stand for several, as it would between brackets.
 data Vocabulary {
   commands: List<Command>,
   replies: List<Text>,
@@ -72,7 +75,8 @@ fn random_script(edit rng: random.Rng, vocabulary: Vocabulary, page: Str) -> Scr
   greeting: Text = if can_greet { pick(edit rng, vocabulary.greetings) } else { "" }
   var line = 3 + greeting.count("\n")
   while steps.is_empty() or (state != "closed" and rng.below(3) > 0) {
-    next = pick(edit rng, vocabulary.states + ["closed"])
+    drawn = pick(edit rng, vocabulary.states + ["closed"])
+    next = if is_several(drawn) { state } else { drawn }
     command = pick(edit rng, vocabulary.commands)
     reply = pick(edit rng, vocabulary.replies)
     steps.push(Step { source: "{page}:{line}", state, command, reply, next })
@@ -84,7 +88,11 @@ fn random_script(edit rng: random.Rng, vocabulary: Vocabulary, page: Str) -> Scr
 }
 
 fn Script.transcript(self) -> Text {
-  lines = @steps.map(step => "C: {step.command.written}\n{as_replies(step.reply)}[{step.next}]")
+  lines = @steps.map(step => {
+    after: Text = if is_several(step.next) { "# The state stays." } else { "[{step.next}]" }
+    "C: {step.command.written}\n{as_replies(step.reply)}{after}"
+  })
+
   "{as_replies(@greeting)}[{@steps[0].state}]\n{lines.join("\n")}"
 }
 
@@ -93,6 +101,42 @@ fn as_replies(text: Str) -> Text { text.lines().map(line => "S: {line}\n").join(
 fn as_sent(lines: [Text]) -> Text { lines.map(line => "{line}\n").join("") }
 
 // ## The model
+
+fn is_several(state: Str) -> Bool { state.has(',') or state.has('*') }
+
+const all_states: List<Text> = ["start", "far", "near"]  // In the order that reports list them.
+
+fn names_after_except(states: Str) -> Str { states.cut_text("except").1 else "" }
+
+fn is_named(scripts: [Script], state: Str) -> Bool {
+  state == "start" or scripts.any(script => script.steps.any(step => {
+    step.next == state or (not step.state.has('*') and step.state.contains(state))
+  }))
+}
+
+fn Script.states(self, scripts: [Script]) -> List<Text> {
+  written = @steps[0].state
+  all_states.filter(state => {
+    if not written.has('*') { return written.contains(state) }
+    is_named(scripts, state) and not names_after_except(written).contains(state)
+  })
+}
+
+fn Script.has_bad_exception(self, scripts: [Script]) -> Bool {
+  excepted = all_states.filter(state => names_after_except(@steps[0].state).contains(state))
+  excepted.any(state => not is_named(scripts, state)) or @states(scripts).is_empty()
+}
+
+// What an author would have had to write for one of the states.
+fn Script.written_out(self, state: Text) -> Script {
+  var script = copy self
+  for edit step in script.steps {
+    if is_several(step.state) { step.state = state }
+    if is_several(step.next) { step.next = state }
+  }
+
+  script
+}
 
 data Visit { state: Text = "start", name: Text = "MISSING", who: Text = "MISSING" }
 
@@ -202,15 +246,48 @@ fn expect_same_dead_ends(warnings: [Warning], steps: [Step]) {
   }
 }
 
+fn expect_same_bare_states(warnings: [Warning], scripts: [Script]) {
+  bare = ["far", "near"].filter(state => {
+    written = scripts.flat_map(script => script.steps.filter(step => {
+      step.state == state or (is_several(step.state) and script.states(scripts).has(state))
+    }))
+
+    not written.is_empty() and written.all(step => step.state.has('*'))
+  })
+
+  reported = warnings.filter_map(warning => if warning is :bare(state, _) { state } else { none })
+  expect reported.join(" ") == bare.join(" ")
+}
+
+const page_names = ["a.md", "b.md", "c.md"]
+
+fn random_manual(edit rng: random.Rng, vocabulary: Vocabulary) -> List<Script> {
+  page_names[..1 + rng.below(3)].map(name => random_script(edit rng, vocabulary, name))
+}
+
+fn review_of(scripts: [Script]) -> Review {
+  transcripts = scripts.map(script => script.transcript())
+  review(page.read_all(pages_of(transcripts.map(text => text[..]))))
+}
+
 // Reviews random manuals, and returns the steps of each one that was accepted.
 fn expect_same_verdicts(vocabulary: Vocabulary, manual_count: Int) -> List<List<Step>> {
   var rng = random.new(1), accepted = List<List<Step>>(), conflict_count = 0, unplayable_count = 0
   for _ in 0..manual_count {
-    pages = ["a.md", "b.md", "c.md"]
-    scripts = pages[..1 + rng.below(3)].map(name => random_script(edit rng, vocabulary, name))
+    written = random_manual(edit rng, vocabulary)
+    found = review_of(written)
+    mistake_count = written.count(script => script.has_bad_exception(written))
+    if mistake_count > 0 {
+      expect found.warnings.is_empty()
+        and found.verdict is :refused(problems)
+        and problems.count(problem => problem is :unreadable(_)) == mistake_count
+      continue
+    }
+
+    scripts =
+      written.flat_map(script => script.states(written).map(state => script.written_out(state)))
     steps = scripts.flat_map(script => script.steps)
-    transcripts = scripts.map(script => script.transcript())
-    found = review(page.read_all(pages_of(transcripts.map(text => text[..]))))
+    expect_same_bare_states(found.warnings, written)
 
     pairs = conflicting_pairs(steps)
     greetings = Set.of(scripts.map(script => script.greeting).filter(text => text != "")).keys()
@@ -291,5 +368,122 @@ test "and so it is with greetings, longer replies, two names and every kind of p
 
   for reply in vocabulary.replies {
     expect accepted.any(steps => steps.any(step => step.reply == reply))
+  }
+}
+
+fn with_shared_commands() -> Vocabulary {
+  Vocabulary {
+    commands: [:go, :stop, :literal_root, :sample_root, :sample_ann, :rest],
+    replies: ["ok\n", "ok\n", "ok\n", "no\n", "hi \{name}\n"],
+    greetings: [],
+    states: [
+      "start",
+      "start",
+      "near",
+      "near",
+      "far",
+      "*",
+      "*",
+      "near, start",
+      "far,near",
+      "far, start, near",
+      "* except near",
+      "* except start",
+      "* except far, start",
+    ],
+  }
+}
+
+test "and so it is with examples for several states, which the model has written out in each" {
+  set_time_limit(120s)
+  accepted = expect_same_verdicts(with_shared_commands(), 10_000)
+  expect accepted.count(steps => Set.of(steps.map(step => step.source)).size < steps.size) > 200
+}
+
+// ## Reports about several states
+
+// Maps each finding's subject to its last line, if that lists states.
+fn states_by_subject(lines: [Text]) -> Map<Text, Text> {
+  var found = Map<Text, Text>()
+  for finding in lines[1..].join("\n").replace("\n ", "\t").lines() {
+    parts = finding.split('\t').list()
+    subject: Text = match parts[0].cut(':').0 {
+      "conflict" => parts
+        .filter_map(part => {
+          (source, command) = part.cut_text(": C: ")
+          command.map(_ => source.trim())
+        })
+        .join(" ")
+      "missing value" => parts[0].cut_text(": a caller").0
+      "doesn't replay" => parts[0].cut_text(": C: ").0
+      else => continue
+    }
+
+    expect not found.has(subject)
+    found[subject] = parts[parts.size - 1].strip_prefix(" in: ") else ""
+  }
+
+  found
+}
+
+// Returns the same for a manual that's been written out, with a page for each copy.
+fn states_by_subject_if_copied(written: [Script]) -> Map<Text, Text> {
+  var pages = List<Page>()
+  for at, script in written {
+    for state in script.states(written) {
+      text = "```transcript\n{script.written_out(state).transcript()}\n```"
+      pages.push(Page { name: "{page_names[at]} {state}", text })
+    }
+  }
+
+  :refused(problems) = review(page.read_all(pages)).verdict else return Map()
+  steps = written.flat_map(script => script.steps)
+  var found = Map<Text, Set<Text>>()
+  for problem in problems {
+    // Each of these replies is one line, right below its command.
+    (kind, sources, lines_below): (Str, List<Source>, Int) = match problem {
+      :conflict(group) => ("", group.map(exchange => exchange.source), 0)
+      :uncaptured(missing) => ("missing value: ", [missing.source], 1)
+      :mismatch(mismatch) => ("doesn't replay: ", [mismatch.exchange.source], 0)
+      else => continue
+    }
+
+    cited =
+      Set.of(sources.map(source => (Text(source.page.cut(' ').0), source.line))).keys().sorted()
+    subject = cited.map(((name, line)) => "{name}:{line}").join(" ")
+    edit states = found.get_or_insert("{kind}{subject}", Set())
+    for source in sources {
+      (name, state) = source.page.cut(' ')
+      command = "{name}:{source.line - lines_below}"
+      if steps.any(step => step.source == command and is_several(step.state)) {
+        states.add(state else panic("each page is named with its state"))
+      }
+    }
+  }
+
+  Map.of(found.keys(), subject => {
+    states = all_states.filter(state => found[subject].has(state))
+    (subject, states.map(state => "[{state}]").join(", "))
+  })
+}
+
+test "a report has the findings that copies would get, each once and with all of its states" {
+  set_time_limit(120s)
+  var rng = random.new(2), kinds = Set<Text>()
+  for _ in 0..6_000 {
+    written = random_manual(edit rng, with_shared_commands())
+    if written.any(script => script.has_bad_exception(written)) { continue }
+
+    found = states_by_subject(report.lines(review_of(written), written.size))
+    expect found == states_by_subject_if_copied(written)
+    for subject, states in found {
+      kind = if subject.contains(": ") { subject.cut(':').0 } else { "conflict" }
+      kinds.add("{kind} in {states.count("[")}")
+    }
+  }
+
+  // Each kind came up for a command that isn't shared, and in one, two and three states.
+  for kind in ["conflict", "missing value", "doesn't replay"] {
+    for count in 0..=3 { expect kinds.has("{kind} in {count}") }
   }
 }
