@@ -7,7 +7,7 @@ import ./replay { Mismatch }
 import ./routes { Uncaptured }
 import ./sharing
 import ./template
-import ./transcript { Example, Exchange, Greeting, Source, Unreadable }
+import ./transcript { Example, Exchange, Greeting, Source, Unreadable, each_state }
 
 // Any one of these refuses the whole set.
 pub type Problem =
@@ -57,6 +57,25 @@ pub fn review(contents: Contents) -> Review {
     }
   }
 
+  // One for several states has been replayed from every one of them.
+  claim if result.verdict is :accepted(played) {
+    every example in contents.examples {
+      every state: Text {
+        if sharing.holds_in(example, contents.star, state) {
+          any made in all_copies {
+            sharing.is_copy(made, example, state)
+              and replay.first_mismatch(played, made, names_in(all_copies)) is none
+          }
+        }
+      }
+    }
+  }
+
+  // No command is played in a state that its author didn't put it in.
+  claim if result.verdict is :accepted(played) {
+    every exchange in played.exchanges { is_meant_for(contents, exchange.source, exchange.state) }
+  }
+
   // No caller can reach a reply without having given each value that it uses.
   claim if result.verdict is :accepted(_) {
     every exchange in all_exchanges { routes.always_has_values(all_exchanges, exchange) }
@@ -97,6 +116,16 @@ pub fn review(contents: Contents) -> Review {
   if contents.unreadable.is_empty() { warnings.append(state_warnings(exchanges)) }
 
   Review { verdict: judge(contents.unreadable, copies, exchanges), warnings }
+}
+
+spec fn is_meant_for(contents: Contents, command: Source, state: Text) -> Bool {
+  any example in contents.examples {
+    any written in example.exchanges {
+      written.source == command
+        and (written.state == state
+          or (written.state == each_state and sharing.holds_in(example, contents.star, state)))
+    }
+  }
 }
 
 fn size_problem(contents: Contents) -> Problem? {

@@ -3,18 +3,49 @@ import ./transcript { Example, Exchange, StateLine, Unreadable, closed, each_sta
 
 // Returns the states that `*` means.
 pub fn star_states(examples: [Example]) -> Set<Text> {
-  var states = Set.of<Text>([start])
-  for example in examples {
-    if example.state_line is some(line) and not line.has_star { states.add_all(line.names) }
-    for exchange in example.exchanges {
-      states.add(exchange.state)
-      states.add(exchange.next)
+  claim every state: Text {
+    if state != each_state {
+      result.has(state)
+        == (state != closed
+          and (state == start or any example in examples { names(example, state) }))
     }
+  }
+
+  var states = Set.of<Text>([start])
+  for at, example in examples {
+    invariant every state: Text {
+      states.has(state) == (state == start or any done in examples[..at] { names(done, state) })
+    }
+
+    states.add_all(states_named_by(example))
   }
 
   states.swap_remove(each_state)
   states.swap_remove(closed)
   states
+}
+
+fn states_named_by(example: Example) -> Set<Text> {
+  claim every state: Text { result.has(state) == names(example, state) }
+
+  var states = Set<Text>()
+  for at, exchange in example.exchanges {
+    invariant every state: Text {
+      states.has(state)
+        == any done in example.exchanges[..at] { done.state == state or done.next == state }
+    }
+
+    states.add(exchange.state)
+    states.add(exchange.next)
+  }
+
+  if example.state_line is some(line) and not line.has_star { states.add_all(line.names) }
+  states
+}
+
+spec fn names(example: Example, state: Text) -> Bool {
+  (example.state_line is some(line) and not line.has_star and line.names.has(state))
+    or any exchange in example.exchanges { exchange.state == state or exchange.next == state }
 }
 
 // Returns the mistake after the example's `except`, if there is one.
@@ -40,10 +71,73 @@ pub fn copy_count(example: Example, star: Set<Text>) -> Int {
 // Returns the examples as they'd be if none had a line for several states. Each one's copies come
 // in the order that reports list their states in.
 pub fn copies(examples: [Example], star: Set<Text>) -> List<Example> {
-  examples.flat_map(example => {
-    line = example.state_line else return [example]
-    states_of(line, star).map(state => copy_in(example, state))
-  })
+  // No example or state is left out.
+  claim every example in examples { example.state_line is not none or result.has(example) }
+  claim every example in examples {
+    every state: Text {
+      if holds_in(example, star, state) {
+        any made in result { is_copy(made, example, state) }
+      }
+    }
+  }
+
+  // Nothing else is added.
+  claim every made in result {
+    any example in examples {
+      (example.state_line is none and made == example) or any state: Text {
+        holds_in(example, star, state) and is_copy(made, example, state)
+      }
+    }
+  }
+
+  examples.flat_map(example => copies_of(example, star))
+}
+
+fn copies_of(example: Example, star: Set<Text>) -> List<Example> {
+  claim example.state_line is not none or result == [example]
+  claim every state: Text {
+    if holds_in(example, star, state) {
+      any made in result { is_copy(made, example, state) }
+    }
+  }
+
+  claim example.state_line is none or every made in result {
+    any state: Text {
+      holds_in(example, star, state) and is_copy(made, example, state)
+    }
+  }
+
+  line = example.state_line else return [example]
+  states = states_of(line, star)
+  prove every state: Text { states.has(state) == holds_in(example, star, state) }
+  states.map(state => copy_in(example, state))
+}
+
+// Whether the example has a line for several states, and this is one of them.
+pub spec fn holds_in(example: Example, star: Set<Text>, state: Text) -> Bool {
+  example.state_line is some(line)
+    and if line.has_star {
+      star.has(state) and not line.names.has(state)
+    } else {
+      line.names.has(state)
+    }
+}
+
+// Whether `made` says just what the example does, to a caller who begins it in `state`.
+pub spec fn is_copy(made: Example, example: Example, state: Text) -> Bool {
+  made.greeting == example.greeting
+    and made.exchanges.size == example.exchanges.size
+    and every at in 0..made.exchanges.size {
+      is_copied(made.exchanges[at], example.exchanges[at], state)
+    }
+}
+
+spec fn is_copied(made: Exchange, written: Exchange, state: Text) -> Bool {
+  made.source == written.source
+    and made.command == written.command
+    and made.reply == written.reply
+    and made.state == (if written.state == each_state { state } else { written.state })
+    and made.next == (if written.next == each_state { state } else { written.next })
 }
 
 fn states_of(line: StateLine, star: Set<Text>) -> List<Text> {
@@ -69,6 +163,8 @@ pub fn bare_states(exchanges: [Exchange]) -> List<Text> {
 fn in_order(states: [Text]) -> List<Text> { states.sorted_by(state => (state != start, state[..])) }
 
 fn copy_in(example: Example, state: Text) -> Example {
+  claim is_copy(result, example, state)
+
   Example {
     ..example,
     state_line: none,
