@@ -35,11 +35,29 @@ even if it's in a quote or a list:
 | `C: text` | A line that the caller sends |
 | `S: text` | A line of the reply, which may have any number. Before the first `C:`, it's the greeting |
 | `[state]` | The caller is now in this state, until another is named. Callers begin in `[start]`, and the server hangs up at `[closed]`. An example may begin in any other state too |
+| `[ready, mail]`, `[*]`, `[* except data, auth]` | The example holds in each of these states. This goes before its first command |
 | `{name}` | In a command, captures a word, or part of one as in `<{name}>`. In a reply, the latest value captured by that name |
 | `{name...}` | Captures the rest of the line |
 | `{name=ann}`, `{name...=hi there}` | The same, with the sample value that this example uses |
 | `{{` | A plain `{`. One that isn't followed by a letter or a brace is plain already |
 | `# text` | A comment |
+
+**To write one example for several states,** begin it with a list of them, or with `*`. That means
+`[start]` and every state that any example names, other than after `except`, but never `[closed]`:
+
+    ```transcript
+    [* except data]
+    C: NOOP
+    S: 250 OK
+    C: QUIT
+    S: 221 Bye
+    [closed]
+    ```
+
+It holds as if it were copied into each of those states. Its commands leave the caller where they were,
+until a line names a single state, and from there it goes on as usual. The commands before that line are
+*shared*. They rank neither above nor below a state's own, so to make an exception, write `except`. Such
+an example can't have a greeting, or another state line before its first command.
 
 **To withdraw an example,** put it in an HTML comment. It then gets a warning, and isn't played or
 checked. A comment begins at a line outside any block that starts with `<!--`, indented or not. It runs
@@ -65,7 +83,7 @@ reply ends with a line that's just `.`.
 Say that a new page, leaving.md, gives its own reply to `QUIT`, and adds a `NAP` that never ends:
 
     > RELOAD
-    refused: 1 problem, 1 warning
+    refused: 1 problem, 2 warnings
     callers still get the last manual that was accepted
     conflict: these examples of one command in [signed-in] disagree
       leaving.md:3: C: QUIT
@@ -75,6 +93,7 @@ Say that a new page, leaving.md, gives its own reply to `QUIT`, and adds a `NAP`
           S: 221 Goodbye, {name=ann}
           [closed]
     no way out: leaving.md:10: no commands lead from [asleep] to [closed]
+    bare state: leaving.md:10: only * examples have commands in [asleep]
     unexplained: tried 1 time in [signed-in]: HELP
     .
 
@@ -84,15 +103,22 @@ Say that a new page, leaving.md, gives its own reply to `QUIT`, and adds a `NAP`
 | `doesn't replay` | Typing an example gets another result, as when a literal elsewhere takes its sample | Yes |
 | `missing value` | A caller can reach a reply without having given a value that it uses | Yes |
 | `unreachable` | An example is in a state that no caller can reach | Yes |
-| `mistake`, `empty`, `too large` | A line can't be read, there are no examples, or a limit is passed | Yes |
+| `mistake`, `empty`, `too large` | A line can't be read, `except` has an unknown state or leaves none, there are no examples, or a limit is passed | Yes |
 | `no way out` | No commands lead from a state to `[closed]` | No |
+| `bare state` | A state other than `[start]` has commands, but all are there by `*`, so its name may be misspelled | No |
 | `skipped` | A block has a `C:` line, but isn't labeled `transcript`. Or a transcript is shown inside a block with a longer or different fence, or is inside an HTML comment. Or a link's name doesn't end in `.md`, so it isn't followed | No |
 | `unexplained` | A caller tried this in that state, and still no example explains it | No |
 
+A `conflict`, `doesn't replay` or `missing value` is reported once, however many states have it. If it's
+about a shared command, it's worded for the first of them, and ends with a line that lists them all:
+
+      in: [start], [mail], [ready]
+
 ## Limits
 A manual may have 4 MiB of pages, 10,000 commands with 50,000 words in all, 250 placeholder names,
-and 250 placeholders in a reply. One with 10,000 commands in a single state takes about five seconds
-to load. The worst that were contrived took a minute, or 830 MB of memory. A caller's line may have
+and 250 placeholders in a reply. All of an example's lines count toward the bytes, commands and words
+once for each of its states. A manual with 10,000 commands in a single state takes about five seconds
+to load. The worst that were contrived took a minute, or about 1 GB of memory. A caller's line may have
 1,024 bytes.
 
 Up to 10,000 different unexplained commands are listed, and others are only counted. One connection may
@@ -108,9 +134,15 @@ one, so ten such connections can still fill the list. Nothing is saved, so a res
 - **An example says what its block says.** It has the block's commands and replies in order, and each
   reply to the byte, apart from its placeholders and `{{`. Cutting the block's lines out of the page,
   reading states and samples, and turning a command into a pattern are only tested.
+- **An example for several states is the same as its copies.** An accepted set is made of copies of it
+  for just the states that it lists, or that `*` means less those after `except`, and each copy has been
+  replayed. No shared command is played in any other state. The rules below count every copy as an
+  example. Reading the line that lists the states, and which commands are shared, are only tested. The
+  states of `*` are proved to be the right ones, and handing them to the review is only tested.
 - **Conflicts are caught.** If two examples of a pattern in a state differ in their reply, next state
   or placeholder names, the set is refused. Unless it's over a size limit, one conflict then holds
-  both of them. Differing greetings refuse it too. Printing their lines is only tested.
+  both of them. Differing greetings refuse it too. Printing their lines, once for all the states
+  that have them, is only tested.
 - **The right example answers.** In an accepted set, a line is answered exactly when an example in the
   session's state matches it. No other example that matches is more literal than the one that answers,
   whichever page comes first, and one that's written out in full always gets its own reply.
@@ -133,12 +165,14 @@ one, so ten such connections can still fill the list. Nothing is saved, so a res
 These cover the calls that return. It isn't proved that nothing panics, or that a good manual is
 accepted.
 
-**Checked on every load:** each example is replayed by the code that answers callers, and the set is
-refused unless every reply and state is as written. That no set is accepted without this is proved.
-The comparison itself is only tested.
+**Checked on every load:** each example is replayed from each of its states by the code that answers
+callers, and the set is refused unless every reply and state is as written. That no set is accepted
+without this is proved. The comparison itself is only tested.
 
-**Only tested,** besides the above: finding the pages and links, mislabeled blocks, unreachable
-states, the limits, and giving callers the last accepted manual, at the start and after a reload. On 14,000
-small random manuals, the verdict, every reply and every captured value are compared with a model
-that tries every session a caller could have with 19 chosen lines. The manuals have greetings,
-replies of several lines, two names and every kind of placeholder.
+**Only tested,** besides the above: finding the pages and links, mislabeled blocks, unreachable and bare
+states, mistakes after `except`, the limits, and giving callers the last accepted manual, at the start
+and after a reload. On 24,000 small random manuals, the verdict, every reply and every captured value
+are compared with a model that tries every session a caller could have with 19 chosen lines. The manuals
+have greetings, replies of several lines, two names and every kind of placeholder, or else examples for
+several states, which the model writes out in each. On 6,000 more, each finding and its `in:` line are
+compared with the findings for the same manual written out.

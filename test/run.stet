@@ -42,13 +42,16 @@ fn play_example_with_many_callers(port: net.Port) {
   var callers = List<Client>()
   for _ in 0..200 { callers.push(Client(port)) }
   for index, edit caller in callers {
-    caller.say("HELLO c{index}\r\nTO <bo>\r\nSAY hi  there\r\nQUIT")
+    caller.say("HELLO c{index}\r\nVERSION\r\nTO <bo>\r\nNOOP\r\nWHOAMI\r\nSAY hi  there\r\nQUIT")
   }
 
   for index, edit caller in callers {
     caller.check("220 Pigeon Post is ready")
     caller.check("250 Good day, c{index}")
+    caller.check("250 Pigeon Post 1.0")
     caller.check("354 What shall we tell bo?")
+    caller.check("250 Coo")
+    caller.check("250 You are c{index}")
     caller.check("250-From: c{index}")
     caller.check("250-To: bo")
     caller.check(`250 A pigeon has left with "hi  there"`)
@@ -86,6 +89,37 @@ fn play_largest_manual(port: net.Port, edit author: Client) {
   caller.check("x".repeat(filler_size))
   caller.say("END a b c d")
   caller.check(value.repeat(250))
+}
+
+// Returns a page that leads through 5,000 states, and has these lines for every one of them.
+fn page_with_most_states(lines: Str) -> Text {
+  chain = List.filled_by(4_999, number => "C: NEXT\n[s{number}]\n").join("")
+  "```transcript\n{chain}C: QUIT\n[closed]\n```\n```transcript\n[*]\n{lines}```\n"
+}
+
+fn play_most_copies(port: net.Port, edit author: Client) {
+  reply = "x".repeat(800)
+  io.save("manual/largest.md", page_with_most_states("C: PING\nS: {reply}\n"))
+  if author.ask("RELOAD") != ["accepted: 2 examples, 0 warnings"] {
+    panic("the most copies were refused")
+  }
+
+  var caller = Client(port)
+  for _ in 0..4_999 {
+    caller.say("NEXT\r\nPING")
+    caller.check(reply)
+  }
+
+  // Each of these would be billions of lines if it were copied.
+  io.save("manual/largest.md", page_with_most_states("C:\n".repeat(500_000)))
+  if author.ask("RELOAD").last() != "too large: a manual can have at most 10000 commands" {
+    panic("too many commands weren't refused")
+  }
+
+  io.save("manual/largest.md", page_with_most_states("C: PING\n{"S:\n".repeat(1_000_000)}"))
+  if author.ask("RELOAD")[0] != "refused: the pages come to more than 4194304 bytes" {
+    panic("too many bytes weren't refused")
+  }
 }
 
 fn Client.try_unexplained(edit self, command: Str) {
@@ -144,12 +178,13 @@ fn main() {
   }
 
   var author = Client(author_port)
-  if author.ask("REPORT") != ["accepted: 4 examples, 0 warnings"] {
+  if author.ask("REPORT") != ["accepted: 7 examples, 0 warnings"] {
     panic("the example was refused")
   }
 
   play_example_with_many_callers(port)
   play_largest_manual(port, edit author)
+  play_most_copies(port, edit author)
   fill_unexplained_list(port, edit author)
 
   if exec.stop(server, :term, 10s) is not :exited(0) { panic("the server didn't stop cleanly") }
