@@ -94,6 +94,8 @@ fn is_disguised(line: Str) -> Bool {
     and markdown.opening_fence(line)?.label != "transcript"
 }
 
+// These are kept apart from `commented`, and out of `outcome_count`, since inside a block such a
+// line is only text and has no outcome.
 fn is_toggled(line: Str) -> Bool {
   markdown.fence_after_comment_start(line)?.label == "transcript"
 }

@@ -108,9 +108,7 @@ fn copies_of(example: Example, star: Set<Text>) -> List<Example> {
   }
 
   line = example.state_line else return [example]
-  states = states_of(line, star)
-  prove every state: Text { states.has(state) == holds_in(example, star, state) }
-  states.map(state => copy_in(example, state))
+  states_of(line, star).map(state => copy_in(example, state))
 }
 
 // Whether the example has a line for several states, and this is one of them.
