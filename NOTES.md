@@ -1,10 +1,7 @@
 # Notes
 
 ## Open questions about the spec
-- **Which bytes of an example count again for each further state?** Taken as every line between its
-  fences, with its state line and comments, and one byte for each line's ending. Indentation and a
-  quote's `>` count only once, so an example costs the same wherever it stands. The alternative is to
-  count the block exactly as it's on the page, with its fences.
+None.
 
 ## Rules that must always hold
 1. If my transcripts were accepted, a caller who types one of them gets exactly the replies that I
@@ -25,14 +22,21 @@
 11. An example never answers in a state that I left out of its list or named after `except`. Once a
     line of it names a single state, the commands below are that state's own, whichever it is.
 12. Writing an example once gives callers just what copying it into each of its states would.
+13. With `--ignore-case`, the same example answers me whichever of the letters A to Z I type as
+    capitals.
 
 ## Other rules
 - One problem refuses the whole set. So does a value that a caller could skip giving: `SET {value}` and
   a `GET` that shows it can't share a state, until the author names the state after `SET`.
 - "No way out" is a warning about reaching `[closed]`. If no example ever ends the connection, every
   state is reported.
-- Commands are case-sensitive. Space around and between their words doesn't matter, though
-  `{name...}` keeps the spacing inside what it captures. `C:` alone matches a blank line.
+- Commands are case-sensitive, unless the server was started with `--ignore-case`. Space around and
+  between their words doesn't matter, though `{name...}` keeps the spacing inside what it captures.
+  `C:` alone matches a blank line.
+- With `--ignore-case`, commands that differ only in the case of A to Z are one pattern, so their
+  examples conflict if they disagree. Replies that differ only in case still disagree. Examples are
+  replayed that way too, so `USER root` takes the sample of `USER {name=Root}`.
+- A placeholder captures text in the case that it was typed in, with or without `--ignore-case`.
 - A reply is sent exactly as it's written after `S: `. Every line that the server sends ends in CR LF,
   and callers may end theirs with LF. A last line with no ending is ignored.
 - Placeholder names and samples aren't part of a pattern. But two examples of a pattern conflict if
@@ -58,6 +62,9 @@
 - Each unreachable state gets its own finding, even if they all cite one shared command.
 - A `bare state` warning cites the first command that leads there from another state, or nothing if
   none does. Those warnings come in order of name.
+- The bytes of an example that count again for each further state are every line between its fences,
+  with its state line and comments, and one byte for each line's ending. Indentation and a quote's `>`
+  count only once, so an example costs the same wherever it stands.
 - Copies that pass the limit on bytes get the same one-line refusal as pages that do. If they pass
   another limit too, that one is reported.
 - A block runs from its opening fence to its closing one, however they're indented. One in a quote
@@ -81,7 +88,8 @@
   hangs up.
 - A caller keeps the manual that was in play when they connected.
 - A caller's line that's too long or isn't UTF-8 gets a `?` reply, and isn't listed as unexplained.
-- `GET a` and `GET  a` are listed apart as unexplained commands, each as it was typed.
+- `GET a` and `GET  a` are listed apart as unexplained commands, each as it was typed. So are `help`
+  and `HELP`, even with `--ignore-case`, and each takes a place of its own.
 - A command leaves the unexplained list once a page explains it. It comes back if that page is taken
   away, unless there was a CLEAR or a new command needed its place.
 - Only a command that a connection really adds uses up one of its 1,000. After those, its tries of
