@@ -1,4 +1,5 @@
 import ./page { Page }
+import ./pattern { Casing }
 import ./transcript { Example, Exchange }
 
 // Makes a page of each transcript, named a.md, b.md and so on. Its first line is the page's second.
@@ -9,8 +10,8 @@ pub fn pages_of(transcripts: [Str]) -> List<Page> {
   })
 }
 
-pub fn examples_of(transcripts: [Str]) -> List<Example> {
-  contents = page.read_all(pages_of(transcripts))
+pub fn examples_of(transcripts: [Str], casing: Casing = :exact) -> List<Example> {
+  contents = page.read_all(pages_of(transcripts), casing)
   if contents.unreadable.first() is some(found) { panic("{found.source}: {found.mistake.name}") }
   contents.examples
 }

@@ -1,11 +1,12 @@
 // The state machine that the examples merge into, and one caller's way through it.
 import ./conflicts { agree, contradict }
-import ./pattern { Pattern, are_values_in, beats, fits }
+import ./pattern { Casing, Pattern, are_values_in, beats, fits }
 import ./template { Piece, filled, marks_of }
 import ./transcript { Example, Exchange, Source }
 
 pub type Machine {
   pub readonly greeting: List<Text>,
+  pub readonly casing: Casing,
   rules: Map<Text, List<Exchange>>,  // For each state, one exchange for each of its patterns.
   pub readonly exchanges: ProofOnly<List<Exchange>>,  // All those that it was merged from.
 }
@@ -29,7 +30,8 @@ spec fn is_consistent(exchanges: [Exchange]) -> Bool {
   }
 }
 
-pub fn merge(examples: [Example]) -> Machine {
+// `casing` is the one that the examples were read with.
+pub fn merge(examples: [Example], casing: Casing = :exact) -> Machine {
   // Only the first exchange of a pattern is kept, which would quietly settle a conflict.
   proved require is_consistent(examples.flat_map(example => example.exchanges))
   claim result.exchanges == examples.flat_map(example => example.exchanges)
@@ -53,7 +55,7 @@ pub fn merge(examples: [Example]) -> Machine {
   }
 
   greetings = examples.filter_map(example => example.greeting)
-  Machine { greeting: greetings.first()?.lines else [], rules, exchanges: proof_only(done) }
+  Machine { greeting: greetings.first()?.lines else [], casing, rules, exchanges: proof_only(done) }
 }
 
 // Returns the exchange that answers a line in a state, or none if no example explains it.
@@ -71,7 +73,8 @@ pub fn Machine.rule_for(self, state: Str, line: Str) -> read Exchange? {
   }
 
   rules = try @rules.get(state)
-  rules[try choose(rules, line.words().list())]
+  folded = @casing.fold(line)
+  rules[try choose(rules, folded.words().list())]
 }
 
 spec fn explains(exchange: Exchange, state: Str, line: Str) -> Bool {

@@ -1,5 +1,6 @@
 // Finds the examples in the manual's Markdown pages. Each is a fenced block labeled "transcript".
 import ./markdown { Block }
+import ./pattern { Casing }
 import ./sharing
 import ./transcript { Example, Source, Unreadable }
 
@@ -15,14 +16,15 @@ pub data Contents {
   links: List<Text> = [],        // Links in the manual's folder that may hide pages.
   star: Set<Text> = Set(),       // The states that `*` means.
   size: Int = 0,                 // The bytes of all the pages.
+  casing: Casing = :exact,       // How the examples' patterns were folded.
 }
 
-pub fn read_all(pages: [Page]) -> Contents {
+pub fn read_all(pages: [Page], casing: Casing = :exact) -> Contents {
   // Each line that opens a transcript, or looks as if it does, leads to one example or one finding,
   // whatever is around it.
   claim outcome_count(result) == pages.sum(page => transcript_count(page))
 
-  var contents = Contents {}
+  var contents = Contents { casing }
   for page in pages {
     text = markdown.with_line_feeds(page.text)
     contents.add_page(page.name, text.lines())
@@ -128,7 +130,10 @@ fn Contents.add_block(edit self, page: Str, block: Block) {
     return @unreadable.push(Unreadable { source, mistake: :unclosed_block })
   }
 
-  example = transcript.parse(source, block.body) catch failure { return @unreadable.push(failure) }
+  example = transcript.parse(source, block.body, @casing) catch failure {
+    return @unreadable.push(failure)
+  }
+
   @examples.push(example)
 }
 

@@ -9,7 +9,20 @@ import ./template { Piece, placeholder_count }
 // `FROM:<{sender}>`.
 pub type Word = literal(Text) | single(prefix: Text, suffix: Text) | rest(prefix: Text)
 
-// It leaves out the placeholders' names, so two patterns that match the same lines are equal.
+// Whether the letters A to Z have to be typed in the case that an example has them in.
+pub type Casing = exact | ignored
+
+// Returns text as it's compared. A pattern's text and a caller's line are both folded before they
+// meet. No byte moves, so a place in the folded line is the same place in the typed one.
+pub fn Casing.fold(self, text: Str) -> Text {
+  match self {
+    :exact => text
+    :ignored => text.lower_ascii()
+  }
+}
+
+// It leaves out the placeholders' names, and its text is folded, so two patterns that match the
+// same lines are equal.
 pub type Pattern { pub readonly words: List<Word> }
   claim every at in 0..@words.size - 1 { @words[at] is not :rest(_) }
 
@@ -24,7 +37,7 @@ pub type Command {
 
 // ## Reading a command
 
-pub fn parse(line: Str) -> Command {
+pub fn parse(line: Str, casing: Casing = :exact) -> Command {
   pieces = template.parse(line.trim())
   placeholders = template.placeholders(pieces)
   names = placeholders.map(found => found.name)
@@ -41,7 +54,7 @@ pub fn parse(line: Str) -> Command {
       == split[..at].sum(done => placeholder_count(done))
 
     if words.last() is some(:rest(_)) { fail Mistake.rest_not_last }
-    words.push(parse_word(word_pieces))
+    words.push(parse_word(word_pieces).folded(casing))
   }
 
   samples = placeholders.map(found => found.typed())
@@ -99,6 +112,14 @@ fn placeholder_word(prefix: Str, placeholder: template.Placeholder, suffix: Str)
   :rest(prefix)
 }
 
+fn Word.folded(self, casing: Casing) -> Word {
+  match self {
+    :literal(text) => :literal(casing.fold(text))
+    :single(prefix, suffix) => :single(casing.fold(prefix), casing.fold(suffix))
+    :rest(prefix) => :rest(casing.fold(prefix))
+  }
+}
+
 // ## Matching a caller's line
 
 fn Word.matches(self, word: Str) -> Bool {
@@ -113,6 +134,7 @@ fn Word.matches(self, word: Str) -> Bool {
   }
 }
 
+// `words` are those of the folded line.
 pub fn Pattern.matches(self, words: [Str]) -> Bool {
   claim result == fits(self, words)
 
@@ -125,7 +147,8 @@ pub fn Pattern.matches(self, words: [Str]) -> Bool {
   true
 }
 
-// Returns the value of each placeholder, from left to right. The pattern has to match the line.
+// Returns the value of each placeholder, from left to right. `line` is as it was typed, and the
+// pattern has to match it once it's folded.
 pub fn Pattern.capture(self, line: Str) -> List<Text> {
   claim if fits(self, line.word_list()) { are_values_in(@words, line, result) }
   claim result.size == @words.count(word => word is not :literal(_))

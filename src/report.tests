@@ -1,12 +1,15 @@
 import ./helpers { pages_of }
 import ./page { Page }
+import ./pattern { Casing }
 
-fn report_on_pages(pages: [Page]) -> Text {
-  contents = page.read_all(pages)
+fn report_on_pages(pages: [Page], casing: Casing = :exact) -> Text {
+  contents = page.read_all(pages, casing)
   lines(review.review(contents), contents.examples.size).join("\n")
 }
 
-fn report_on(transcripts: [Str]) -> Text { report_on_pages(pages_of(transcripts)) }
+fn report_on(transcripts: [Str], casing: Casing = :exact) -> Text {
+  report_on_pages(pages_of(transcripts), casing)
+}
 
 const quit = "C: QUIT\n[closed]"
 
@@ -446,4 +449,40 @@ test "bare states are reported whenever states with no way out would be" {
   expect report_on(bare + ["C: QUIT"]).ends_with("only * examples have commands in [typo]")
   other: Text = each("oops", "[* except tpyo]\nC: B", "C: B\n".repeat(10_000))
   expect report_on(bare + [other[..]]).starts_with("refused: 1 problem, 0 warnings")
+}
+
+// ## Ignoring case
+
+test "if case is ignored, commands that differ only in case conflict, and are quoted as written" {
+  transcripts: List<Str> = [quit, "C: MAIL To:<\{to}>x\nS: OK", "C: mail TO:<\{to}>X\nS: ok"]
+  expect report_on(transcripts, :exact) == "accepted: 3 examples, 0 warnings"
+  expect report_on(transcripts, :ignored) == """
+    refused: 1 problem, 0 warnings
+    conflict: these examples of one command in [start] disagree
+      b.md:2: C: MAIL To:<\{to}>x
+          S: OK
+          [start]
+      c.md:2: C: mail TO:<\{to}>X
+          S: ok
+          [start]
+    """
+}
+
+test "they don't if they agree, which takes the same names in the same case" {
+  expect report_on([quit, "C: quit\n[closed]"], :ignored) == "accepted: 2 examples, 0 warnings"
+  (one, other) = each(("C: GET \{key}", "C: get \{Key}"), (quit, "C: quit\n[Closed]"))
+  expect report_on([one, other], :ignored).contains("\nconflict: ")
+}
+
+test "if case is ignored, a literal takes a sample in any case, even a shared command's" {
+  transcripts: List<Str> = [quit, "[*]\nC: User \{name=Root}\nS: Hi \{name}", "C: USER root\nS: No"]
+  expect report_on(transcripts, :exact) == "accepted: 3 examples, 0 warnings"
+  expect report_on(transcripts, :ignored) == """
+    refused: 1 problem, 0 warnings
+    doesn't replay: b.md:3: C: User Root
+      as written:  S: Hi Root
+      as played:   S: No
+      answered by: c.md:2
+      in: [start]
+    """
 }

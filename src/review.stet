@@ -3,6 +3,7 @@ import ./conflicts
 import ./limits { max_command_words, max_commands, max_manual_size, max_names }
 import ./machine { Machine }
 import ./page { Contents }
+import ./pattern { Casing }
 import ./replay { Mismatch }
 import ./routes { Uncaptured }
 import ./sharing
@@ -115,7 +116,7 @@ pub fn review(contents: Contents) -> Review {
   // An unreadable example may be the one that joins two states, so routes wait until there's none.
   if contents.unreadable.is_empty() { warnings.append(state_warnings(exchanges)) }
 
-  Review { verdict: judge(contents.unreadable, copies, exchanges), warnings }
+  Review { verdict: judge(contents.unreadable, copies, exchanges, contents.casing), warnings }
 }
 
 spec fn is_meant_for(contents: Contents, command: Source, state: Text) -> Bool {
@@ -181,7 +182,12 @@ spec fn is_made_of(played: Machine, examples: [Example]) -> Bool {
     }
 }
 
-fn judge(unreadable: [Unreadable], examples: [Example], exchanges: [Exchange]) -> Verdict {
+fn judge(
+  unreadable: [Unreadable],
+  examples: [Example],
+  exchanges: [Exchange],
+  casing: Casing,
+) -> Verdict {
   proved require exchanges == examples.flat_map(example => example.exchanges)
   claim if result is :accepted(played) {
     unreadable.is_empty()
@@ -212,7 +218,7 @@ fn judge(unreadable: [Unreadable], examples: [Example], exchanges: [Exchange]) -
   gaps = find_gaps(exchanges)
   if not contradictions.is_empty() { return :refused(contradictions + gaps) }
 
-  merged = machine.merge(examples)
+  merged = machine.merge(examples, casing)
   names = names_in(examples)
   mismatches = examples.filter_map(example => replay.first_mismatch(merged, example, names))
   problems = gaps + mismatches.map(found => Problem.mismatch(found))

@@ -1,7 +1,7 @@
 // Reads one example session from the lines of a transcript.
 import ./limits { max_reply_placeholders }
 import ./mistake { Mistake }
-import ./pattern { Command, Pattern }
+import ./pattern { Casing, Command, Pattern }
 import ./template { Mark, Piece, marks_in, marks_of, plain }
 
 pub const start = "start"    // Every caller begins in this state.
@@ -58,14 +58,14 @@ pub data Example {
 pub data Unreadable { source: Source, mistake: Mistake, states: List<Text> = [] }
 
 // `opening` is where the transcript's fence is, and `lines` are the ones below it.
-pub fn parse(opening: Source, lines: [Str]) -> Example {
+pub fn parse(opening: Source, lines: [Str], casing: Casing = :exact) -> Example {
   // The example has the page's commands and replies, in order, and each reply to the byte.
   claim if succeeds {
     dialogue_of(result) == lines.flat_map(line => dialogue_in(line.trim_start()))
   }
 
   size = lines.sum(line => line.trim_start().size + 1)
-  var reader = Reader { example: Example { size } }
+  var reader = Reader { casing, example: Example { size } }
   for index, line in lines {
     invariant dialogue_of(reader.example)
       == lines[..index].flat_map(done => dialogue_in(done.trim_start()))
@@ -103,6 +103,7 @@ spec fn said_in(exchange: Exchange) -> List<Said> {
 }
 
 type Reader {
+  casing: Casing,
   example: Example,
   state: Text = start,
   placement: Placement = :own,
@@ -131,7 +132,7 @@ fn Reader.read_command(edit self, source: Source, written: Str) {
   }
 
   if @state == closed { fail Mistake.after_closed }
-  command = pattern.parse(written)
+  command = pattern.parse(written, @casing)
   @captured.extend(command.names)
   @example.exchanges.push(Exchange {
     source,
