@@ -7,6 +7,7 @@ import tasks
 import server/listener
 import ./limits { max_added_per_connection }
 import ./manual
+import ./pattern { Casing }
 import ./state { Shared, Tally }
 
 const max_request_size = 256
@@ -19,7 +20,7 @@ pub const options: listener.Options = listener.Options {
 
 type Request = report | reload | unexplained | clear | quit
 
-pub fn handle_connection(edit connection: listener.Connection, folder: Path) {
+pub fn handle_connection(edit connection: listener.Connection, folder: Path, casing: Casing) {
   loop {
     connection.mark_idle()
     word = connection.read_line(max_request_size).utf8_lossy().trim().lower_ascii()
@@ -30,17 +31,17 @@ pub fn handle_connection(edit connection: listener.Connection, folder: Path) {
       return send_reply(edit connection, ["? the requests are {names.join(", ")}"])
     }
 
-    send_reply(edit connection, run(request, folder))
+    send_reply(edit connection, run(request, folder, casing))
     if request is :quit { return }
   }
 }
 
-fn run(request: Request, folder: Path) -> List<Text> {
+fn run(request: Request, folder: Path, casing: Casing) -> List<Text> {
   match request {
     :report => report_lines()
     :reload => {
       load = shared_state.change(Shared, (state, _) => state.begin_load())
-      edition = manual.load(folder)
+      edition = manual.load(folder, casing)
       shared_state.change(Shared, (state, _) => state.finish_load(load, edition))
       report_lines()
     }

@@ -29,13 +29,13 @@ fn with_server(files: [(Str, Str)] = [], scenario: fn()) {
   with_pages([("a.md", sign_in_page[..])] + files, scenario)
 }
 
-fn with_pages(files: [(Str, Str)], scenario: fn()) {
+fn with_pages(files: [(Str, Str)], flags: [Str] = [], scenario: fn()) {
   paths = files.map(((name, _)) => "manual/{name}")
   var all_files = List<(Str, [u8])>()
   for index, (_, text) in files { all_files.push((paths[index], text.bytes)) }
 
   settings = ["--manual", "manual", "--listen", "127.0.0.1:8090", "--author-port", "7001"]
-  scenarios.run(main, settings: settings, files: all_files, scenario)
+  scenarios.run(main, settings: settings + flags, files: all_files, scenario)
 }
 
 // Sends a line on the named caller's connection, which stays open, and returns what comes back.
@@ -570,12 +570,15 @@ fn any_in(states: Str) -> Text {
 
 const anywhere = any_in("* except data")
 
-// Starts the server with just mail.md and these other transcripts, each on a page.
-fn with_mail_server(others: [(Str, Str)], scenario: fn()) {
-  pages = others.map(((name, lines)) => (name, page_from(lines)))
+// Starts the server with just these transcripts, each on a page.
+fn with_transcripts(transcripts: [(Str, Str)], flags: [Str] = [], scenario: fn()) {
+  pages = transcripts.map(((name, lines)) => (name, page_from(lines)))
   files: List<(Str, Str)> = pages.map(((name, text)) => (name, text[..]))
-  mail_page = page_from(mail)
-  with_pages([("mail.md", mail_page[..])] + files, scenario)
+  with_pages(files, flags, scenario)
+}
+
+fn with_mail_server(others: [(Str, Str)], scenario: fn()) {
+  with_transcripts([("mail.md", mail[..])] + others, scenario)
 }
 
 // Sends each line in turn, and returns the replies without their last line ending.
@@ -717,5 +720,107 @@ test "nor does it take the blame for one that's unreachable" {
       refused: 1 problem, 0 warnings
       unreachable: b.md:3: no commands lead from [start] to [raedy]
       """
+  })
+}
+
+// ## Ignoring case
+
+const short_mail: List<(Text, Text)> = [
+  (
+    "mail.md",
+    `S: 220 ready / C: HELO {host=a} / S: 250 Hello {host} / [ready] / `
+      + `C: MAIL FROM:<{from=ann}> / S: 250 Sender {from} OK / [mail] / `
+      + `C: RSET / S: 250 Reset / [ready]`,
+  ),
+  ("any.md", any_in("*")),
+]
+
+fn with_short_mail(others: [(Str, Str)] = [], flags: [Str] = ["--ignore-case"], scenario: fn()) {
+  pages: List<(Str, Str)> = short_mail.map(((name, lines)) => (name[..], lines[..]))
+  with_transcripts(pages + others, flags, scenario)
+}
+
+test "with --ignore-case, a caller can type commands in either case" {
+  with_short_mail(() => {
+    expect ask("REPORT") == "accepted: 2 examples, 0 warnings"
+    expect write_bytes("bo", "", 1s).bytes() == "220 ready\r\n"
+    expect converse("bo", ["helo me", "Mail From:<bo>", "noop", "RSET"])
+      == ["250 Hello me", "250 Sender bo OK", "250 OK", "250 Reset"]
+    reply = write_bytes("bo", "qUiT\r\n", 1s)
+    expect reply.bytes() == "221 Bye\r\n" and reply.is_closed()
+    expect ask("UNEXPLAINED") == ""
+  })
+}
+
+test "without it, case matters, before a reload and after" {
+  with_short_mail(flags: [], () => {
+    for name in ["ann", "bo"] {
+      expect write_bytes(name, "", 1s).bytes() == "220 ready\r\n"
+      expect converse(name, ["helo me", "HELO me", "MAIL from:<bo>"])
+        == [unexplained_in("start"), "250 Hello me", unexplained_in("ready")]
+      expect ask("RELOAD").starts_with("accepted")
+    }
+  })
+}
+
+test "unexplained commands are listed as they were typed, and one page explains them all" {
+  with_short_mail(() => {
+    _ = converse("ann", ["help", "HELP", "help"])
+    expect ask("UNEXPLAINED") == """
+      unexplained: tried 2 times in [start]: help
+      unexplained: tried 1 time in [start]: HELP
+      """
+
+    write_file("manual/b.md", page_from("C: Help / S: 214 See the manual"))
+    expect ask("RELOAD") == "accepted: 3 examples, 0 warnings"
+    expect converse("bo", ["HELP"]) == ["214 See the manual"]
+  })
+}
+
+test "letters other than A to Z keep their case" {
+  with_short_mail([("b.md", "C: CAFÉ / S: 250 Black")], () => {
+    expect converse("ann", ["cafÉ", "café"]) == ["250 Black", unexplained_in("start")]
+  })
+}
+
+test "and so do the names of states" {
+  with_short_mail([("b.md", "[Ready] / C: HELP")], () => {
+    expect ask("REPORT") == """
+      refused: 1 problem, 0 warnings
+      unreachable: b.md:3: no commands lead from [start] to [Ready]
+      """
+  })
+}
+
+test "--ignore-case outlasts a manual that it makes conflict, at the start or on a reload" {
+  rival = "C: noop / S: 250 Fine"
+  with_short_mail([("b.md", rival)], () => {
+    found = ask("REPORT")
+    expect found.contains("any.md:3: C: NOOP\n") and found.contains("b.md:2: C: noop\n")
+
+    remove_file("manual/b.md")
+    expect ask("RELOAD") == "accepted: 2 examples, 0 warnings"
+    expect converse("ann", ["Noop"]) == ["250 OK"]
+
+    write_file("manual/b.md", page_from(rival))
+    expect ask("RELOAD").starts_with("refused: 1 problem")
+    expect converse("bo", ["noop"]) == ["250 OK"]
+  })
+}
+
+test "callers whose lines differ only in case each get their own values, even during a reload" {
+  with_short_mail(() => {
+    names = ["ann", "Ann", "ANN"]
+    (replies, _) = simulate(
+      only: [],
+      () => tasks.all(
+        () => tasks.map(names, name => converse(name, ["helo {name}", "mail FROM:<{name}>"])),
+        () => ask("RELOAD"),
+      ),
+    )
+
+    for at, name in names {
+      expect replies[at] == ["250 Hello {name}", "250 Sender {name} OK"]
+    }
   })
 }

@@ -4,13 +4,14 @@ import io
 import ./limits { max_manual_size }
 import ./machine { Machine }
 import ./page { Contents, Page }
+import ./pattern { Casing }
 import ./report
 import ./review
 
 // One reading of the folder. It has a machine if its examples were accepted.
 pub data Edition { machine: Frozen<Machine>? = none, report: Frozen<List<Text>> }
 
-pub fn load(folder: Path) -> Edition {
+pub fn load(folder: Path, casing: Casing) -> Edition {
   listing = read_folder(folder) catch failure {
     return match failure {
       io.Error(error) => refused("can't read {error.unquoted()}")
@@ -19,14 +20,14 @@ pub fn load(folder: Path) -> Edition {
   }
 
   // Callers are still served while a large manual is replayed.
-  cores.compute(() => edition_of(listing)) else refused("the server is stopping")
+  cores.compute(() => edition_of(listing, casing)) else refused("the server is stopping")
 }
 
 fn refused(reason: Str) -> Edition { Edition { report: Frozen.of(["refused: {reason}"]) } }
 
-fn edition_of(listing: Listing) -> Edition {
+fn edition_of(listing: Listing, casing: Casing) -> Edition {
   size = listing.pages.sum(found => found.text.size)
-  contents = Contents { ..page.read_all(listing.pages), links: listing.links, size }
+  contents = Contents { ..page.read_all(listing.pages, casing), links: listing.links, size }
   found = review.review(contents)
   lines = Frozen.of(report.lines(found, contents.examples.size))
   match take found.verdict {
