@@ -62,9 +62,43 @@ data Vocabulary {
   replies: List<Text>,
   greetings: List<Text>,
   states: List<Text>,
+  casing: Casing = :exact,
 }
 
-data Step { source: Text, state: Text, command: Command, reply: Text, next: Text }
+// If case is ignored, an author or a caller may change it for some of the letters. No two of the
+// shapes or lines above differ only in case, so a line has the same readings in every spelling.
+table Spelling | flipped: Str {
+  usual        | ""
+  small        | "ABCDEFGHIJKLMNOPQRSTUVWXYZ"
+  capital      | "abcdefghijklmnopqrstuvwxyz"
+  mixed        | "AEIOUaeiou"
+}
+
+fn Spelling.apply(self, text: Str) -> Text {
+  text.bytes.map(byte => if @flipped.bytes.has(byte) { byte ^ 32 } else { byte }).utf8_lossy()
+}
+
+// Leaves the placeholders as they are.
+fn Spelling.of_command(self, written: Str) -> Text {
+  parts = written.split_in(ascii_set(`{}`)).list()
+  List
+    .filled_by(parts.size, at => if at % 2 == 0 { @apply(parts[at]) } else { "\{{parts[at]}}" })
+    .join("")
+}
+
+fn spellings(casing: Casing) -> List<Spelling> {
+  Spelling.all.filter(spelling => casing is :ignored or spelling is :usual)
+}
+
+data Step {
+  source: Text,
+  state: Text,
+  command: Command,
+  spelling: Spelling,
+  reply: Text,
+  next: Text,
+}
+
 data Script { greeting: Text, steps: List<Step> }
 
 fn pick<T: Copy>(edit rng: random.Rng, choices: [T]) -> T { choices[rng.below(choices.size)] }
@@ -79,7 +113,13 @@ fn random_script(edit rng: random.Rng, vocabulary: Vocabulary, page: Str) -> Scr
     next = if is_several(drawn) { state } else { drawn }
     command = pick(edit rng, vocabulary.commands)
     reply = pick(edit rng, vocabulary.replies)
-    steps.push(Step { source: "{page}:{line}", state, command, reply, next })
+    spelling: Spelling = if vocabulary.casing is :ignored {
+      pick(edit rng, Spelling.all)
+    } else {
+      :usual
+    }
+
+    steps.push(Step { source: "{page}:{line}", state, command, spelling, reply, next })
     line += 2 + reply.count("\n")
     state = next
   }
@@ -90,7 +130,7 @@ fn random_script(edit rng: random.Rng, vocabulary: Vocabulary, page: Str) -> Scr
 fn Script.transcript(self) -> Text {
   lines = @steps.map(step => {
     after: Text = if is_several(step.next) { "# The state stays." } else { "[{step.next}]" }
-    "C: {step.command.written}\n{as_replies(step.reply)}{after}"
+    "C: {step.spelling.of_command(step.command.written)}\n{as_replies(step.reply)}{after}"
   })
 
   "{as_replies(@greeting)}[{@steps[0].state}]\n{lines.join("\n")}"
@@ -141,12 +181,12 @@ fn Script.written_out(self, state: Text) -> Script {
 data Visit { state: Text = "start", name: Text = "MISSING", who: Text = "MISSING" }
 
 // Returns the reply, which says MISSING where it lacks a value.
-fn Visit.say(edit self, steps: [Step], line: Str) -> Text? {
+fn Visit.say(edit self, steps: [Step], line: Str, spelling: Spelling = :usual) -> Text? {
   for reading in readings_of(line) {
     shape = reading.cut('=').0
     step =
       steps.first_where(step => step.state == @state and step.command.shape == shape) else continue
-    return @follow(step, reading)
+    return @follow(step, spelling.apply(reading))
   }
 
   none
@@ -219,19 +259,21 @@ fn conflicting_pairs(steps: [Step]) -> List<(Text, Text)> {
 // ## The comparison
 
 // Takes the real machine along the route to every visit, and tries every line there.
-fn expect_same_play(machine: Machine, steps: [Step]) {
+fn expect_same_play(machine: Machine, steps: [Step], casing: Casing) {
   for (visit, route) in explore(steps, Visit {}) {
     var arrived = Session {}
     for earlier in route { _ = arrived.answer(machine, earlier) }
 
     for (line, _) in readings {
-      var session = copy arrived, model = copy visit
-      expect session.answer(machine, line).map(answer => as_sent(answer.lines))
-        == model.say(steps, line)
-      expect model == Visit {
-        state: session.state,
-        name: session.values.get("name") else "MISSING",
-        who: session.values.get("who") else "MISSING",
+      for spelling in spellings(casing) {
+        var session = copy arrived, model = copy visit
+        expect session.answer(machine, spelling.apply(line)).map(answer => as_sent(answer.lines))
+          == model.say(steps, line, spelling)
+        expect model == Visit {
+          state: session.state,
+          name: session.values.get("name") else "MISSING",
+          who: session.values.get("who") else "MISSING",
+        }
       }
     }
   }
@@ -265,9 +307,9 @@ fn random_manual(edit rng: random.Rng, vocabulary: Vocabulary) -> List<Script> {
   page_names[..1 + rng.below(3)].map(name => random_script(edit rng, vocabulary, name))
 }
 
-fn review_of(scripts: [Script]) -> Review {
+fn review_of(scripts: [Script], casing: Casing = :exact) -> Review {
   transcripts = scripts.map(script => script.transcript())
-  review(page.read_all(pages_of(transcripts.map(text => text[..]))))
+  review(page.read_all(pages_of(transcripts.map(text => text[..])), casing))
 }
 
 // Reviews random manuals, and returns the steps of each one that was accepted.
@@ -275,7 +317,7 @@ fn expect_same_verdicts(vocabulary: Vocabulary, manual_count: Int) -> List<List<
   var rng = random.new(1), accepted = List<List<Step>>(), conflict_count = 0, unplayable_count = 0
   for _ in 0..manual_count {
     written = random_manual(edit rng, vocabulary)
-    found = review_of(written)
+    found = review_of(written, vocabulary.casing)
     mistake_count = written.count(script => script.has_bad_exception(written))
     if mistake_count > 0 {
       expect found.warnings.is_empty()
@@ -297,7 +339,7 @@ fn expect_same_verdicts(vocabulary: Vocabulary, manual_count: Int) -> List<List<
       :accepted(machine) => {
         expect not has_conflict and is_playable(scripts, steps)
         expect as_sent(machine.greeting) == greetings.join("")
-        expect_same_play(machine, steps)
+        expect_same_play(machine, steps, vocabulary.casing)
         accepted.push(steps)
       }
       :refused(problems) => {
@@ -398,6 +440,19 @@ test "and so it is with examples for several states, which the model has written
   set_time_limit(120s)
   accepted = expect_same_verdicts(with_shared_commands(), 10_000)
   expect accepted.count(steps => Set.of(steps.map(step => step.source)).size < steps.size) > 200
+}
+
+test "and so it is if case is ignored, however authors and callers spell their commands" {
+  set_time_limit(120s)
+  vocabulary = Vocabulary { ..with_shared_commands(), casing: :ignored }
+  accepted = expect_same_verdicts(vocabulary, 6_000)
+
+  // Some of the accepted manuals spelled one command in two ways.
+  expect accepted.count(steps => steps.any(a => steps.any(b => {
+    a.state == b.state
+      and a.command == b.command
+      and a.spelling.of_command(a.command.written) != b.spelling.of_command(b.command.written)
+  }))) > 10
 }
 
 // ## Reports about several states
