@@ -153,14 +153,29 @@ fn fill_unexplained_list(port: net.Port, edit author: Client) {
   if not lines.has("unexplained: tried 1 time in [start]: HELP") { panic("HELP got no room") }
 }
 
-fn main() {
-  program = Env.get("PROGRAM") else panic("PROGRAM isn't set")
-  port = settings.port("PORT") else panic("PORT isn't set")
-  author_port = net.Port.of(Int(port) + 1) else panic("PORT is the last one")
-  io.make_folders("manual")
-  for (name, bytes) in example_pages { io.save("manual/{name}", bytes) }
+// Plays 4 MiB of commands that are alike but for their last bytes, and the longest line.
+fn play_in_another_case(port: net.Port, edit author: Client) {
+  stem = "Ab".repeat(195)
+  commands = List.filled_by(9_999, number => "C: {stem}{number.zero_pad(4)} a b c d\nS: {number}\n")
+  last = "C: Say Text:\{text...}\nS: \{text}\n[closed]\n"
+  io.save("manual/largest.md", "```transcript\n{commands.join("")}{last}```\n".pad_end(4 << 20))
+  if author.ask("RELOAD") != ["accepted: 1 example, 0 warnings"] {
+    panic("the longest commands were refused")
+  }
 
-  arguments = [
+  var caller = Client(port)
+  caller.say("{"aB".repeat(195)}9998 A b C d")
+  caller.check("9998")
+  text = "É y{"Z".repeat(1_024 - "say text:É y".size)}"
+  caller.say("sAY tEXT:{text}")
+  caller.check(text)
+}
+
+// Runs the server on the folder "manual" while `play` talks to it.
+fn with_server<E>(port: net.Port, flags: [Str], play: fn(edit Client) fails E) {
+  program = Env.get("PROGRAM") else panic("PROGRAM isn't set")
+  author_port = net.Port.of(Int(port) + 1) else panic("PORT is the last one")
+  arguments: List<Text> = [
     "--manual",
     "manual",
     "--listen",
@@ -168,7 +183,7 @@ fn main() {
     "--author-port",
     "{author_port}",
   ]
-  command = exec.any_program(program, arguments)
+  command = exec.any_program(program, arguments + flags.map(flag => Text(flag)))
   :started(server) = exec.start(command, exec.Start { output: :pipe, error: :inherit })
     else panic("the server didn't start")
   output = Exec.stream(server, :output) else panic("the server has no output")
@@ -178,14 +193,25 @@ fn main() {
   }
 
   var author = Client(author_port)
-  if author.ask("REPORT") != ["accepted: 7 examples, 0 warnings"] {
-    panic("the example was refused")
-  }
-
-  play_example_with_many_callers(port)
-  play_largest_manual(port, edit author)
-  play_most_copies(port, edit author)
-  fill_unexplained_list(port, edit author)
-
+  play(edit author)
   if exec.stop(server, :term, 10s) is not :exited(0) { panic("the server didn't stop cleanly") }
+}
+
+fn main() {
+  port = settings.port("PORT") else panic("PORT isn't set")
+  io.make_folders("manual")
+  for (name, bytes) in example_pages { io.save("manual/{name}", bytes) }
+
+  with_server(port, [], author => {
+    if author.ask("REPORT") != ["accepted: 7 examples, 0 warnings"] {
+      panic("the example was refused")
+    }
+
+    play_example_with_many_callers(port)
+    play_largest_manual(port, edit author)
+    play_most_copies(port, edit author)
+    fill_unexplained_list(port, edit author)
+  })
+
+  with_server(port, ["--ignore-case"], author => play_in_another_case(port, edit author))
 }
