@@ -1,6 +1,6 @@
 // The state machine that the examples merge into, and one caller's way through it.
 import ./conflicts { agree, contradict }
-import ./pattern { Casing, Pattern, are_values_in, beats, fits }
+import ./pattern { Casing, Pattern, are_values_in, as_compared, beats, fits, is_same_but_for_case }
 import ./template { Piece, filled, marks_of }
 import ./transcript { Example, Exchange, Source }
 
@@ -35,6 +35,7 @@ pub fn merge(examples: [Example], casing: Casing = :exact) -> Machine {
   // Only the first exchange of a pattern is kept, which would quietly settle a conflict.
   proved require is_consistent(examples.flat_map(example => example.exchanges))
   claim result.exchanges == examples.flat_map(example => example.exchanges)
+  claim result.casing == casing
   claim if result.greeting.size > 0 or examples.any(example => example.greeting is not none) {
     any example in examples { example.greeting?.lines == result.greeting }
   }
@@ -60,12 +61,12 @@ pub fn merge(examples: [Example], casing: Casing = :exact) -> Machine {
 
 // Returns the exchange that answers a line in a state, or none if no example explains it.
 pub fn Machine.rule_for(self, state: Str, line: Str) -> read Exchange? {
-  claim (result is none) == every exchange in @exchanges { not explains(exchange, state, line) }
-  claim if result is some(rule) { @exchanges.has(rule) and wins(rule, @exchanges, state, line) }
+  claim (result is none) == every exchange in @exchanges { not @explains(exchange, state, line) }
+  claim if result is some(rule) { @exchanges.has(rule) and @wins(rule, state, line) }
 
   // Other examples of the winning pattern say the same, so it doesn't matter which one was kept.
   claim every exchange in @exchanges {
-    if wins(exchange, @exchanges, state, line) {
+    if @wins(exchange, state, line) {
       result is some(rule)
         and rule.command.pattern == exchange.command.pattern
         and agree(rule, exchange)
@@ -77,14 +78,23 @@ pub fn Machine.rule_for(self, state: Str, line: Str) -> read Exchange? {
   rules[try choose(rules, folded.words().list())]
 }
 
-spec fn explains(exchange: Exchange, state: Str, line: Str) -> Bool {
-  exchange.state == state and fits(exchange.command.pattern, line.word_list())
+spec fn Machine.explains(self, exchange: Exchange, state: Str, line: Str) -> Bool {
+  exchange.state == state and fits(exchange.command.pattern, as_compared(line, @casing).word_list())
 }
 
-spec fn wins(exchange: Exchange, exchanges: [Exchange], state: Str, line: Str) -> Bool {
-  explains(exchange, state, line) and every other in exchanges {
-    if explains(other, state, line) { not beats(other.command.pattern, exchange.command.pattern) }
+spec fn Machine.wins(self, exchange: Exchange, state: Str, line: Str) -> Bool {
+  @explains(exchange, state, line) and every other in @exchanges {
+    if @explains(other, state, line) { not beats(other.command.pattern, exchange.command.pattern) }
   }
+}
+
+// If case is ignored, the same example answers whichever letters are typed as capitals, or none
+// does.
+pub proof fn capitals_never_decide(machine: Machine, state: Str, line: Str, other: Str) {
+  require machine.casing is :ignored, is_same_but_for_case(line, other)
+  claim machine.rule_for(state, line) == machine.rule_for(state, other)
+
+  pattern.folding_ignores_just_case(line, other)
 }
 
 // Returns the index of the rule that wins.
@@ -177,27 +187,28 @@ pub fn Session.answer(edit self, machine: Machine, line: Str) -> Answer? {
   claim if result is none { identical(self, old self) }
 
   claim (result is none)
-    == every exchange in machine.exchanges { not explains(exchange, old @state, line) }
+    == every exchange in machine.exchanges { not machine.explains(exchange, old @state, line) }
 
   // Some example wins, and the session does just what any example that wins says.
   claim if result is not none {
-    any exchange in machine.exchanges { wins(exchange, machine.exchanges, old @state, line) }
+    any exchange in machine.exchanges { machine.wins(exchange, old @state, line) }
   }
 
   claim every exchange in machine.exchanges {
-    if wins(exchange, machine.exchanges, old @state, line) {
+    if machine.wins(exchange, old @state, line) {
       result is some(answer) and has_followed(exchange, line, old self, self, answer.lines)
     }
   }
 
   // A caller who types a command that's written out in full gets that command's reply.
   claim every exchange in machine.exchanges {
-    if explains(exchange, old @state, line) and is_literal(exchange.command.pattern) {
+    if machine.explains(exchange, old @state, line) and is_literal(exchange.command.pattern) {
       result is some(answer) and has_followed(exchange, line, old self, self, answer.lines)
     }
   }
 
   rule = try machine.rule_for(@state, line)
+  proof pattern.match_leaves_room(rule.command.pattern, line, machine.casing)
   @keep(rule.command.names, rule.command.pattern.capture(line))
   @state = rule.next
   lines = rule.reply.map(reply_line => @fill(reply_line.pieces))

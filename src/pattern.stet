@@ -15,9 +15,28 @@ pub type Casing = exact | ignored
 // Returns text as it's compared. A pattern's text and a caller's line are both folded before they
 // meet. No byte moves, so a place in the folded line is the same place in the typed one.
 pub fn Casing.fold(self, text: Str) -> Text {
+  claim result == as_compared(text, self)
+
   match self {
     :exact => text
     :ignored => text.lower_ascii()
+  }
+}
+
+pub spec fn as_compared(text: [u8], casing: Casing) -> List<u8> {
+  if casing is :exact { text } else { text.map(byte => small(byte)) }
+}
+
+spec fn small(byte: u8) -> u8 {
+  if 'A' <= byte <= 'Z' { byte - 'A' + 'a' } else { byte }
+}
+
+// Whether the two are the same, but for which of the letters A to Z are capitals.
+pub spec fn is_same_but_for_case(a: [u8], b: [u8]) -> Bool {
+  a.size == b.size and every at in 0..a.size {
+    a[at] == b[at]
+      or ('A' <= a[at] <= 'Z' and b[at] - 'a' == a[at] - 'A')
+      or ('A' <= b[at] <= 'Z' and a[at] - 'a' == b[at] - 'A')
   }
 }
 
@@ -150,14 +169,14 @@ pub fn Pattern.matches(self, words: [Str]) -> Bool {
 // Returns the value of each placeholder, from left to right. `line` is as it was typed, and the
 // pattern has to match it once it's folded.
 pub fn Pattern.capture(self, line: Str) -> List<Text> {
-  claim if fits(self, line.word_list()) { are_values_in(@words, line, result) }
+  claim if has_room_in(self, line.word_list()) { are_values_in(@words, line, result) }
   claim result.size == @words.count(word => word is not :literal(_))
 
   var values = List<Text>(), rest = line.trim()
   proof trim_keeps_words(line)
   for at, word in @words {
-    invariant if fits(self, line.word_list()) { is_from_word(line, at, rest) }
-    invariant if fits(self, line.word_list()) { are_values_in(@words[..at], line, values) }
+    invariant if has_room_in(self, line.word_list()) { is_from_word(line, at, rest) }
+    invariant if has_room_in(self, line.word_list()) { are_values_in(@words[..at], line, values) }
 
     end = rest.find_in(spaces) else rest.size
     proof first_word_ends_at(rest, end)
@@ -189,7 +208,19 @@ spec fn word_fits(word: Word, typed: [u8]) -> Bool {
   }
 }
 
-// There's a value for each placeholder, and putting it in that place gives back what was typed.
+// What a match says of the line as it was typed, whatever its case.
+pub spec fn has_room_in(pattern: Pattern, words: [List<u8>]) -> Bool {
+  words.size >= pattern.words.size and every at in 0..pattern.words.size {
+    match pattern.words[at] {
+      :literal(_) => true
+      :single(prefix, suffix) => words[at].size > prefix.size + suffix.size
+      :rest(prefix) => words[at].size > prefix.size
+    }
+  }
+}
+
+// There's a value for each placeholder, and it's just what was typed in that place, in its own
+// case.
 pub spec fn are_values_in(words: [Word], line: [u8], values: [Text]) -> Bool {
   word = words.last() else return values.is_empty()
   at = words.size - 1
@@ -198,8 +229,14 @@ pub spec fn are_values_in(words: [Word], line: [u8], values: [Text]) -> Bool {
   value = values.last() else return false
   is_typed = match word {
     :literal(_) => true
-    :single(prefix, suffix) => line.word_list().get(at) == prefix + value + suffix
-    :rest(prefix) => is_from_word(line, at, prefix + value)
+    :single(prefix, suffix) => line.word_list().get(at) is some(typed)
+      and typed.size == prefix.size + value.size + suffix.size
+      and typed[prefix.size..prefix.size + value.size] == value
+    :rest(prefix) => any tail: List<u8> {
+      is_from_word(line, at, tail)
+        and tail.size == prefix.size + value.size
+        and tail[prefix.size..] == value
+    }
   }
 
   value.size > 0 and is_typed and are_values_in(words[..at], line, values[..values.size - 1])

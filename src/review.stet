@@ -51,6 +51,9 @@ pub fn review(contents: Contents) -> Review {
   // The machine is made of all the examples, and greets callers as each of them says.
   claim if result.verdict is :accepted(played) { is_made_of(played, all_copies) }
 
+  // It folds a caller's line just as the patterns were folded.
+  claim if result.verdict is :accepted(played) { played.casing == contents.casing }
+
   // Every example has been replayed against that machine.
   claim if result.verdict is :accepted(played) {
     every example in all_copies {
@@ -192,6 +195,7 @@ fn judge(
   claim if result is :accepted(played) {
     unreadable.is_empty()
       and is_made_of(played, examples)
+      and played.casing == casing
       and every exchange in exchanges { routes.always_has_values(exchanges, exchange) }
   }
 
