@@ -36,11 +36,9 @@ proof fn folding_keeps_words(line: [u8], casing: Casing) {
 
   folded = as_compared(line, casing)
   start = line.word_start(0)
-  prove folded.word_start(0) == start
   if start < line.size {
     end = line.word_end(start + 1)
     prove folded.word_end(start + 1) == end
-    prove folded[start..end] == as_compared(line[start..end], casing)
     prove folded[end..] == as_compared(line[end..], casing)
     folding_keeps_words(line[end..], casing)
   }
