@@ -16,6 +16,15 @@ Connect to port 7000 with a line client, such as nc or telnet. Here `>` marks wh
     > QUIT
     221 Goodbye, Maya
 
+**To let callers type commands in either case,** add `--ignore-case`. A caller's letters then match an
+example's whether either is a capital or not, in every word and beside a placeholder, so `mail from:<Bo>`
+matches `MAIL FROM:<{from}>` and captures `Bo`. That's only for A to Z, so `É` and `é` still differ.
+The option lasts through every `RELOAD`. The names of states and placeholders stay case-sensitive,
+replies and reports keep the pages' text, and unexplained commands are listed as they were typed.
+
+The manual is checked the same way, so one that's accepted without the option can be refused with it.
+Examples of `QUIT` and `quit` then have to agree, and `USER root` takes the sample of `USER {name=Root}`.
+
 ## Writing examples
 The manual is the `.md` files in and below a folder. Each block labeled `transcript` is an example,
 even if it's in a quote or a list:
@@ -146,11 +155,15 @@ one, so ten such connections can still fill the list. Nothing is saved, so a res
 - **The right example answers.** In an accepted set, a line is answered exactly when an example in the
   session's state matches it. No other example that matches is more literal than the one that answers,
   whichever page comes first, and one that's written out in full always gets its own reply.
+- **Capitals never decide, with `--ignore-case`.** Two lines that differ only in the case of A to Z are
+  answered by the same example, or neither is. A line is matched with just those letters made small,
+  and without the option it's matched as it is. Making the patterns' letters small too, and passing
+  the option to each load, are only tested.
 - **A reply is filled with what was typed.** A command captures the text in each placeholder's place,
-  which is never empty, and changes no other value. The reply and the next state are the winning
-  example's, with the session's values. In an accepted set, every route to a reply captures the values
-  that it uses. Reading lines from the socket, sending replies, and giving each caller a session of
-  their own are only tested.
+  which is never empty and keeps its case, and changes no other value. The reply and the next state
+  are the winning example's, with the session's values. In an accepted set, every route to a reply
+  captures the values that it uses. Reading lines from the socket, sending replies, and giving each
+  caller a session of their own are only tested.
 - **An unexplained command** leaves the session's state and values as they were. It's counted under
   its state and text, unless it's new and either its connection has added 1,000 or the list is full.
   Then it's counted under the first of those reasons that applies. Another command's count is dropped
@@ -175,4 +188,5 @@ and after a reload. On 24,000 small random manuals, the verdict, every reply and
 are compared with a model that tries every session a caller could have with 19 chosen lines. The manuals
 have greetings, replies of several lines, two names and every kind of placeholder, or else examples for
 several states, which the model writes out in each. On 6,000 more, each finding and its `in:` line are
-compared with the findings for the same manual written out.
+compared with the findings for the same manual written out. Another 6,000 are compared with the model
+while case is ignored, with their commands and the callers' lines in four spellings.
