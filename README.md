@@ -135,58 +135,61 @@ add 1,000 of them, and `CLEAR` doesn't renew that. Nothing goes by address, sinc
 one, so ten such connections can still fill the list. Nothing is saved, so a restart forgets it.
 
 ## What's proved, checked and tested
-**Proved,** with where each proof stops:
-- **No transcript is lost.** The examples, mistakes, and shown or commented transcripts add up to the
-  number of lines that open a transcript, or look as if they do. Which lines those are, in quotes and
-  lists too, where a block ends, the warning for a fence that follows `<!--` on its line, and that a
-  comment's transcripts aren't played, are only tested.
+**Proved.** These rules stop short of reading pages, talking to callers and printing reports. Those jobs
+are listed under "Only tested", below.
+- **No transcript is dropped from a page.** A page gives as many examples, mistakes and skipped
+  transcripts as it has lines that open one. Which of the three each becomes is only tested, as is
+  skipping those in comments.
 - **An example says what its block says.** It has the block's commands and replies in order, and each
-  reply to the byte, apart from its placeholders and `{{`. Cutting the block's lines out of the page,
-  reading states and samples, and turning a command into a pattern are only tested.
-- **An example for several states is the same as its copies.** An accepted set is made of copies of it
-  for just the states that it lists, or that `*` means less those after `except`, and each copy has been
-  replayed. No shared command is played in any other state. The rules below count every copy as an
-  example. Reading the line that lists the states, and which commands are shared, are only tested. The
-  states of `*` are proved to be the right ones, and handing them to the review is only tested.
+  reply to the byte, apart from its placeholders and `{{`.
+- **An example for several states is the same as a copy in each.** It holds in the states that it lists,
+  or that `*` means less those after `except`. Its shared commands answer in no other state. The rules
+  below count each copy as an example.
 - **Conflicts are caught.** If two examples of a pattern in a state differ in their reply, next state
-  or placeholder names, the set is refused. Unless it's over a size limit, one conflict then holds
-  both of them. Differing greetings refuse it too. Printing their lines, once for all the states
-  that have them, is only tested.
-- **The right example answers.** In an accepted set, a line is answered exactly when an example in the
-  session's state matches it. No other example that matches is more literal than the one that answers,
-  whichever page comes first, and one that's written out in full always gets its own reply.
+  or placeholder names, the manual is refused. One finding has both of them, unless the manual is too
+  large. Differing greetings refuse it too.
+- **The right example answers.** A line is answered exactly when an example in the caller's state
+  matches it. If several do, the most literal wins, whichever page comes first. So a command that's
+  written out in full always gets its own reply.
 - **Capitals never decide, with `--ignore-case`.** Two lines that differ only in the case of A to Z are
-  answered by the same example, or neither is. A line is matched with just those letters made small,
-  and without the option it's matched as it is. Making the patterns' letters small too, and passing
-  the option to each load, are only tested.
+  answered by the same example, or neither is. Without the option, a line is matched as it was typed.
+  That an example's own capitals are ignored too is only tested.
 - **A reply is filled with what was typed.** A command captures the text in each placeholder's place,
   which is never empty and keeps its case, and changes no other value. The reply and the next state
-  are the winning example's, with the session's values. In an accepted set, every route to a reply
-  captures the values that it uses. Reading lines from the socket, sending replies, and giving each
-  caller a session of their own are only tested.
-- **An unexplained command** leaves the session's state and values as they were. It's counted under
-  its state and text, unless it's new and either its connection has added 1,000 or the list is full.
-  Then it's counted under the first of those reasons that applies. Another command's count is dropped
-  only if a page now explains it and the list is full. That such a command does give up its place is
-  only tested, as are listing and clearing them.
+  are the winning example's. In an accepted manual, no caller can reach a reply without having given
+  the values that it uses.
+- **An unexplained command changes nothing, and is counted.** The caller keeps their state and values.
+  The command is counted under its state and text. If it's new, and its connection has added 1,000 or
+  the list is full, it's counted under the first of those reasons instead. It can only push another
+  command off the list if the list is full and a page now explains that one.
 - **One connection adds at most 1,000 commands** to the list, and isn't held back until it has really
   added that many.
-- **States with no way out.** Unless the set is empty, too large or has a mistake, the warnings name
-  exactly the states from which no examples lead to `[closed]`. An example counts even if it's
-  reported as one that doesn't replay. Printing them is only tested.
+- **States with no way out are found.** They're exactly those from which no examples lead to `[closed]`,
+  counting examples that don't replay. They aren't looked for if the manual is empty, is too large or
+  has a mistake.
 
-These cover the calls that return. It isn't proved that nothing panics, or that a good manual is
-accepted.
+It isn't proved that the server never crashes, or that a good manual is accepted.
 
-**Checked on every load:** each example is replayed from each of its states by the code that answers
-callers, and the set is refused unless every reply and state is as written. That no set is accepted
-without this is proved. The comparison itself is only tested.
+**Checked on every load: each example replays as written.** It's played from each of its states by the
+code that answers callers, and the manual is refused unless every reply and state is as written. It's
+proved that no manual is accepted without passing this check. That the check plays every command, and
+notices every difference, is only tested.
 
-**Only tested,** besides the above: finding the pages and links, mislabeled blocks, unreachable and bare
-states, mistakes after `except`, the limits, and giving callers the last accepted manual, at the start
-and after a reload. On 24,000 small random manuals, the verdict, every reply and every captured value
-are compared with a model that tries every session a caller could have with 19 chosen lines. The manuals
-have greetings, replies of several lines, two names and every kind of placeholder, or else examples for
-several states, which the model writes out in each. On 6,000 more, each finding and its `in:` line are
-compared with the findings for the same manual written out. Another 6,000 are compared with the model
-while case is ignored, with their commands and the callers' lines in four spellings.
+**Only tested,** besides the above:
+- **Reading pages:** finding the pages and links, where blocks and comments begin and end, reading
+  states and samples, turning a command into a pattern, and which commands are shared. Also passing
+  `--ignore-case` and the states of `*` to the proved code.
+- **Talking to callers:** reading their lines, sending the greeting and replies, hanging up, keeping a
+  separate session for each, and giving them the last accepted manual.
+- **Reports:** that each finding reaches the author, with the right source lines and states. Also
+  finding mislabeled blocks, unreachable and bare states, and mistakes after `except`.
+- **The unexplained list:** showing it, clearing it, keeping it through a `RELOAD`, and making room in it
+  once a page explains a command.
+- **The limits** on a manual and on a caller's line.
+
+On 24,000 small random manuals, the verdict, every reply and every captured value are compared with a
+model that tries every session a caller could have with 19 chosen lines. The manuals have greetings,
+replies of several lines, two names and every kind of placeholder, or else examples for several states,
+which the model writes out in each. On 6,000 more, each finding and its `in:` line are compared with the
+findings for the same manual written out. Another 6,000 are compared with the model while case is
+ignored, with their commands and the callers' lines in four spellings.
