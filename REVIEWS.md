@@ -46,3 +46,50 @@ The likeliest to mislead come first.
 7. **A mistyped password line is shown in full.** With `PASS {p}` in the manual, `pass hunter2` is listed
    for anyone on the server's machine. NOTES.md warns of that, but nothing tells the callers.
 8. **`CLEAR` loses the list if its author hangs up** before reading the reply.
+
+## 2027-01-07, a second review, at 08e92e7
+**No bug was found.** This one looked where the first didn't, again on the built server.
+
+### What was tried
+- **Whole reports.** 29,000 drawn manuals, half with `--ignore-case`, against a new model. Every conflict,
+  failed replay, missing value, and unreachable, bare or dead-end state agreed, with its source and `in:`
+  lines. So did the unexplained list through all those reloads, while callers on old and new manuals sent
+  109,000 lines.
+- **Time.** A silent caller was disconnected after 15 minutes, even in mid-line, and a silent author
+  after an hour. A line typed with a ten-minute pause in it was answered.
+- **Files.** Pages and folders without read permission, pages saved during 6,000 reloads, absolute
+  links, odd names, 60,000 pages, and 17 spellings of `--manual`.
+- **Connections.** 3,000 callers at once, a full server, lines sent a byte at a time, callers who close
+  their sending side, ports in use, the server piped into itself, and SIGTERM during a slow reload.
+- **Sizes.** 18 manuals that each strain one part of loading took 10 s at most. The largest replies came
+  whole, 20 in a row. A full unexplained list made room as NOTES.md says.
+
+### For the owner to decide
+The eight gaps above are still open. These are new, and README.md or NOTES.md allows each, or else no
+real manual would meet it. The likeliest to mislead come first.
+
+9. **A transcript with a mistyped fence is passed over in silence.** Fence `C: PING` and `S: other` with
+   two backticks or with `'''`, labeled `transcript`, while another page answers `PING` with `pong`. The
+   report is `accepted: 1 example, 0 warnings`. The same goes for a page's last transcript if its fence
+   follows `Example: ` or a list's `a. `, or has a backtick in a title after the label. Above a sound
+   transcript, those three get that one a `mistake` instead. Markdown sees no such block either, but an
+   author could expect rule 7 of NOTES.md to cover it. Should a `C:` line outside any block get a warning?
+10. **Some slips in a transcript are accepted as plain text, with no warning.** `S: ok [in]` changes no
+    state, so the commands below it answer in `[start]`. `C: HELP # asks for help` doesn't explain `HELP`.
+    `{_id}` and `{ name }` capture nothing. `{{name}}` means `{name}}`, since `}}` isn't an escape.
+11. **A comment around another comment withdraws only the part above the inner one's `-->`.** With the
+    lines `<!--`, `<!-- note -->`, a transcript and `-->`, the transcript answers callers, and there are 0
+    warnings. HTML does the same, but the author meant to withdraw it.
+12. **A conflict can show two replies that look the same.** `S: pong` with and without a space at its end
+    refuses the manual, and nothing in the report points to the space.
+13. **`Subject:{s...}` doesn't match `Subject: hi there`,** though it matches `Subject:hi there`.
+    README.md says only that it captures the rest of the line.
+14. **A `RELOAD` while a page is being saved in place can accept the manual without that page.** An empty
+    page gets no warning, so only the count of examples shows it. Saving by renaming was always safe.
+15. **A link can be refused though it leads to a page of the manual.** In a folder named `real`,
+    `index.md -> ../real/a.md` gives `refused: can't read real/index.md: access is denied`, which reads
+    like a fault of permissions. An absolute link to the same page is accepted.
+16. **A manual within the limits took 6.6 minutes to load,** where README.md gives one minute as the worst.
+    It's contrived: `C: GET a` with a reply of 900,000 lines, and 9,990 examples of `C: GET {x=a}`.
+17. **Each open connection keeps its whole manual in memory.** With a manual of 1 MB, 50 callers who each
+    connected after a different `RELOAD` took the server from 90 MB to 630 MB.
