@@ -314,6 +314,32 @@ test "a transcript whose fence is on the comment's first line gets the same warn
   })
 }
 
+test "a transcript that's commented out in a quote or a list isn't played, and has no conflict" {
+  comment = "<!--\n{page_of("C: QUIT\nS: withdrawn")}-->"
+  quoted = "> {comment.replace("\n", "\n> ")}"
+  listed = "1. {comment.replace("\n", "\n   ")}"
+  with_pages([("a.md", quit_page), ("b.md", quoted), ("c.md", listed)], () => {
+    expect ask("REPORT") == """
+      accepted: 1 example, 2 warnings
+      skipped: b.md:2: this transcript is inside an HTML comment
+      skipped: c.md:2: this transcript is inside an HTML comment
+      """
+    expect say("ann", "QUIT") == "bye\r\n"
+  })
+}
+
+test "one whose fence is on the first line of a list's comment doesn't spoil the next" {
+  text = "- <!-- ```transcript\n  C: OLD\n  S: withdrawn\n  ``` -->\n\n{page_of("C: NEW\nS: ok")}"
+  with_pages([("a.md", quit_page), ("b.md", text)], () => {
+    expect ask("REPORT") == """
+      accepted: 2 examples, 1 warning
+      skipped: b.md:1: this transcript is inside an HTML comment
+      """
+    expect say("ann", "NEW") == "ok\r\n"
+    expect say("ann", "OLD") == unexplained_reply
+  })
+}
+
 test "a comment that's never closed runs to the end of its page, and no further" {
   old_page = "<!-- withdrawn\n{page_of("C: PURGE\nS: gone")}{page_of("C: NOOP\nS: ok")}"
   with_server([("old.md", old_page), ("quit.md", quit_page)], () => {
