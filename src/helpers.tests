@@ -19,3 +19,24 @@ pub fn examples_of(transcripts: [Str], casing: Casing = :exact) -> List<Example>
 pub fn exchanges_of(transcripts: [Str]) -> List<Exchange> {
   examples_of(transcripts).flat_map(example => example.exchanges)
 }
+
+// What a block or a comment can stand in, with what goes before its first line and its others.
+pub table Container  | first: Str  | later: Str {
+  quote          | "> "        | "> "
+  tight_quote    | ">"         | ">"
+  indented_quote | "  >  "     | "> "
+  dash           | "- "        | "  "
+  star           | "*\t"       | "\t"
+  plus           | " + "       | "   "
+  numbered       | "1. "       | "   "
+  bracketed      | "10) "      | "    "
+  later_in_item  | "    "      | "    "
+  definition     | ":   "      | "    "
+  footnote       | "[^note]: " | "    "
+}
+
+pub fn within(containers: [Container], block: Str) -> Text {
+  first = containers.map(container => container.first).join("")
+  later = containers.map(container => container.later).join("")
+  first + block.replace("\n", "\n{later}")
+}

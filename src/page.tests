@@ -1,3 +1,5 @@
+import ./helpers { Container, within }
+
 fn read(text: Str) -> Contents { read_all([Page { name: "a.md", text }]) }
 
 fn command_lines(contents: Contents) -> List<Int> {
@@ -58,27 +60,6 @@ test "a comment is seen below a byte order mark, however its lines end" {
 test "a page whose lines end with CR alone reads the same" {
   expect read("Hi\r```transcript\rC: A\rS: ok\r```\r")
     == read("Hi\n```transcript\nC: A\nS: ok\n```")
-}
-
-// What a block can stand in, with what goes before its first line and before each of the others.
-table Container  | first: Str  | later: Str {
-  quote          | "> "        | "> "
-  tight_quote    | ">"         | ">"
-  indented_quote | "  >  "     | "> "
-  dash           | "- "        | "  "
-  star           | "*\t"       | "\t"
-  plus           | " + "       | "   "
-  numbered       | "1. "       | "   "
-  bracketed      | "10) "      | "    "
-  later_in_item  | "    "      | "    "
-  definition     | ":   "      | "    "
-  footnote       | "[^note]: " | "    "
-}
-
-fn within(containers: [Container], block: Str) -> Text {
-  first = containers.map(container => container.first).join("")
-  later = containers.map(container => container.later).join("")
-  first + block.replace("\n", "\n{later}")
 }
 
 const sample = "```transcript\nC: A\nS:   > ok \n\nS: ```\n[next]\n```"

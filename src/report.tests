@@ -1,4 +1,4 @@
-import ./helpers { pages_of }
+import ./helpers { Container, pages_of, within }
 import ./page { Page }
 import ./pattern { Casing }
 
@@ -101,7 +101,8 @@ table Visible  | text: Str {
   html         | "```html\n<!--\n```"
   shown        | "````\n<!--\n```transcript\nC: GET\n```\n-->\n````"
   partway      | "Some prose <!--"
-  quoted       | "> <!--"
+  in_quote     | "> Some prose <!--"
+  not_an_item  | "-<!--"
   nearly       | "<!- - <!--"
   stray_end    | "-->"
   toggle_shown | "````markdown\n<!-- ```transcript\n````"
@@ -145,23 +146,34 @@ table CommentEnd   | text: Str                     | is_transcript: Bool {
   after_transcript | "```transcript -->"           | true
 }
 
+// The quotes and lists that a comment begins in. Unless it `stays`, its other lines are outside.
+data Place { containers: List<Container>, stays: Bool }
+
 type Section =
   | visible(Visible)
-  | one_line_comment(CommentStart)
-  | comment(CommentStart, List<Withdrawn>, CommentEnd)
+  | one_line_comment(Place, CommentStart)
+  | comment(Place, CommentStart, List<Withdrawn>, CommentEnd)
 
 // Returns the section's parts, each with whether it's a transcript in a comment.
 fn Section.parts(self) -> List<(Text, Bool)> {
   match self {
     :visible(part) => [(part.text, false)]
-    :one_line_comment(start) => [("{start.text}-->", start.is_transcript)]
-    :comment(start, body, end) => {
-      var parts: List<(Text, Bool)> = [(start.text, start.is_transcript)]
-      for part in body { parts.push((part.text, part.is_transcript)) }
-      parts.push((end.text, end.is_transcript))
+    :one_line_comment(place, start) => [
+      (within(place.containers, "{start.text}-->"), start.is_transcript),
+    ]
+    :comment(place, start, body, end) => {
+      var parts: List<(Text, Bool)> = [(within(place.containers, start.text), start.is_transcript)]
+      for part in body { parts.push((place.continued(part.text), part.is_transcript)) }
+      parts.push((place.continued(end.text), end.is_transcript))
       parts
     }
   }
+}
+
+fn Place.continued(self, text: Str) -> Text {
+  if not @stays { return text }
+  margin = @containers.map(container => container.later).join("")
+  margin + text.replace("\n", "\n{margin}")
 }
 
 test "a page is judged as if its comments were blank, with a warning for each transcript in them" (
