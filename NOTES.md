@@ -15,7 +15,8 @@ None.
 6. Every state with no way out is reported, and no other state is.
 7. Every block that I label `transcript` is taken as an example, or else I'm told about it or about
    the link that hides it.
-8. A transcript that I've commented out never answers a caller or conflicts with another.
+8. A transcript in a comment that begins its line, even in a quote or a list, never answers a caller or
+   conflicts with another.
 9. One connection can never take more than 1,000 places in the unexplained list.
 10. If my manual is accepted, an example for several states replays exactly as written from every one
     of them.

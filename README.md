@@ -69,10 +69,11 @@ until a line names a single state, and from there it goes on as usual. The comma
 an example can't have a greeting, or another state line before its first command.
 
 **To withdraw an example,** put it in an HTML comment. It then gets a warning, and isn't played or
-checked. A comment begins at a line outside any block that starts with `<!--`, indented or not. It runs
-through the first line that has `-->`, or else to the end of the page. The example's fence may follow
-the `<!--` on the same line. A comment that begins partway along a line, even after a quote's `>` or a
-list's `-`, doesn't withdraw the examples that begin below it.
+checked. A comment begins at a line outside any block that starts with `<!--`, after any indentation,
+quotes' `>` and lists' markers. It runs through the first line that has `-->`, even beyond its quote or
+item, or else to the end of the page. The example's fence may follow the `<!--` on the same line. A
+comment that begins after other text, even after another comment, isn't recognized, so it doesn't
+withdraw the examples that begin below it.
 
 **A literal wins over a placeholder.** If several patterns match a line, the first word where they
 differ decides. So `HELLO pigeon` beats `HELLO {name}`, and `TO <{name}>` beats `TO {name}`.

@@ -21,18 +21,18 @@ pub fn exchanges_of(transcripts: [Str]) -> List<Exchange> {
 }
 
 // What a block or a comment can stand in, with what goes before its first line and its others.
-pub table Container  | first: Str  | later: Str {
-  quote          | "> "        | "> "
-  tight_quote    | ">"         | ">"
-  indented_quote | "  >  "     | "> "
-  dash           | "- "        | "  "
-  star           | "*\t"       | "\t"
-  plus           | " + "       | "   "
-  numbered       | "1. "       | "   "
-  bracketed      | "10) "      | "    "
-  later_in_item  | "    "      | "    "
-  definition     | ":   "      | "    "
-  footnote       | "[^note]: " | "    "
+pub table Container | first: Str  | later: Str {
+  quote             | "> "        | "> "
+  tight_quote       | ">"         | ">"
+  indented_quote    | "  >  "     | "> "
+  dash              | "- "        | "  "
+  star              | "*\t"       | "\t"
+  plus              | " + "       | "   "
+  numbered          | "1. "       | "   "
+  bracketed         | "10) "      | "    "
+  later_in_item     | "    "      | "    "
+  definition        | ":   "      | "    "
+  footnote          | "[^note]: " | "    "
 }
 
 pub fn within(containers: [Container], block: Str) -> Text {

@@ -46,20 +46,8 @@ pub fn Block.can_show(self, inner: Fence) -> Bool {
   @is_closed and not inner.marks.starts_with(@fence.marks)
 }
 
-// Quotes and items may begin on the same line as the fence, as in "> 1. ```".
 pub fn opening_fence(line: Str) -> Fence? {
-  var rest = line.trim_start(), quote_depth = 0
-  loop {
-    if rest.strip_prefix(">") is some(quoted) {
-      quote_depth += 1
-      rest = quoted.trim_start()
-    } else if rest.words().first() is some(word) and begins_item(word) {
-      rest = rest[word.size..].trim_start()
-    } else {
-      break
-    }
-  }
-
+  (rest, quote_depth) = after_markers(line)
   (marks, info) = try split_fence(rest)
   Fence { marks, label: (info.words().first() else "").lower_ascii(), quote_depth }
 }
@@ -80,8 +68,8 @@ pub fn apparent_fence(line: Str) -> Fence? {
   opening_fence(visible)
 }
 
-// An HTML comment is taken as whole lines, and one that begins partway along a line isn't seen.
-pub fn begins_comment(line: Str) -> Bool { line.trim_start().starts_with("<!--") }
+// An HTML comment is taken as whole lines, and one that begins after other text isn't seen.
+pub fn begins_comment(line: Str) -> Bool { after_markers(line).0.starts_with("<!--") }
 
 pub fn ends_comment(line: Str) -> Bool { line.contains("-->") }
 
@@ -90,6 +78,22 @@ pub fn ends_comment(line: Str) -> Bool { line.contains("-->") }
 pub fn fence_after_comment_start(line: Str) -> Fence? {
   comment = try line.cut_text("<!--").1
   apparent_fence(comment.cut_text("-->").0) else apparent_fence(try comment.words().last())
+}
+
+// Quotes and items may begin on the same line as a fence or a comment, as in "> 1. ```". Returns
+// what follows their markers, and how many of them are quotes.
+fn after_markers(line: Str) -> (Str, Int) {
+  var rest = line.trim_start(), quote_depth = 0
+  loop {
+    if rest.strip_prefix(">") is some(quoted) {
+      quote_depth += 1
+      rest = quoted.trim_start()
+    } else if rest.words().first() is some(word) and begins_item(word) {
+      rest = rest[word.size..].trim_start()
+    } else {
+      return (rest, quote_depth)
+    }
+  }
 }
 
 // Whether this word begins an item of a list, a definition or a footnote.
