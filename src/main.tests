@@ -354,6 +354,31 @@ test "a comment that's never closed runs to the end of its page, and no further"
   })
 }
 
+test "a C: line that isn't in any block gets a warning, and isn't played" {
+  text = """
+    ``transcript
+    C: QUIT
+    S: later
+    ``
+
+    > C: PING
+
+    C:\\Users is where it's kept, and C: marks a command.
+    <!--
+    C: HIDDEN
+    -->
+    """
+  with_pages([("a.md", quit_page), ("b.md", text)], () => {
+    expect ask("REPORT") == """
+      accepted: 1 example, 2 warnings
+      skipped: b.md:2: this C: line isn't in any block
+      skipped: b.md:6: this C: line isn't in any block
+      """
+    expect say("ann", "PING") == unexplained_reply
+    expect say("ann", "QUIT") == "bye\r\n"
+  })
+}
+
 test "a reload reaches new callers, and a session that has begun keeps its manual" {
   with_server(() => {
     _ = say("ann", "USER ann")

@@ -64,6 +64,15 @@ test "a mislabeled block is reported even if it has no space after C:" {
     """
 }
 
+test "a transcript whose fence is mistyped is reported by its command" {
+  (opening, closing) = each(("``", "``"), ("'''", "'''"), ("``", "```"), ("Example: ```", "```"))
+  text = "{opening}transcript\nC: QUIT\nS: later\n{closing}"
+  expect report_on_pages(pages_of([quit]) + [Page { name: "b.md", text }]) == """
+    accepted: 1 example, 1 warning
+    skipped: b.md:2: this C: line isn't in any block
+    """
+}
+
 test "a transcript inside another block is reported, and refuses the set unless it's only shown" {
   greeting = "```transcript\nS: hi\n```"
   expect report_on_pages(pages_of([quit]) + [Page { name: "b.md", text: "~~~\n{greeting}\n~~~" }])
