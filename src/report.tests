@@ -222,6 +222,70 @@ test "a page is judged as if its comments were blank, with a warning for each tr
   expect found[0] == "{plain.cut(',').0}, {count.with_noun("warning", "warnings")}"
 }
 
+// What can come before the text of a line that's outside any block or comment.
+table Margin | text: Str    | is_ignored: Bool {
+  flush      | ""           | true
+  indented   | "     "      | true
+  tabbed     | "\t"         | true
+  quoted     | "> "         | true
+  tight      | ">>"         | true
+  nested     | "  > \t>   " | true
+  item       | "- "         | false
+  words      | "> Type "    | false
+}
+
+table Prose    | text: Str      | is_command: Bool {
+  command      | "C: QUIT"      | true
+  tight        | "C:QUIT"       | true
+  blank        | "C:"           | true
+  backslash    | `C: \quit`     | true
+  slash        | "C:/join"      | true
+  with_comment | "C: A <!-- x"  | true
+  path         | `C:\Users`     | false
+  reply        | "S: bye"       | false
+  small        | "c: QUIT"      | false
+  copy_to      | "CC: ann"      | false
+  two_ticks    | "``transcript" | false
+}
+
+type Standing = accepted | conflicting | mistaken | empty | too_large
+
+test "each C: line outside blocks and comments gets one warning, and changes nothing else" (
+  stretches: List<(Section?, Margin, Prose)>,
+  standing: Standing,
+) {
+  var text = "", blanked = "", warnings = List<Text>()
+  for (section, margin, prose) in stretches {
+    for (part, _) in section?.parts() else [] {
+      text.add("{part}\n")
+      blanked.add("{part}\n")
+    }
+
+    if margin.is_ignored and prose.is_command {
+      warnings.push("skipped: z.md:{text.count("\n") + 1}: this C: line isn't in any block")
+    }
+
+    text.add("{margin.text}{prose.text}\n")
+    blanked.add("\n")
+  }
+
+  others = match standing {
+    :accepted => pages_of([quit])
+    :conflicting => pages_of([quit, "C: QUIT"])
+    :mistaken => pages_of(["oops"])
+    :empty => pages_of([])
+    :too_large => pages_of([List.filled_by(251, number => "C: \{n{number}}").join("\n")])
+  }
+
+  found = report_on_pages(others + [Page { name: "z.md", text }]).lines().map(line => Text(line))
+  plain = report_on_pages(others + [Page { name: "z.md", text: blanked }])
+  expect found.filter(line => line.ends_with("isn't in any block")) == warnings
+  expect found[1..].filter(line => not warnings.has(line)).join("\n") == (plain.cut('\n').1 else "")
+
+  count = warnings.size + plain.count("\nskipped: ")
+  expect found[0] == "{plain.cut(',').0}, {count.with_noun("warning", "warnings")}"
+}
+
 test "a conflict isn't accepted because its page was joined to another, byte order mark and all" {
   text = "\u{feff}```transcript\n{quit}\n```\n\u{feff}```transcript\nC: QUIT\nS: no\n```\n"
   expect report_on_pages([Page { name: "a.md", text }]) == """
