@@ -25,6 +25,7 @@ None.
 12. Writing an example once gives callers just what copying it into each of its states would.
 13. With `--ignore-case`, the same example answers me whichever of the letters A to Z I type as
     capitals.
+14. I'm told of every `C:` line outside blocks and comments, unless it begins `C:\`.
 
 ## Other rules
 - One problem refuses the whole set. So does a value that a caller could skip giving: `SET {value}` and
@@ -51,7 +52,7 @@ None.
 - A reply can show a sample only for a value that its own example captured.
 - A captured value lasts for the connection, even if the caller returns to `[start]`.
 - An example may leave the greeting out. Callers still get it.
-- While an example has a mistake, only mistakes, conflicts and skipped blocks are reported, with one
+- While an example has a mistake, only mistakes, conflicts and `skipped` warnings are reported, with one
   mistake for each example. While there's a conflict, nothing is replayed.
 - A line for several states has a comma or begins with `*`. So `[ ready ]` is still a mistake.
 - If such a line clashes with a greeting or another state line, the later of the two is cited.
@@ -79,6 +80,8 @@ None.
   Otherwise a closing fence was probably forgotten, and the set is refused.
 - A transcript's fence that's spoiled by a character that can't be seen, such as a no-break space or a
   byte order mark below the top of the page, is a mistake. Inside a closed block, it's only shown.
+- A spoiled fence opens no block, and a `<!--` after other text begins no comment. So the `C:` lines
+  below either get their own warnings too. A `C:` after a list's marker gets none.
 - The space after `C:` or `S:` is optional. In a block that isn't labeled `transcript` and has no `S:`
   line, `C:\` is taken for a Windows path, and gets no warning.
 - Files, folders and links whose names begin with `.` are ignored.

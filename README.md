@@ -75,6 +75,10 @@ item, or else to the end of the page. The example's fence may follow the `<!--` 
 comment that begins after other text, even after another comment, isn't recognized, so it doesn't
 withdraw the examples that begin below it.
 
+**If a fence is mistyped,** no block begins there, and nothing is played. So outside blocks and comments,
+each line that begins with `C:`, after any indentation and quotes' `>`, gets a warning, unless it begins
+with `C:\`. A transcript with no command, such as a greeting alone, can still go unnoticed.
+
 **A literal wins over a placeholder.** If several patterns match a line, the first word where they
 differ decides. So `HELLO pigeon` beats `HELLO {name}`, and `TO <{name}>` beats `TO {name}`.
 
@@ -116,7 +120,7 @@ Say that a new page, leaving.md, gives its own reply to `QUIT`, and adds a `NAP`
 | `mistake`, `empty`, `too large` | A line can't be read, `except` has an unknown state or leaves none, there are no examples, or a limit is passed | Yes |
 | `no way out` | No commands lead from a state to `[closed]` | No |
 | `bare state` | A state other than `[start]` has commands, but all are there by `*`, so its name may be misspelled | No |
-| `skipped` | A block has a `C:` line, but isn't labeled `transcript`. Or a transcript is shown inside a block with a longer or different fence, or is inside an HTML comment. Or a link's name doesn't end in `.md`, so it isn't followed | No |
+| `skipped` | A block has a `C:` line, but isn't labeled `transcript`. Or a transcript is shown inside a block with a longer or different fence, or is inside an HTML comment. Or a `C:` line isn't in any block. Or a link's name doesn't end in `.md`, so it isn't followed | No |
 | `unexplained` | A caller tried this in that state, and still no example explains it | No |
 
 A `conflict`, `doesn't replay` or `missing value` is reported once, however many states have it. If it's
@@ -183,7 +187,8 @@ notices every difference, is only tested.
 - **Talking to callers:** reading their lines, sending the greeting and replies, hanging up, keeping a
   separate session for each, and giving them the last accepted manual.
 - **Reports:** that each finding reaches the author, with the right source lines and states. Also
-  finding mislabeled blocks, unreachable and bare states, and mistakes after `except`.
+  finding mislabeled blocks, `C:` lines outside blocks, unreachable and bare states, and mistakes after
+  `except`.
 - **The unexplained list:** showing it, clearing it, keeping it through a `RELOAD`, and making room in it
   once a page explains a command.
 - **The limits** on a manual and on a caller's line.

@@ -104,6 +104,13 @@ fn begins_item(word: Str) -> Bool {
     or (word.starts_with("[^") and word.ends_with("]:"))
 }
 
+// Returns what follows the line's indentation and the `>` of all its quotes.
+pub fn after_quotes(line: Str) -> Str {
+  var rest = line.trim_start()
+  while rest.strip_prefix(">") is some(quoted) { rest = quoted.trim_start() }
+  rest
+}
+
 // Returns none if the line is in fewer than `depth` quotes.
 fn unquote(line: Str, depth: Int) -> Str? {
   var rest = line

@@ -13,6 +13,7 @@ pub data Contents {
   shown: List<Source> = [],      // Transcripts that are only the text of another block.
   commented: List<Source> = [],  // Transcripts inside an HTML comment.
   toggled: List<Source> = [],    // Those whose fence follows the `<!--`, as an editor writes it.
+  strays: List<Source> = [],     // Commands that aren't in any block or comment.
   links: List<Text> = [],        // Links in the manual's folder that may hide pages.
   star: Set<Text> = Set(),       // The states that `*` means.
   size: Int = 0,                 // The bytes of all the pages.
@@ -86,6 +87,10 @@ fn Contents.add_page(edit self, page: Str, lines: [Str]) {
       } else if is_toggled(line) {
         @toggled.push(Source { page, line: index + 1 })
       }
+
+      if looks_like_command(markdown.after_quotes(line)) {
+        @strays.push(Source { page, line: index + 1 })
+      }
     }
   }
 }
@@ -137,10 +142,14 @@ fn Contents.add_block(edit self, page: Str, block: Block) {
   @examples.push(example)
 }
 
-// A line such as C:\Users is taken for a Windows path, unless the block has a reply.
+// In a block that has a reply, even a line that looks like a path is taken for a command.
 fn has_command(body: [Str]) -> Bool {
   has_reply = body.any(line => line.trim_start().starts_with("S:"))
   body.any(line => {
-    line.trim_start().strip_prefix("C:") is some(rest) and (has_reply or not rest.starts_with(`\`))
+    text = line.trim_start()
+    if has_reply { text.starts_with("C:") } else { looks_like_command(text) }
   })
 }
+
+// A line such as C:\Users is taken for a Windows path.
+fn looks_like_command(text: Str) -> Bool { text.starts_with("C:") and not text.starts_with(`C:\`) }

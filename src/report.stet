@@ -144,6 +144,7 @@ fn warning_line(warning: Warning) -> Text {
       "skipped: {source}: this block has a C: line, but isn't labeled transcript"
     :shown(source) => "skipped: {source}: this transcript is only the text of another block"
     :commented(source) => "skipped: {source}: this transcript is inside an HTML comment"
+    :stray(source) => "skipped: {source}: this C: line isn't in any block"
     :link(name) => "skipped: {name}: this is a link, and isn't followed"
     :dead_end(state, entered_at) =>
       "no way out: {citation(entered_at)}no commands lead from [{state}] to [closed]"

@@ -93,12 +93,21 @@ test "a comment can end on its first line, and none begins inside a block" {
     == "accepted: 2 examples, 0 warnings"
 }
 
-test "a fence after <!-- gets a warning, even after some words or partway along a line" {
-  opening = each("<!-- old: ", "<!-- <!-- ", "- <!-- ", "> <!--", "Some prose <!-- ")
+test "a fence after <!-- gets a warning, even after some words or in a quote or a list" {
+  opening = each("<!-- old: ", "<!-- <!-- ", "- <!-- ", "> <!--")
   text = "{opening}```transcript\nC: QUIT\nS: later\n```\n-->"
   expect report_on_pages(pages_of([quit]) + [Page { name: "b.md", text }]) == """
     accepted: 1 example, 1 warning
     skipped: b.md:1: this transcript is inside an HTML comment
+    """
+}
+
+test "so does one partway along a line, where no comment begins, and its command gets another" {
+  text = "Some prose <!-- ```transcript\nC: QUIT\nS: later\n```\n-->"
+  expect report_on_pages(pages_of([quit]) + [Page { name: "b.md", text }]) == """
+    accepted: 1 example, 2 warnings
+    skipped: b.md:1: this transcript is inside an HTML comment
+    skipped: b.md:2: this C: line isn't in any block
     """
 }
 
@@ -282,15 +291,16 @@ test "each C: line outside blocks and comments gets one warning, and changes not
   expect found.filter(line => line.ends_with("isn't in any block")) == warnings
   expect found[1..].filter(line => not warnings.has(line)).join("\n") == (plain.cut('\n').1 else "")
 
-  count = warnings.size + plain.count("\nskipped: ")
+  count = warnings.size + plain.count("\nskipped: ") + plain.count("\nno way out: ")
   expect found[0] == "{plain.cut(',').0}, {count.with_noun("warning", "warnings")}"
 }
 
 test "a conflict isn't accepted because its page was joined to another, byte order mark and all" {
   text = "\u{feff}```transcript\n{quit}\n```\n\u{feff}```transcript\nC: QUIT\nS: no\n```\n"
   expect report_on_pages([Page { name: "a.md", text }]) == """
-    refused: 1 problem, 0 warnings
+    refused: 1 problem, 1 warning
     mistake: a.md:5: this fence has a character that can't be seen, such as a no-break space
+    skipped: a.md:6: this C: line isn't in any block
     """
 }
 

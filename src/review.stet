@@ -29,6 +29,7 @@ pub type Warning =
   | unlabeled(Source)
   | shown(Source)
   | commented(Source)
+  | stray(Source)
   | link(name: Text)
   | dead_end(state: Text, entered_at: Source?)
   | bare(state: Text, entered_at: Source?)
@@ -106,6 +107,7 @@ pub fn review(contents: Contents) -> Review {
   var warnings = contents.unlabeled.map(source => Warning.unlabeled(source))
     + contents.shown.map(source => Warning.shown(source))
     + (contents.commented + contents.toggled).sorted().map(source => Warning.commented(source))
+    + contents.strays.map(source => Warning.stray(source))
     + contents.links.map(name => Warning.link(name))
 
   // This comes before any copy is made, since a small manual can ask for billions.
