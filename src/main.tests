@@ -181,6 +181,26 @@ test "a manual with a conflict isn't played, and authors are told both lines" {
   })
 }
 
+test "a command with a character that can't be seen is a mistake, which names the first" {
+  pasted = page_of("C: HELO\u{a0}me\nS: hello")
+  padded = page_of("C: PING\u{200b}\u{a0}\nS: pong")
+  with_pages([("a.md", quit_page), ("b.md", pasted), ("c.md", padded)], () => {
+    expect ask("REPORT") == """
+      refused: 2 problems, 0 warnings
+      mistake: b.md:2: this command has U+00A0, which can't be seen
+      mistake: c.md:2: this command has U+200B, which can't be seen
+      """
+  })
+}
+
+test "a reply, a # line and a caller's line may have one" {
+  weigh = page_of("#\u{a0}\nC: WEIGH \{what}\nS: \{what} is 5\u{a0}kg")
+  with_pages([("a.md", quit_page), ("b.md", weigh)], () => {
+    expect ask("REPORT") == "accepted: 2 examples, 0 warnings"
+    expect say("ann", "WEIGH a\u{a0}b") == "a\u{a0}b is 5\u{a0}kg\r\n"
+  })
+}
+
 test "a command that looks like HTTP replays, and so does a blank one" {
   web_page = page_of("C: GET \{path} HTTP/1.1\n[headers]\nC:\nS: 404 \{path}\n[closed]")
   with_server([("web.md", web_page)], () => {
