@@ -40,3 +40,13 @@ pub fn within(containers: [Container], block: Str) -> Text {
   later = containers.map(container => container.later).join("")
   first + block.replace("\n", "\n{later}")
 }
+
+// The white space outside ASCII, and U+200B and U+FEFF.
+pub const unseen_codes = [
+  "0085", "00A0", "1680", "2000", "2001", "2002", "2003", "2004", "2005", "2006", "2007", "2008",
+  "2009", "200A", "2028", "2029", "202F", "205F", "3000", "200B", "FEFF",
+]
+
+pub fn char_of(code: Str) -> Char {
+  Char.of(u32(code.parse_digits(16) else panic("not a code"))) else panic("not a character")
+}

@@ -25,6 +25,9 @@ pub fn read_all(pages: [Page], casing: Casing = :exact) -> Contents {
   // whatever is around it.
   claim outcome_count(result) == pages.sum(page => transcript_count(page))
 
+  // No example has a command with a character that can't be seen.
+  claim every example in result.examples { transcript.has_visible_commands(example) }
+
   var contents = Contents { casing }
   for page in pages {
     text = markdown.with_line_feeds(page.text)

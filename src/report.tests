@@ -1,4 +1,4 @@
-import ./helpers { Container, pages_of, within }
+import ./helpers { Container, char_of, pages_of, unseen_codes, within }
 import ./page { Page }
 import ./pattern { Casing }
 
@@ -307,6 +307,31 @@ test "a conflict isn't accepted because its page was joined to another, byte ord
 test "a placeholder whose name begins with an accent isn't accepted as literal text" {
   found = report_on([quit, "C: HELLO \{émetteur}\nS: hi \{émetteur}"])
   expect found.starts_with("refused: 1 problem, 0 warnings\nmistake: b.md:2: ")
+}
+
+test "an unseen character anywhere after C: is named, whatever else is wrong with the command" {
+  command = each("", ` TO <{to=é}> {text...=hi you}`, ` {a}{b} {`)
+  for code in unseen_codes {
+    for at in 0..=command.size {
+      before = command.first_bytes(at)
+      line = "C:{before}{char_of(code)}{command[before.size..]}\u{2003}"
+      expect report_on([quit, "C: A\n{line}"]) == """
+        refused: 1 problem, 0 warnings
+        mistake: b.md:3: this command has U+{code}, which can't be seen
+        """
+    }
+  }
+}
+
+test "a command may have any other character of the first two planes" {
+  refused = unseen_codes.map(code => char_of(code))
+  var commands = ""
+  for number in 0x80..0x20000 {
+    if number % 128 == 0 { commands.add("\nC: A") }
+    if Char.of(u32(number)) is some(c) and not refused.has(c) { commands.push_char(c) }
+  }
+
+  expect page.read_all(pages_of([commands])).unreadable == []
 }
 
 test "an example that no caller could replay refuses the set" {

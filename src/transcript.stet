@@ -3,6 +3,7 @@ import ./limits { max_reply_placeholders }
 import ./mistake { Mistake }
 import ./pattern { Casing, Command, Pattern }
 import ./template { Mark, Piece, marks_in, marks_of, plain }
+import ./unseen
 
 pub const start = "start"    // Every caller begins in this state.
 pub const closed = "closed"  // The server hangs up on a caller who reaches this one.
@@ -81,6 +82,10 @@ pub fn parse(opening: Source, lines: [Str], casing: Casing = :exact) -> Example 
   }
 
   reader.example
+}
+
+pub spec fn has_visible_commands(example: Example) -> Bool {
+  every exchange in example.exchanges { unseen.has_none(exchange.written) }
 }
 
 spec type Said = by_caller(List<u8>) | by_server(List<Mark>)

@@ -1,0 +1,9 @@
+// The characters that pasted text brings along, and that an author can't see.
+
+// It lists them as Unicode does: the white space outside ASCII, and then U+200B and U+FEFF.
+pub spec fn has_none(text: [u8]) -> Bool {
+  every code in utf8_chars(text) {
+    code is not 0x85 | 0xa0 | 0x1680 | 0x2000..=0x200a | 0x2028 | 0x2029 | 0x202f | 0x205f | 0x3000
+      and code is not 0x200b | 0xfeff
+  }
+}
