@@ -26,6 +26,7 @@ None.
 13. With `--ignore-case`, the same example answers me whichever of the letters A to Z I type as
     capitals.
 14. I'm told of every `C:` line outside blocks and comments, unless it begins `C:\`.
+15. No command in an accepted manual has an unseen character.
 
 ## Other rules
 - One problem refuses the whole set. So does a value that a caller could skip giving: `SET {value}` and
@@ -54,6 +55,7 @@ None.
 - An example may leave the greeting out. Callers still get it.
 - While an example has a mistake, only mistakes, conflicts and `skipped` warnings are reported, with one
   mistake for each example. While there's a conflict, nothing is replayed.
+- A command's unseen character is reported before any other mistake in its text.
 - A line for several states has a comma or begins with `*`. So `[ ready ]` is still a mistake.
 - If such a line clashes with a greeting or another state line, the later of the two is cited.
 - The states of an example that can't be read aren't among those that `*` means. An example with a

@@ -79,6 +79,10 @@ withdraw the examples that begin below it.
 each line that begins with `C:`, after any indentation and quotes' `>`, gets a warning, unless it begins
 with `C:\`. A transcript with no command, such as a greeting alone, can still go unnoticed.
 
+**A command can't have an *unseen* character,** even in a sample. Those are Unicode's white space outside
+ASCII, such as a no-break space, and U+200B and U+FEFF. The `mistake` gives the code of the line's first.
+Replies, `#` lines and callers' lines may have them.
+
 **A literal wins over a placeholder.** If several patterns match a line, the first word where they
 differ decides. So `HELLO pigeon` beats `HELLO {name}`, and `TO <{name}>` beats `TO {name}`.
 
@@ -147,6 +151,8 @@ are listed under "Only tested", below.
   skipping those in comments.
 - **An example says what its block says.** It has the block's commands and replies in order, and each
   reply to the byte, apart from its placeholders and `{{`.
+- **No example's command has an unseen character.** That the mistake names the first, and that no other
+  character is refused, is only tested.
 - **An example for several states is the same as a copy in each.** It holds in the states that it lists,
   or that `*` means less those after `except`. Its shared commands answer in no other state. The rules
   below count each copy as an example.

@@ -7,6 +7,7 @@ pub table Mistake    | advice: Str {
   rest_not_last      | `nothing can follow {name...}, which takes the rest of the line`
   repeated_name      | "a command can capture each name only once"
   command_too_long   | "this command is longer than a caller may send"
+  unseen_in_command  | "this command has"
   unknown_line       | "a line of a transcript is `C: command`, `S: reply`, `[state]` or `# comment`"
   bad_state_name     | "a state's name is an ASCII letter, then up to 63 of those, digits, - or _"
   no_command_between | "the state can't change without a command"

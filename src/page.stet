@@ -26,7 +26,7 @@ pub fn read_all(pages: [Page], casing: Casing = :exact) -> Contents {
   claim outcome_count(result) == pages.sum(page => transcript_count(page))
 
   // No example has a command with a character that can't be seen.
-  claim every example in result.examples { transcript.has_visible_commands(example) }
+  claim are_commands_visible(result)
 
   var contents = Contents { casing }
   for page in pages {
@@ -43,6 +43,7 @@ pub fn read_all(pages: [Page], casing: Casing = :exact) -> Contents {
 
 fn Contents.check_exceptions(edit self) {
   claim outcome_count(self) == outcome_count(old self)
+  claim if are_commands_visible(old self) { are_commands_visible(self) }
 
   for example in take replace(edit @examples, []) {
     if sharing.bad_exception(example, @star) is some(found) {
@@ -57,6 +58,10 @@ spec fn outcome_count(contents: Contents) -> Int {
   contents.examples.size + contents.unreadable.size + contents.shown.size + contents.commented.size
 }
 
+spec fn are_commands_visible(contents: Contents) -> Bool {
+  every example in contents.examples { transcript.has_visible_commands(example) }
+}
+
 spec fn transcript_count(page: Page) -> Int {
   markdown.with_line_feeds(page.text).lines().count(line => opens_transcript(line))
 }
@@ -68,6 +73,7 @@ spec fn opens_transcript(line: Str) -> Bool {
 
 fn Contents.add_page(edit self, page: Str, lines: [Str]) {
   claim outcome_count(self) == outcome_count(old self) + lines.count(line => opens_transcript(line))
+  claim if are_commands_visible(old self) { are_commands_visible(self) }
 
   var current: Block? = none, is_in_comment = false
   for index, line in lines {

@@ -1,7 +1,8 @@
 // Words a review for the authors. Each finding begins with its kind, and its details are indented.
 import ./limits { max_command_words, max_commands, max_manual_size, max_names }
 import ./review { Problem, Review, Warning }
-import ./transcript { Exchange, Greeting, Source }
+import ./transcript { Exchange, Greeting, Source, Unreadable }
+import ./unseen
 
 pub const too_many_bytes = "the pages come to more than {max_manual_size} bytes"
 
@@ -84,10 +85,7 @@ fn finding_lines(finding: Finding) -> List<Text> {
 
 fn problem_lines(problem: Problem) -> List<Text> {
   match problem {
-    :unreadable(found) => {
-      states: Text = if found.states.is_empty() { "" } else { " {state_list(found.states)}" }
-      ["mistake: {found.source}: {found.mistake.advice}{states}"]
-    }
+    :unreadable(found) => ["mistake: {found.source}: {found.mistake.advice}{detail_of(found)}"]
     :no_examples => ["empty: no .md page has a block that begins with ```transcript"]
     :too_many_commands => ["too large: a manual can have at most {max_commands} commands"]
     :too_many_words => ["too large: a manual's commands can have at most {max_command_words} words"]
@@ -122,6 +120,12 @@ fn problem_lines(problem: Problem) -> List<Text> {
       "  answered by: {found.answered_by}",
     ]
   }
+}
+
+// The words that complete a mistake's advice.
+fn detail_of(found: Unreadable) -> Text {
+  if found.character is some(c) { return " {unseen.code_of(c)}, which can't be seen" }
+  if found.states.is_empty() { "" } else { " {state_list(found.states)}" }
 }
 
 fn state_list(states: [Text]) -> Text { states.map(state => "[{state}]").join(", ") }

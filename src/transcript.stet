@@ -55,8 +55,13 @@ pub data Example {
   size: Int = 0,  // The bytes of its lines as written, with their endings but no indentation.
 }
 
-// `states` are the ones that the mistake is about, if its advice needs them.
-pub data Unreadable { source: Source, mistake: Mistake, states: List<Text> = [] }
+// `states` or `character` is what the mistake is about, if its advice needs that.
+pub data Unreadable {
+  source: Source,
+  mistake: Mistake,
+  states: List<Text> = [],
+  character: Char? = none,
+}
 
 // `opening` is where the transcript's fence is, and `lines` are the ones below it.
 pub fn parse(opening: Source, lines: [Str], casing: Casing = :exact) -> Example {
@@ -65,6 +70,8 @@ pub fn parse(opening: Source, lines: [Str], casing: Casing = :exact) -> Example 
     dialogue_of(result) == lines.flat_map(line => dialogue_in(line.trim_start()))
   }
 
+  claim if succeeds { has_visible_commands(result) }
+
   size = lines.sum(line => line.trim_start().size + 1)
   var reader = Reader { casing, example: Example { size } }
   for index, line in lines {
@@ -72,7 +79,7 @@ pub fn parse(opening: Source, lines: [Str], casing: Casing = :exact) -> Example 
       == lines[..index].flat_map(done => dialogue_in(done.trim_start()))
 
     source = Source { page: opening.page, line: opening.line + 1 + index }
-    reader.read_line(source, line.trim_start()) catch mistake {
+    reader.read_line(source, line.trim_start()) catch Mistake(mistake) {
       fail Unreadable { source, mistake }
     }
   }
@@ -122,6 +129,8 @@ fn Reader.read_line(edit self, source: Source, line: Str) {
     dialogue_of(@example) == dialogue_of(old @example) + dialogue_in(line)
   }
 
+  claim if has_visible_commands(old @example) { has_visible_commands(@example) }
+
   if line.is_empty() or line.starts_with("#") { return }
   if line.strip_prefix("C:") is some(command) { return @read_command(source, command.trim()) }
   if line.strip_prefix("S:") is some(reply) { return @read_reply(source, reply.trim_prefix(" ")) }
@@ -137,6 +146,10 @@ fn Reader.read_command(edit self, source: Source, written: Str) {
   }
 
   if @state == closed { fail Mistake.after_closed }
+  if unseen.first_in(written) is some(character) {
+    fail Unreadable { source, mistake: :unseen_in_command, character }
+  }
+
   command = pattern.parse(written, @casing)
   @captured.extend(command.names)
   @example.exchanges.push(Exchange {

@@ -1,5 +1,18 @@
 // The characters that pasted text brings along, and that an author can't see.
 
+pub fn first_in(text: Str) -> Char? {
+  claim (result is none) == has_none(text)
+
+  text.chars.first_where(c => is_unseen(c))
+}
+
+fn is_unseen(c: Char) -> Bool {
+  (Int(c) > 0x7f and c.is_space()) or c is '\u{200b}' | '\u{feff}'
+}
+
+// Names a character as in U+00A0.
+pub fn code_of(c: Char) -> Text { "U+{Int(c).hex(4).upper_ascii()}" }
+
 // It lists them as Unicode does: the white space outside ASCII, and then U+200B and U+FEFF.
 pub spec fn has_none(text: [u8]) -> Bool {
   every code in utf8_chars(text) {
