@@ -245,6 +245,22 @@ test "a link is reported even if it stays in the manual or leads nowhere, unless
   })
 }
 
+test "a page that's named .mdx or .markdown isn't read, and authors are told" {
+  rival = page_of("C: QUIT\nS: later\n[closed]")
+  copies = ["b.mdx", ".f.mdx", "g.txt"].map(name => (name, rival[..]))
+  with_pages([("a.md", quit_page[..]), ("d/E.MARKDOWN", "")] + copies, () => {
+    make_link("c.mdx", "a.md")
+    _ = ask("RELOAD")
+    expect ask("REPORT") == """
+      accepted: 1 example, 3 warnings
+      skipped: b.mdx: only pages that end in .md are read
+      skipped: c.mdx: this is a link, and isn't followed
+      skipped: d/E.MARKDOWN: only pages that end in .md are read
+      """
+    expect say("ann", "QUIT") == "bye\r\n"
+  })
+}
+
 // Where a link can stand, in order of name.
 table LinkPlace | path: Str    | is_hidden: Bool {
   hidden        | ".cache"     | true
