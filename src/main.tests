@@ -261,19 +261,35 @@ test "a page that's named .mdx or .markdown isn't read, and authors are told" {
   })
 }
 
-// Where a link can stand, in order of name.
-table LinkPlace | path: Str    | is_hidden: Bool {
-  hidden        | ".cache"     | true
-  in_hidden     | ".git/hooks" | true
-  capital       | "Z"          | false
-  before_slash  | "d-1"        | false
-  hidden_below  | "d/.cache"   | true
-  below         | "d/e"        | false
-  far_below     | "d/f.md/g"   | false
-  after_slash   | "d0"         | false
-  nearly_page   | "h.md.old"   | false
-  no_dot        | "md"         | false
-  accented      | "é x"        | false
+// Where a link or a file that isn't a page can stand, in order of name.
+table Place     | path: Str        | is_hidden: Bool | is_markdown: Bool {
+  hidden        | ".cache"         | true            | false
+  in_hidden     | ".git/hooks"     | true            | false
+  mdx_in_hidden | ".git/notes.mdx" | true            | true
+  hidden_mdx    | ".mdx"           | true            | true
+  capital_mdx   | "Y.MDX"          | false           | true
+  capital       | "Z"              | false           | false
+  markdown      | "b.markdown"     | false           | true
+  before_slash  | "d-1"            | false           | false
+  hidden_below  | "d/.cache"       | true            | false
+  below         | "d/e"            | false           | false
+  mixed_case    | "d/e.MarkDown"   | false           | true
+  far_below     | "d/f.md/g"       | false           | false
+  after_slash   | "d0"             | false           | false
+  in_mdx        | "g.mdx/h"        | false           | false
+  after_md      | "h.md.mdx"       | false           | true
+  nearly_page   | "h.md.old"       | false           | false
+  nearly_mdx    | "h.mdx.old"      | false           | false
+  no_dot        | "md"             | false           | false
+  mdx_no_dot    | "mdx"            | false           | false
+  accented      | "é x"            | false           | false
+}
+
+table Holding | bytes: List<u8> {
+  nothing     | []
+  mistake     | copy page_of("oops").bytes
+  rival       | copy page_of("C: QUIT\nS: later").bytes
+  not_text    | [0xff]
 }
 
 table LinkTarget | path: Path {
@@ -288,12 +304,13 @@ table LinkTarget | path: Path {
 
 type Standing = accepted | mistaken | empty
 
-test "each link that isn't hidden or a page gets one warning, and changes nothing else" (
-  links: Map<LinkPlace, LinkTarget>,
+test "each link or Markdown file that isn't hidden or a page gets one warning, and changes no more" (
+  links: Map<Place, LinkTarget>,
+  files: Map<Place, Holding>,
   standing: Standing,
 ) {
   set_time_limit(120s)
-  with_server([(".git/config", ""), ("d/f.md/notes.txt", "")], () => {
+  with_server([(".git/config", ""), ("d/f.md/notes.txt", ""), ("g.mdx/notes.txt", "")], () => {
     write_file("shared/b.md", page_of("oops"))
     write_file("manual/a.md", match standing {
       :accepted => quit_page
@@ -302,14 +319,21 @@ test "each link that isn't hidden or a page gets one warning, and changes nothin
     })
 
     var expected = ask("RELOAD").lines().map(line => Text(line))
-    for place, target in links { make_link(place.path, target.path) }
-    reported = LinkPlace.all.filter(place => links.has(place) and not place.is_hidden)
-    expected[0] = expected[0].replace("0 warnings", reported.size.with_noun("warning", "warnings"))
-    for place in reported {
-      expected.push("skipped: {place.path}: this is a link, and isn't followed")
+    var warnings = List<Text>()
+    for place in Place.all {
+      if links.get(place) is some(target) {
+        make_link(place.path, target.path)
+        if place.is_hidden { continue }
+        warnings.push("skipped: {place.path}: this is a link, and isn't followed")
+      } else if files.get(place) is some(holding) {
+        write_file("manual/{place.path}", holding.bytes)
+        if place.is_hidden or not place.is_markdown { continue }
+        warnings.push("skipped: {place.path}: only pages that end in .md are read")
+      }
     }
 
-    expect ask("RELOAD") == expected.join("\n")
+    expected[0] = expected[0].replace("0 warnings", warnings.size.with_noun("warning", "warnings"))
+    expect ask("RELOAD") == (expected + warnings).join("\n")
   })
 }
 
