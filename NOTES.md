@@ -14,7 +14,7 @@ None.
 5. A command that no page explains leaves my session as it was, and the authors get to see it.
 6. Every state with no way out is reported, and no other state is.
 7. Every block that I label `transcript` is taken as an example, or else I'm told about it or about
-   the link that hides it.
+   the link that hides it. That's for `.md` pages, and rule 14 covers other Markdown.
 8. A transcript in a comment that begins its line, even in a quote or a list, never answers a caller or
    conflicts with another.
 9. One connection can never take more than 1,000 places in the unexplained list.
@@ -25,7 +25,8 @@ None.
 12. Writing an example once gives callers just what copying it into each of its states would.
 13. With `--ignore-case`, the same example answers me whichever of the letters A to Z I type as
     capitals.
-14. I'm told of every `C:` line outside blocks and comments, unless it begins `C:\`.
+14. I'm told of every `C:` line outside blocks and comments, unless it begins `C:\`, and of every
+    `.markdown` or `.mdx` page that isn't hidden.
 15. No command in an accepted manual has an unseen character.
 
 ## Other rules
@@ -88,7 +89,9 @@ None.
   line, `C:\` is taken for a Windows path, and gets no warning.
 - Files, folders and links whose names begin with `.` are ignored.
 - A link whose name ends in `.md`, in either case, is read as a page. Any other link gets one warning,
-  wherever it leads, even nowhere. Those warnings come in order of name.
+  wherever it leads, even nowhere.
+- A file whose name ends in `.markdown` or `.mdx`, in either case, gets one warning whatever it holds,
+  and doesn't count toward the limits. Those warnings and the links' come together, in order of name.
 - A page that can't be read, isn't UTF-8 or is a link out of the manual's folder refuses the set.
 - The server starts even if the manual is refused. Until one is accepted, it tells callers so and
   hangs up.

@@ -124,7 +124,7 @@ Say that a new page, leaving.md, gives its own reply to `QUIT`, and adds a `NAP`
 | `mistake`, `empty`, `too large` | A line can't be read, `except` has an unknown state or leaves none, there are no examples, or a limit is passed | Yes |
 | `no way out` | No commands lead from a state to `[closed]` | No |
 | `bare state` | A state other than `[start]` has commands, but all are there by `*`, so its name may be misspelled | No |
-| `skipped` | A block has a `C:` line, but isn't labeled `transcript`. Or a transcript is shown inside a block with a longer or different fence, or is inside an HTML comment. Or a `C:` line isn't in any block. Or a link's name doesn't end in `.md`, so it isn't followed | No |
+| `skipped` | A block has a `C:` line, but isn't labeled `transcript`. Or a transcript is shown inside a block with a longer or different fence, or is inside an HTML comment. Or a `C:` line isn't in any block. Or a link's name doesn't end in `.md`, so it isn't followed. Or a file's name ends in `.markdown` or `.mdx`, so it isn't read | No |
 | `unexplained` | A caller tried this in that state, and still no example explains it | No |
 
 A `conflict`, `doesn't replay` or `missing value` is reported once, however many states have it. If it's
@@ -187,9 +187,9 @@ proved that no manual is accepted without passing this check. That the check pla
 notices every difference, is only tested.
 
 **Only tested,** besides the above:
-- **Reading pages:** finding the pages and links, where blocks and comments begin and end, reading
-  states and samples, turning a command into a pattern, and which commands are shared. Also passing
-  `--ignore-case` and the states of `*` to the proved code.
+- **Reading pages:** finding the pages, links and other Markdown files, where blocks and comments begin
+  and end, reading states and samples, turning a command into a pattern, and which commands are shared.
+  Also passing `--ignore-case` and the states of `*` to the proved code.
 - **Talking to callers:** reading their lines, sending the greeting and replies, hanging up, keeping a
   separate session for each, and giving them the last accepted manual.
 - **Reports:** that each finding reaches the author, with the right source lines and states. Also

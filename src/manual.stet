@@ -3,7 +3,7 @@ import cores
 import io
 import ./limits { max_manual_size }
 import ./machine { Machine }
-import ./page { Contents, Page }
+import ./page { Contents, Page, Unread }
 import ./pattern { Casing }
 import ./report
 import ./review
@@ -27,7 +27,7 @@ fn refused(reason: Str) -> Edition { Edition { report: Frozen.of(["refused: {rea
 
 fn edition_of(listing: Listing, casing: Casing) -> Edition {
   size = listing.pages.sum(found => found.text.size)
-  contents = Contents { ..page.read_all(listing.pages, casing), links: listing.links, size }
+  contents = Contents { ..page.read_all(listing.pages, casing), unread: listing.unread, size }
   found = review.review(contents)
   lines = Frozen.of(report.lines(found, contents.examples.size))
   match take found.verdict {
@@ -38,15 +38,22 @@ fn edition_of(listing: Listing, casing: Casing) -> Edition {
 
 data TooLarge {}
 
-// The .md files in and below a folder, and the names of its other links, each in order of name.
-data Listing { pages: List<Page> = [], links: List<Text> = [] }
+// The .md files in and below a folder, and what else there may hide examples, each in order of
+// name.
+data Listing { pages: List<Page> = [], unread: List<Unread> = [] }
 
 fn read_folder(folder: Path) -> Listing {
   var listing = Listing {}, room = max_manual_size
   for entry in io.walk(folder, enter: name => not is_hidden(name)) {
     if is_hidden(entry.name) or entry.stat.kind is :folder { continue }
-    if not entry.name.lower_ascii().ends_with(".md") {
-      if entry.stat.kind is :link { listing.links.push(entry.name) }
+    lower_name = entry.name.lower_ascii()
+    if not lower_name.ends_with(".md") {
+      if entry.stat.kind is :link {
+        listing.unread.push(:link(entry.name))
+      } else if lower_name.ends_with(".markdown") or lower_name.ends_with(".mdx") {
+        listing.unread.push(:other_markdown(entry.name))
+      }
+
       continue
     }
 

@@ -6,6 +6,9 @@ import ./transcript { Example, Source, Unreadable }
 
 pub data Page { name: Text, text: Text }
 
+// Something in the manual's folder that may hide examples, but isn't read.
+pub type Unread = link(name: Text) | other_markdown(name: Text)
+
 pub data Contents {
   examples: List<Example> = [],
   unreadable: List<Unreadable> = [],
@@ -14,7 +17,7 @@ pub data Contents {
   commented: List<Source> = [],  // Transcripts inside an HTML comment.
   toggled: List<Source> = [],    // Those whose fence follows the `<!--`, as an editor writes it.
   strays: List<Source> = [],     // Commands that aren't in any block or comment.
-  links: List<Text> = [],        // Links in the manual's folder that may hide pages.
+  unread: List<Unread> = [],     // In order of name.
   star: Set<Text> = Set(),       // The states that `*` means.
   size: Int = 0,                 // The bytes of all the pages.
   casing: Casing = :exact,       // How the examples' patterns were folded.

@@ -149,7 +149,8 @@ fn warning_line(warning: Warning) -> Text {
     :shown(source) => "skipped: {source}: this transcript is only the text of another block"
     :commented(source) => "skipped: {source}: this transcript is inside an HTML comment"
     :stray(source) => "skipped: {source}: this C: line isn't in any block"
-    :link(name) => "skipped: {name}: this is a link, and isn't followed"
+    :unread(:link(name)) => "skipped: {name}: this is a link, and isn't followed"
+    :unread(:other_markdown(name)) => "skipped: {name}: only pages that end in .md are read"
     :dead_end(state, entered_at) =>
       "no way out: {citation(entered_at)}no commands lead from [{state}] to [closed]"
     :bare(state, entered_at) =>

@@ -2,7 +2,7 @@
 import ./conflicts
 import ./limits { max_command_words, max_commands, max_manual_size, max_names }
 import ./machine { Machine }
-import ./page { Contents }
+import ./page { Contents, Unread }
 import ./pattern { Casing }
 import ./replay { Mismatch }
 import ./routes { Uncaptured }
@@ -30,7 +30,7 @@ pub type Warning =
   | shown(Source)
   | commented(Source)
   | stray(Source)
-  | link(name: Text)
+  | unread(Unread)
   | dead_end(state: Text, entered_at: Source?)
   | bare(state: Text, entered_at: Source?)
 
@@ -108,7 +108,7 @@ pub fn review(contents: Contents) -> Review {
     + contents.shown.map(source => Warning.shown(source))
     + (contents.commented + contents.toggled).sorted().map(source => Warning.commented(source))
     + contents.strays.map(source => Warning.stray(source))
-    + contents.links.map(name => Warning.link(name))
+    + contents.unread.map(entry => Warning.unread(entry))
 
   // This comes before any copy is made, since a small manual can ask for billions.
   if size_problem(contents) is some(problem) {
