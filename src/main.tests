@@ -181,6 +181,40 @@ test "a manual with a conflict isn't played, and authors are told both lines" {
   })
 }
 
+test "a conflict shows the spaces that end a reply, and its unseen characters" {
+  spaced = quit_page.replace("bye", "bye  ")
+  pasted = quit_page.replace("bye", "bye\u{a0}")
+  with_pages([("a.md", quit_page), ("b.md", spaced), ("c.md", pasted)], () => {
+    expect ask("REPORT") == """
+      refused: 1 problem, 0 warnings
+      conflict: these examples of one command in [start] disagree
+        a.md:2: C: QUIT
+            S: bye
+            [closed]
+        b.md:2: C: QUIT
+            S: bye<U+0020><U+0020>
+            [closed]
+        c.md:2: C: QUIT
+            S: bye<U+00A0>
+            [closed]
+      """
+  })
+}
+
+test "a failed replay tells an earlier value from text that spells one" {
+  value = page_of("[s]\nC: Q \{x=1}\nS: \{n}\n[closed]")
+  text = page_of("C: N \{n}\n[s]\nC: Q 1\nS: \{\{earlier n}\n[closed]")
+  with_pages([("a.md", quit_page), ("b.md", value), ("c.md", text)], () => {
+    expect ask("REPORT") == """
+      refused: 1 problem, 0 warnings
+      doesn't replay: b.md:3: C: Q 1
+        as written:  S: \{earlier n}
+        as played:   S: \{\{earlier n}
+        answered by: c.md:4
+      """
+  })
+}
+
 test "a command with a character that can't be seen is a mistake, which names the first" {
   pasted = page_of("C: HELO\u{a0}me\nS: hello")
   padded = page_of("C: PING\u{200b}\u{a0}\nS: pong")
