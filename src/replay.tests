@@ -49,6 +49,19 @@ test "no text on a page can pass for an earlier value" {
     == ["a.md:3 by b.md:3: S: \{earlier name} / S: \{earlier name}"]
 }
 
+test "replies that differ are never quoted alike, however they mix braces, values and spaces" {
+  pieces = ["", `{{`, `{name}`, `earlier name}`, " "]
+  replies = Set.of(pieces.flat_map(a => pieces.flat_map(b => pieces.map(c => "{a}{b}{c}")))).keys()
+  for index, reply in replies {
+    for other in replies[..index] {
+      [found] =
+        mismatches_in(["C: A \{x=1}\nS: {reply}", "C: A 1\nS: {other}"]) else panic("no mismatch")
+      (written, played) = found.trim_prefix("a.md:2 by b.md:2: ").cut_text(" / ")
+      expect written.trim_end() != played?.trim_end()
+    }
+  }
+}
+
 test "a very long line is quoted in part" {
   [found] = mismatches_in(["C: A \{name={"x".repeat(1_000)}}\nS: \{name}\{name}\{name=y}"])
     else panic("no mismatch")

@@ -334,6 +334,42 @@ test "a command may have any other character of the first two planes" {
   expect page.read_all(pages_of([commands])).unreadable == []
 }
 
+type Stroke = letter | accent | space | unseen(index: u8)
+
+// Returns a reply's line, and how a report has to quote it.
+fn line_and_quote(strokes: [Stroke]) -> (Text, Text) {
+  var line = "", quote = ""
+  for at, stroke in strokes {
+    pair: (Text, Text) = match stroke {
+      :letter => ("x", "x")
+      :accent => ("é", "é")
+      :space => (" ", if strokes[at..].all(later => later is :space) { "<U+0020>" } else { " " })
+      :unseen(index) => {
+        code = unseen_codes[Int(index) % unseen_codes.size]
+        ("{char_of(code)}", "<U+{code}>")
+      }
+    }
+
+    line.add(pair.0)
+    quote.add(pair.1)
+  }
+
+  (line, quote)
+}
+
+test "wherever a reply or a greeting is quoted, what can't be seen in it is written as its code" (
+  strokes: List<Stroke>,
+) {
+  (line, quote) = line_and_quote(strokes)
+  findings: List<(Text, Text, Text)> = [
+    ("S: {line}", "S: other", "  b.md:2:\n      S: {quote}\n"),
+    ("C: A\nS: {line}", "C: A\nS: other", "  b.md:2: C: A\n      S: {quote}\n"),
+    ("C: A \{x=1}\nS: {line}", "C: A 1\nS: other", "  as written:  S: {quote}\n"),
+    ("C: A \{x=1}\nS: other", "C: A 1\nS: {line}", "  as played:   S: {quote}\n"),
+  ]
+  for (one, other, expected) in findings { expect report_on([quit, one, other]).contains(expected) }
+}
+
 test "an example that no caller could replay refuses the set" {
   expect report_on([
     quit,
