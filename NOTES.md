@@ -108,7 +108,11 @@ None.
   manual uses up one of their 1,000 by adding it, and it counts as listed once they have none left.
 - Authors see unexplained commands in full, so callers shouldn't practice with real passwords. Control
   characters in them are replaced.
-- Control characters in the pages that a report quotes are replaced too, even tabs.
+- Control characters in the pages that a report quotes are replaced too, even tabs. An unseen one in a
+  reply gets its code instead.
+- A failed replay quotes the first 1,024 bytes of a line, counted before any codes are written. If its
+  two lines differ only in that one's text spells the other's `{earlier name}`, plain braces are quoted
+  as `{{`.
 - CLEAR forgets the list even if its author hangs up before reading it.
 - Author mode is for the server's own machine alone, since it shows what callers typed.
 - Author requests can be in either case. Any other line closes the author's connection.

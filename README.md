@@ -127,6 +127,10 @@ Say that a new page, leaving.md, gives its own reply to `QUIT`, and adds a `NAP`
 | `skipped` | A block has a `C:` line, but isn't labeled `transcript`. Or a transcript is shown inside a block with a longer or different fence, or is inside an HTML comment. Or a `C:` line isn't in any block. Or a link's name doesn't end in `.md`, so it isn't followed. Or a file's name ends in `.markdown` or `.mdx`, so it isn't read | No |
 | `unexplained` | A caller tried this in that state, and still no example explains it | No |
 
+Where a `conflict` or `doesn't replay` quotes a reply or a greeting, each unseen character and each space
+at the end of the line is written as its code, as in `S: bye<U+0020>`. Callers still get it as written.
+In a failed replay, `{earlier name}` stands for a value that was captured before the example began.
+
 A `conflict`, `doesn't replay` or `missing value` is reported once, however many states have it. If it's
 about a shared command, it's worded for the first of them, and ends with a line that lists them all:
 

@@ -2,6 +2,7 @@
 import ./machine { Machine, Session }
 import ./template
 import ./transcript { Example, Exchange, Source }
+import ./unseen
 
 const max_quote_size = 1_024  // A filled line can be far longer than the page that it's from.
 
@@ -46,14 +47,26 @@ fn first_difference(
 ) -> (Text, Text) {
   for at in 0..max(reply.size, other_reply.size) {
     if reply.get(at) != other_reply.get(at) {
-      return (quote(reply.get(at)), quote(other_reply.get(at)))
+      return quote_both(reply.get(at), other_reply.get(at))
     }
   }
 
   ("[{state}]", "[{other_state}]")
 }
 
-fn quote(reply_line: read Text?) -> Text {
-  line = reply_line?.replace("\n", "") else return "(the reply ends)"
-  if line.size > max_quote_size { "S: {line.first_bytes(max_quote_size)}..." } else { "S: {line}" }
+fn quote_both(line: read Text?, other: read Text?) -> (Text, Text) {
+  // A page's text can spell a stand-in. If that's the only difference, plain braces are doubled.
+  are_alike = line?.replace("\n", "") == other?.replace("\n", "")
+  (quote(line, doubles_braces: are_alike), quote(other, doubles_braces: are_alike))
+}
+
+fn quote(reply_line: read Text?, doubles_braces: Bool) -> Text {
+  line = reply_line else return "(the reply ends)"
+  text = if doubles_braces {
+    line.replace(`{`, `{{`).replace("\n\{", "")
+  } else {
+    line.replace("\n", "")
+  }
+
+  "S: {unseen.quote(text, max_quote_size)}"
 }

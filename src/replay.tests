@@ -28,8 +28,8 @@ test "an example doesn't replay if a literal elsewhere takes its command" {
   root = "C: USER \{name=root}\nS: hi \{name}\n[named]"
   (literal, difference) = each(
     ("C: USER root\nS: no", "S: hi root / S: no"),
-    ("C: USER root\nS: hi root \n[named]", "S: hi root / S: hi root "),
-    ("C: USER root\nS: hi \nS: root\n[named]", "S: hi root / S: hi "),
+    ("C: USER root\nS: hi root \n[named]", "S: hi root / S: hi root<U+0020>"),
+    ("C: USER root\nS: hi \nS: root\n[named]", "S: hi root / S: hi<U+0020>"),
     ("C: USER root", "S: hi root / (the reply ends)"),
     ("C: USER root\nS: hi root\nS: more\n[named]", "(the reply ends) / S: more"),
     ("C: USER root\nS: hi root\n[admin]", "[named] / [admin]"),
@@ -46,7 +46,7 @@ test "nor if that literal gives the same reply, but leaves an older value in pla
 test "no text on a page can pass for an earlier value" {
   who = "[named]\nC: WHO \{which=am}\nS: \{name}"
   expect mismatches_in([who, "[named]\nC: WHO am\nS: \{\{earlier name}"])
-    == ["a.md:3 by b.md:3: S: \{earlier name} / S: \{earlier name}"]
+    == ["a.md:3 by b.md:3: S: \{earlier name} / S: \{\{earlier name}"]
 }
 
 test "replies that differ are never quoted alike, however they mix braces, values and spaces" {
@@ -66,4 +66,16 @@ test "a very long line is quoted in part" {
   [found] = mismatches_in(["C: A \{name={"x".repeat(1_000)}}\nS: \{name}\{name}\{name=y}"])
     else panic("no mismatch")
   expect found == "a.md:2 by a.md:2: S: {"x".repeat(1_024)}... / S: {"x".repeat(1_024)}..."
+}
+
+test "that part is measured before codes are written, and only the line's last spaces get one" {
+  (ending, quoted) = each(("", "<U+0020><U+0020>..."), ("x", "  ..."))
+  reply = "{"\u{a0}".repeat(511)}   {ending}"
+  expect mismatches_in(["C: A \{x=1}\nS: {reply}", "C: A 1\nS: no"])
+    == ["a.md:2 by b.md:2: S: {"<U+00A0>".repeat(511)}{quoted} / S: no"]
+}
+
+test "braces are doubled only if nothing else tells two replies apart" {
+  expect mismatches_in([`C: A {x=1}` + "\n" + `S: {"who": "{name}"}`, "C: A 1\nS: \{}"])
+    == [`a.md:2 by b.md:2: S: {"who": "{earlier name}"} / S: {}`]
 }

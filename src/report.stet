@@ -132,12 +132,12 @@ fn state_list(states: [Text]) -> Text { states.map(state => "[{state}]").join(",
 
 fn greeting_lines(greeting: Greeting) -> List<Text> {
   heading: List<Text> = ["  {greeting.source}:"]
-  heading + greeting.lines.map(line => "      S: {line}")
+  heading + greeting.lines.map(line => "      S: {unseen.quote(line)}")
 }
 
 fn exchange_lines(exchange: Exchange) -> List<Text> {
   var quoted: List<Text> = ["  {exchange.source}: C: {exchange.written}"]
-  for line in exchange.reply { quoted.push("      S: {line.written}") }
+  for line in exchange.reply { quoted.push("      S: {unseen.quote(line.written)}") }
   quoted.push("      [{exchange.next}]")
   quoted
 }
