@@ -336,9 +336,9 @@ test "a command may have any other character of the first two planes" {
 
 type Stroke = letter | accent | space | unseen(index: u8)
 
-// Returns a reply's line, and how a report has to quote it.
-fn line_and_quote(strokes: [Stroke]) -> (Text, Text) {
-  var line = "", quote = ""
+// Returns a reply's line, and how a report has to quote it in full and in a failed replay.
+fn line_and_quotes(strokes: [Stroke]) -> (Text, Text, Text) {
+  var line = "", quote = "", brief = ""
   for at, stroke in strokes {
     pair: (Text, Text) = match stroke {
       :letter => ("x", "x")
@@ -352,20 +352,22 @@ fn line_and_quote(strokes: [Stroke]) -> (Text, Text) {
 
     line.add(pair.0)
     quote.add(pair.1)
+    if line.size <= 1_024 { brief.add(pair.1) }
   }
 
-  (line, quote)
+  if line.size > 1_024 { brief.add("...") }
+  (line, quote, brief)
 }
 
 test "wherever a reply or a greeting is quoted, what can't be seen in it is written as its code" (
   strokes: List<Stroke>,
 ) {
-  (line, quote) = line_and_quote(strokes)
+  (line, quote, brief) = line_and_quotes(strokes)
   findings: List<(Text, Text, Text)> = [
     ("S: {line}", "S: other", "  b.md:2:\n      S: {quote}\n"),
     ("C: A\nS: {line}", "C: A\nS: other", "  b.md:2: C: A\n      S: {quote}\n"),
-    ("C: A \{x=1}\nS: {line}", "C: A 1\nS: other", "  as written:  S: {quote}\n"),
-    ("C: A \{x=1}\nS: other", "C: A 1\nS: {line}", "  as played:   S: {quote}\n"),
+    ("C: A \{x=1}\nS: {line}", "C: A 1\nS: other", "  as written:  S: {brief}\n"),
+    ("C: A \{x=1}\nS: other", "C: A 1\nS: {line}", "  as played:   S: {brief}\n"),
   ]
   for (one, other, expected) in findings { expect report_on([quit, one, other]).contains(expected) }
 }
