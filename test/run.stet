@@ -18,7 +18,7 @@ fn Client.new(port: net.Port) -> Client {
 
 fn Client.say(edit self, line: Str) { @connection.send("{line}\r\n") }
 
-fn Client.hear(edit self) -> Text { @connection.read_line(1 << 20).utf8_lossy() }
+fn Client.hear(edit self) -> Text { @connection.read_line(32 << 20).utf8_lossy() }
 
 fn Client.check(edit self, expected: Str) {
   heard = @hear()
@@ -122,6 +122,21 @@ fn play_most_copies(port: net.Port, edit author: Client) {
   }
 }
 
+// Reports on a page of nothing but C: lines, and on a reply of nothing but spaces.
+fn read_largest_reports(edit author: Client) {
+  command_count = (4 << 20) / 3
+  io.save("manual/largest.md", "C:\n".repeat(command_count))
+  warnings = author.ask("RELOAD").count(line => line.ends_with("this C: line isn't in any block"))
+  if warnings != command_count { panic("only {warnings} C: lines were reported") }
+
+  space_count = (4 << 20) - 100
+  reply = " ".repeat(space_count)
+  io.save("manual/largest.md", "```transcript\nC: A\nS: {reply}\nC: A\n```\n")
+  if not author.ask("RELOAD").has("      S: {"<U+0020>".repeat(space_count)}") {
+    panic("the spaces weren't quoted")
+  }
+}
+
 fn Client.try_unexplained(edit self, command: Str) {
   @say(command)
   @check("? no example explains that in [start]")
@@ -210,6 +225,7 @@ fn main() {
     play_example_with_many_callers(port)
     play_largest_manual(port, edit author)
     play_most_copies(port, edit author)
+    read_largest_reports(edit author)
     fill_unexplained_list(port, edit author)
   })
 
