@@ -83,8 +83,8 @@ None.
   Otherwise a closing fence was probably forgotten, and the set is refused.
 - A transcript's fence that's spoiled by a character that can't be seen, such as a no-break space or a
   byte order mark below the top of the page, is a mistake. Inside a closed block, it's only shown.
-- A spoiled fence opens no block, and a `<!--` after other text begins no comment. So the `C:` lines
-  below either get their own warnings too. A `C:` after a list's marker gets none.
+- A `C:` line outside any block gets its warning even if the fence above it was reported, as spoiled or
+  as following a `<!--` that begins no comment. A `C:` after a list's marker gets none.
 - The space after `C:` or `S:` is optional. In a block that isn't labeled `transcript` and has no `S:`
   line, `C:\` is taken for a Windows path, and gets no warning.
 - Files, folders and links whose names begin with `.` are ignored.

@@ -1,4 +1,6 @@
 # Reviews
+Each review describes the program as it was then. Gaps 2, 3, 9 and 12 have since been mended, and so have
+the quotes and lists of gap 1, and the `.mdx` and `.markdown` pages of gap 5. The owner left the rest.
 
 ## 2027-01-07, at 063a3fe
 **No bug was found.** Everything below was tried on the built server, over sockets.

@@ -28,7 +28,8 @@ pub fn quote(line: Str, max_size: Size? = none) -> Text {
   quoted
 }
 
-// It lists them as Unicode does: the white space outside ASCII, and then U+200B and U+FEFF.
+// The white space outside ASCII, and then U+200B and U+FEFF. This mustn't be written in terms of
+// `is_unseen`, or one slip would change the code and its claims.
 pub spec fn has_none(text: [u8]) -> Bool {
   every code in utf8_chars(text) {
     code is not 0x85 | 0xa0 | 0x1680 | 0x2000..=0x200a | 0x2028 | 0x2029 | 0x202f | 0x205f | 0x3000
