@@ -30,90 +30,101 @@ None.
 15. No command in an accepted manual has an unseen character.
 
 ## Other rules
-- One problem refuses the whole set. So does a value that a caller could skip giving: `SET {value}` and
-  a `GET` that shows it can't share a state, until the author names the state after `SET`.
-- "No way out" is a warning about reaching `[closed]`. If no example ever ends the connection, every
-  state is reported.
-- Commands are case-sensitive, unless the server was started with `--ignore-case`. Space around and
-  between their words doesn't matter, though `{name...}` keeps the spacing inside what it captures.
+These are the ones that neither SPEC.md nor README.md gives.
+
+### The manual's folder
+- Files, folders and links whose names begin with `.` are ignored. The case of a name's ending doesn't
+  matter.
+- A link whose name ends in `.md` is read as a page. Any other link gets one warning wherever it leads,
+  even nowhere.
+- A `.markdown` or `.mdx` file gets its warning whatever it holds, and doesn't count toward the limits.
+- A page that can't be read, isn't UTF-8 or is a link out of the manual's folder refuses the manual. So
+  does a relative link that leaves the folder and comes back in.
+- An empty page gets no warning, so a `RELOAD` can miss a page that's being saved in place.
+
+### Blocks and comments
+- A page's lines may end in LF, CR LF or CR.
+- A block runs from its opening fence to its closing one, however they're indented, so a transcript
+  that's only indented is an example. A block in a quote needs the `>` on every line.
+- A transcript inside another block is a mistake, unless the outer block is closed and its fence is
+  longer or of the other kind. Otherwise a closing fence was probably forgotten.
+- A transcript's fence that's spoiled by a character that can't be seen, such as a no-break space or a
+  byte order mark below the top of the page, is a mistake. Inside a closed block, it's only shown.
+- Each line in a comment that would have opened a transcript, or looks as if it would, gets one warning,
+  and nothing else there is reported. A `-->` ends the comment even in a reply.
+- A transcript's fence that follows `<!--` on its line gets that warning anywhere outside a block. If
+  there are words between the two, the fence and its label have to be the line's last word.
+- A `C:` line outside any block gets its warning even if the fence above it was reported too. A `C:`
+  after a list's marker gets none.
+- In a block that isn't labeled `transcript` and has no `S:` line, `C:\` is taken for a Windows path,
+  and gets no warning.
+
+### The lines of a transcript
+- The space after `C:` or `S:` is optional, and the rest of a reply is sent exactly as it's written.
   `C:` alone matches a blank line.
-- With `--ignore-case`, commands that differ only in the case of A to Z are one pattern, so their
-  examples conflict if they disagree. Replies that differ only in case still disagree. Examples are
-  replayed that way too, so `USER root` takes the sample of `USER {name=Root}`.
-- A placeholder captures text in the case that it was typed in, with or without `--ignore-case`.
-- A reply is sent exactly as it's written after `S: `. Every line that the server sends ends in CR LF,
-  and callers may end theirs with LF. A last line with no ending is ignored.
-- Placeholder names and samples aren't part of a pattern. But two examples of a pattern conflict if
-  their names differ, since they would fill different later replies.
+- A state or a `#` comment needs a line of its own. After a command or a reply, it's plain text.
+- A line for several states has a comma or begins with `*`, so `[ ready ]` is a mistake. If such a line
+  clashes with a greeting or another state line, the later of the two is cited.
+- A name is an ASCII letter and then ASCII letters, digits, `-` or `_`, 64 at most. A brace before any
+  other letter, as in `{émetteur}`, is a mistake. `}}` isn't an escape.
+- A word has one placeholder at most, and nothing can follow `{name...}`.
+- A placeholder with no sample is replayed by typing the placeholder itself. A reply can show a sample
+  only for a value that its own example captured.
+- An example may leave the greeting out. Callers still get it.
+
+### Patterns and values
+- A pattern leaves out its placeholders' names and samples, and the space around and between its words.
+  `{name...}` keeps the spacing inside what it captures.
 - Between placeholders, the one with more literal text before it wins, then the one with more after
   it, and then `{name}` over `{name...}`.
-- A word has one placeholder at most, which never captures empty text. Nothing can follow `{name...}`.
-- A name is an ASCII letter and then ASCII letters, digits, `-` or `_`, 64 at most. A brace before any
-  other letter, as in `{émetteur}`, is a mistake.
-- A placeholder with no sample is replayed by typing the placeholder itself.
-- A reply can show a sample only for a value that its own example captured.
+- Replies that differ only in case disagree, even with `--ignore-case`.
 - A captured value lasts for the connection, even if the caller returns to `[start]`.
-- An example may leave the greeting out. Callers still get it.
-- While an example has a mistake, only mistakes, conflicts and `skipped` warnings are reported, with one
-  mistake for each example. While there's a conflict, nothing is replayed.
-- A command's unseen character is reported before any other mistake in its text.
-- A line for several states has a comma or begins with `*`. So `[ ready ]` is still a mistake.
-- If such a line clashes with a greeting or another state line, the later of the two is cited.
+- `SET {value}` and a `GET` that shows it can't share a state, since a caller could skip the `SET`.
+
+### Reports
+- While an example has a mistake, only mistakes, conflicts and `skipped` warnings are reported. While
+  there's a conflict, nothing is replayed.
+- An example gets one mistake at most. In a command's text, an unseen character comes before any other.
 - The states of an example that can't be read aren't among those that `*` means. An example with a
   mistake after `except` still names its states, but isn't counted or checked for conflicts.
 - Conflicts in several states are one finding only if they're among exactly the same lines. It has an
   `in:` line if any of those is shared.
 - An example is replayed from each of its states as far as the first command that goes wrong there.
-- Each unreachable state gets its own finding, even if they all cite one shared command.
-- A `bare state` warning cites the first command that leads there from another state, or nothing if
-  none does. Those warnings come in order of name.
-- The bytes of an example that count again for each further state are every line between its fences,
-  with its state line and comments, and one byte for each line's ending. Indentation and a quote's `>`
-  count only once, so an example costs the same wherever it stands.
-- Copies that pass the limit on bytes get the same one-line refusal as pages that do. If they pass
-  another limit too, that one is reported.
-- A block runs from its opening fence to its closing one, however they're indented. One in a quote
-  needs the `>` on every line. A page's lines may end in LF, CR LF or CR.
-- Each line in an HTML comment that would have opened a transcript, or looks as if it would, gets one
-  warning. Nothing else there is played, checked or reported. A `-->` ends the comment even in a reply.
-- A transcript's fence that follows `<!--` on its line gets that warning too, anywhere outside a block.
-  If there are words between the two, the fence and its label have to be the line's last word.
-- A transcript that's only indented is an example, and one inside another block isn't. If the outer
-  block is closed, and its fence is longer or of the other kind, the transcript gets a warning.
-  Otherwise a closing fence was probably forgotten, and the set is refused.
-- A transcript's fence that's spoiled by a character that can't be seen, such as a no-break space or a
-  byte order mark below the top of the page, is a mistake. Inside a closed block, it's only shown.
-- A `C:` line outside any block gets its warning even if the fence above it was reported, as spoiled or
-  as following a `<!--` that begins no comment. A `C:` after a list's marker gets none.
-- The space after `C:` or `S:` is optional. In a block that isn't labeled `transcript` and has no `S:`
-  line, `C:\` is taken for a Windows path, and gets no warning.
-- Files, folders and links whose names begin with `.` are ignored.
-- A link whose name ends in `.md`, in either case, is read as a page. Any other link gets one warning,
-  wherever it leads, even nowhere.
-- A file whose name ends in `.markdown` or `.mdx`, in either case, gets one warning whatever it holds,
-  and doesn't count toward the limits. Those warnings and the links' come together, in order of name.
-- A page that can't be read, isn't UTF-8 or is a link out of the manual's folder refuses the set.
-- The server starts even if the manual is refused. Until one is accepted, it tells callers so and
-  hangs up.
-- A caller keeps the manual that was in play when they connected.
-- A caller's line that's too long or isn't UTF-8 gets a `?` reply, and isn't listed as unexplained.
-- `GET a` and `GET  a` are listed apart as unexplained commands, each as it was typed. So are `help`
-  and `HELP`, even with `--ignore-case`, and each takes a place of its own.
-- A command leaves the unexplained list once a page explains it. It comes back if that page is taken
-  away, unless there was a CLEAR or a new command needed its place.
-- Only a command that a connection really adds uses up one of its 1,000. After those, its tries of
-  listed commands still count. Its other tries go on the list's last line, even if the list is also
-  full. That line is left out while its count is 0, and CLEAR forgets the count.
-- A command that has left the list but could still come back holds a place. So a caller with an older
-  manual uses up one of their 1,000 by adding it, and it counts as listed once they have none left.
-- Authors see unexplained commands in full, so callers shouldn't practice with real passwords. Control
-  characters in them are replaced.
-- Control characters in the pages that a report quotes are replaced too, even tabs. An unseen one in a
-  reply gets its code instead.
 - A failed replay quotes the first 1,024 bytes of a line, counted before any codes are written. If its
   two lines differ only in that one's text spells the other's `{earlier name}`, plain braces are quoted
   as `{{`.
-- CLEAR forgets the list even if its author hangs up before reading it.
-- Author mode is for the server's own machine alone, since it shows what callers typed.
+- Each unreachable state gets its own finding, even if they all cite one shared command.
+- A `bare state` warning cites the first command that leads there from another state, or nothing if
+  none does. Those warnings come in order of name.
+- `skipped` warnings come kind by kind: unlabeled blocks, transcripts in other blocks, transcripts in
+  comments, `C:` lines, and then links and files together. Each kind is in order of name and line.
+- Control characters that a report quotes from a page or a caller are replaced, even tabs. An unseen
+  one in a reply gets its code instead.
+
+### The limit on bytes
+- The bytes of an example that count again for each further state are every line between its fences,
+  with its state line and comments, and one byte for each line's ending. Indentation and a quote's `>`
+  count only once, so an example costs the same wherever it stands.
+- Pages or copies that pass this limit get a refusal of one line, with no warnings. If copies pass
+  another limit too, that one is reported as usual.
+
+### Connections
+- The server starts even if the manual is refused. Until one is accepted, it tells callers so and
+  hangs up.
+- A caller keeps the manual that was in play when they connected.
+- Every line that the server sends ends in CR LF, and callers may end theirs with LF. A last line with
+  no ending is ignored.
+- A caller's line that's too long or isn't UTF-8 gets a `?` reply, and isn't listed as unexplained.
 - Author requests can be in either case. Any other line closes the author's connection.
 - A silent caller is disconnected after 15 minutes, and a silent author after an hour.
+
+### The unexplained list
+- Authors see commands in full, so callers shouldn't practice with real passwords.
+- Commands that differ only in spacing or case, as `GET a` and `GET  a` do, each take a place of their
+  own, even with `--ignore-case`.
+- A command that a page now explains isn't shown, but holds its place until there's a `CLEAR` or a new
+  command needs it. So it comes back if that page is taken away. A caller with an older manual uses up
+  one of their 1,000 by adding such a command, and it counts as listed once they have none left.
+- After a connection has added its 1,000, its tries of listed commands still count. Its other tries go
+  on the list's last line, even if the list is also full. That line is left out while its count is 0.
+- `CLEAR` forgets that count too, and forgets the list even if its author hangs up before reading it.
