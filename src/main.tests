@@ -473,6 +473,95 @@ test "a C: line that isn't in any block gets a warning, and isn't played" {
   })
 }
 
+test "warnings of what's skipped come kind by kind, and before those about states" {
+  text = """
+    C: X
+    <!-- ```transcript
+    -->
+    ````
+    ```transcript
+    C: A
+    ```
+    ````
+    <!--
+    ```transcript
+    -->
+    """
+  dead_end = page_of("C: Z\n[z]")
+  with_pages([("0.mdx", ""), ("a.md", quit_page), ("b.md", text), ("c.md", dead_end)], () => {
+    expect ask("REPORT") == """
+      accepted: 2 examples, 7 warnings
+      skipped: b.md:4: this block has a C: line, but isn't labeled transcript
+      skipped: b.md:5: this transcript is only the text of another block
+      skipped: b.md:2: this transcript is inside an HTML comment
+      skipped: b.md:10: this transcript is inside an HTML comment
+      skipped: b.md:1: this C: line isn't in any block
+      skipped: 0.mdx: only pages that end in .md are read
+      no way out: c.md:2: no commands lead from [z] to [closed]
+      """
+  })
+}
+
+test "copies that pass the limit on bytes are refused in one line, with no warnings" {
+  large = page_of("[start, far]\n# {"x".repeat(2_100_000)}\nC: A")
+  with_pages([("0.mdx", ""), ("a.md", quit_page), ("b.md", "C: X\n"), ("c.md", large)], () => {
+    expect ask("REPORT") == "refused: the pages come to more than 4194304 bytes"
+  })
+}
+
+test "copies that pass the limits on both bytes and commands get a finding, and the warnings" {
+  large = page_of("[start, far]\n# {"x".repeat(2_100_000)}{"\nC: A".repeat(5_000)}")
+  with_pages([("0.mdx", ""), ("a.md", quit_page), ("b.md", "C: X\n"), ("c.md", large)], () => {
+    expect ask("REPORT") == """
+      refused: 1 problem, 2 warnings
+      too large: a manual can have at most 10000 commands
+      skipped: b.md:1: this C: line isn't in any block
+      skipped: 0.mdx: only pages that end in .md are read
+      """
+  })
+}
+
+test "an unseen character is reported before a mistake in its command's text, but not in its place" {
+  late = page_of("C: A\n[closed]\nC: B\u{a0}")
+  unclosed = page_of("[*]\nC: \{x\u{2003}")
+  with_pages([("a.md", quit_page), ("b.md", late), ("c.md", unclosed)], () => {
+    expect ask("REPORT") == """
+      refused: 2 problems, 0 warnings
+      mistake: b.md:4: the connection has ended at [closed], so no command can follow
+      mistake: c.md:3: this command has U+2003, which can't be seen
+      """
+  })
+}
+
+test "a failed replay that doubles braces leaves an earlier value's single, and shows a last space" {
+  value = page_of("[s]\nC: Q \{x=1}\nS: \{\{\{n} ")
+  text = page_of("C: N \{n}\n[s]\nC: Q 1\nS: \{\{\{\{earlier n} \nC: QUIT\n[closed]")
+  with_pages([("a.md", quit_page), ("b.md", value), ("c.md", text)], () => {
+    expect ask("REPORT") == """
+      refused: 1 problem, 0 warnings
+      doesn't replay: b.md:3: C: Q 1
+        as written:  S: \{\{\{earlier n}<U+0020>
+        as played:   S: \{\{\{\{earlier n}<U+0020>
+        answered by: c.md:4
+      """
+  })
+}
+
+test "comments don't nest, so a transcript below an inner comment's end is played" {
+  text = "<!--\n<!-- note -->\n{page_of("C: OLD\nS: still here")}-->\n"
+  with_pages([("a.md", quit_page), ("b.md", text)], () => {
+    expect ask("REPORT") == "accepted: 2 examples, 0 warnings"
+    expect say("ann", "OLD") == "still here\r\n"
+  })
+}
+
+test "the rest of a line has to begin in the same word as the text before its placeholder" {
+  with_pages([("a.md", quit_page), ("b.md", page_of("C: Subject:\{s...}\nS: got \{s}"))], () => {
+    expect say("ann", "Subject:hi there") == "got hi there\r\n"
+    expect say("ann", "Subject: hi there") == unexplained_reply
+  })
+}
+
 test "a reload reaches new callers, and a session that has begun keeps its manual" {
   with_server(() => {
     _ = say("ann", "USER ann")

@@ -186,6 +186,25 @@ fn play_in_another_case(port: net.Port, edit author: Client) {
   caller.check(text)
 }
 
+// A simulated caller can't close just their sending side, so this needs real sockets.
+fn leave_last_line_unended(port: net.Port, edit author: Client) {
+  io.save("manual/largest.md", "```transcript\nC: QUIT\nS: bye\n[closed]\n```\n")
+  if author.ask("RELOAD") != ["accepted: 1 example, 0 warnings"] { panic("QUIT was refused") }
+
+  socket = net.connect("127.0.0.1", port)
+  if Net.write(socket, "HELP\nQUIT") is not :sent { panic("the lines weren't sent") }
+  Net.shutdown(socket)
+  var heard = List<u8>()
+  while Net.read(socket, edit heard, 1_024) is :ok(_) {}
+  if heard != "? no example explains that in [start]\r\n" {
+    panic("a line with no ending was answered")
+  }
+
+  if author.ask("UNEXPLAINED") != ["unexplained: tried 1 time in [start]: HELP"] {
+    panic("a line with no ending was listed")
+  }
+}
+
 // Runs the server on the folder "manual" while `play` talks to it.
 fn with_server<E>(port: net.Port, flags: [Str], play: fn(edit Client) fails E) {
   program = Env.get("PROGRAM") else panic("PROGRAM isn't set")
@@ -227,6 +246,7 @@ fn main() {
     play_most_copies(port, edit author)
     read_largest_reports(edit author)
     fill_unexplained_list(port, edit author)
+    leave_last_line_unended(port, edit author)
   })
 
   with_server(port, ["--ignore-case"], author => play_in_another_case(port, edit author))
