@@ -3,7 +3,7 @@ import cores
 import io
 import ./limits { max_manual_size }
 import ./machine { Machine }
-import ./page { Contents, Page, Unread }
+import ./page { Page, Unread }
 import ./pattern { Casing }
 import ./report
 import ./review
@@ -26,8 +26,7 @@ pub fn load(folder: Path, casing: Casing) -> Edition {
 fn refused(reason: Str) -> Edition { Edition { report: Frozen.of(["refused: {reason}"]) } }
 
 fn edition_of(listing: Listing, casing: Casing) -> Edition {
-  size = listing.pages.sum(found => found.text.size)
-  contents = Contents { ..page.read_all(listing.pages, casing), unread: listing.unread, size }
+  contents = page.read_all(listing.pages, casing, listing.unread)
   found = review.review(contents)
   lines = Frozen.of(report.lines(found, contents.examples.size))
   match take found.verdict {

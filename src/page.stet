@@ -9,21 +9,33 @@ pub data Page { name: Text, text: Text }
 // Something in the manual's folder that may hide examples, but isn't read.
 pub type Unread = link(name: Text) | other_markdown(name: Text)
 
+// What looks like an example, or may hide one, but isn't played. Authors get a warning for each.
+pub type Skipped =
+  | unlabeled(Source)  // A block that has a command, but another label.
+  | shown(Source)  // A transcript that's only the text of another block.
+  | commented(Source, is_opening: ProofOnly<Bool>)  // A transcript in an HTML comment.
+  | stray(Source)  // A command that isn't in any block or comment.
+  | unread(Unread)
+
+table report_order(skipped: Skipped) -> Int {
+  :unlabeled(_)    => 0
+  :shown(_)        => 1
+  :commented(_, _) => 2
+  :stray(_)        => 3
+  :unread(_)       => 4
+}
+
 pub data Contents {
   examples: List<Example> = [],
   unreadable: List<Unreadable> = [],
-  unlabeled: List<Source> = [],  // Blocks that look like transcripts, but aren't labeled as one.
-  shown: List<Source> = [],      // Transcripts that are only the text of another block.
-  commented: List<Source> = [],  // Transcripts inside an HTML comment.
-  toggled: List<Source> = [],    // Those whose fence follows the `<!--`, as an editor writes it.
-  strays: List<Source> = [],     // Commands that aren't in any block or comment.
-  unread: List<Unread> = [],     // In order of name.
-  star: Set<Text> = Set(),       // The states that `*` means.
-  size: Int = 0,                 // The bytes of all the pages.
-  casing: Casing = :exact,       // How the examples' patterns were folded.
+  skipped: List<Skipped>,   // Kind by kind, and each kind in the order of the manual.
+  star: Set<Text> = Set(),  // The states that `*` means.
+  size: Int,                // The bytes of all the pages.
+  casing: Casing,           // How the examples' patterns were folded.
 }
 
-pub fn read_all(pages: [Page], casing: Casing = :exact) -> Contents {
+// `pages` and `unread` are each in order of name.
+pub fn read_all(pages: [Page], casing: Casing = :exact, unread: [Unread] = []) -> Contents {
   // Each line that opens a transcript, or looks as if it does, leads to one example or one finding,
   // whatever is around it.
   claim outcome_count(result) == pages.sum(page => transcript_count(page))
@@ -31,12 +43,18 @@ pub fn read_all(pages: [Page], casing: Casing = :exact) -> Contents {
   // No example has a command with a character that can't be seen.
   claim are_commands_visible(result)
 
-  var contents = Contents { casing }
+  var contents = Contents {
+    skipped: unread.map(entry => Skipped.unread(entry)),
+    size: pages.sum(page => page.text.size),
+    casing,
+  }
+
   for page in pages {
     text = markdown.with_line_feeds(page.text)
     contents.add_page(page.name, text.lines())
   }
 
+  contents.skipped.sort_by_int(skipped => report_order(skipped))
   contents.star = sharing.star_states(contents.examples)
 
   // An unreadable example may be the one that names a state, so `except` waits until there's none.
@@ -58,7 +76,14 @@ fn Contents.check_exceptions(edit self) {
 }
 
 spec fn outcome_count(contents: Contents) -> Int {
-  contents.examples.size + contents.unreadable.size + contents.shown.size + contents.commented.size
+  contents.examples.size
+    + contents.unreadable.size
+    + contents.skipped.count(skipped => cites_opening(skipped))
+}
+
+// A fence that follows `<!--` on its line opens no transcript, so its warning is an extra one.
+spec fn cites_opening(skipped: Skipped) -> Bool {
+  skipped is :shown(_) or (skipped is :commented(_, is_opening) and is_opening)
 }
 
 spec fn are_commands_visible(contents: Contents) -> Bool {
@@ -84,10 +109,12 @@ fn Contents.add_page(edit self, page: Str, lines: [Str]) {
       @add_inner_line(Source { page, line: index + 1 }, line, block)
     } else if is_in_comment or markdown.begins_comment(line) {
       is_in_comment = not markdown.ends_comment(line)
-      if is_disguised(line) or markdown.opening_fence(line)?.label == "transcript" {
-        @commented.push(Source { page, line: index + 1 })
-      } else if is_toggled(line) {
-        @toggled.push(Source { page, line: index + 1 })
+      if is_disguised(line)
+          or markdown.opening_fence(line)?.label == "transcript"
+          or is_toggled(line) {
+        @skipped.push(
+          :commented(Source { page, line: index + 1 }, proof_only(opens_transcript(line)))
+        )
       }
     } else {
       current = markdown.block_at(lines, index)
@@ -97,11 +124,13 @@ fn Contents.add_page(edit self, page: Str, lines: [Str]) {
       } else if current is some(block) {
         @add_block(page, block)
       } else if is_toggled(line) {
-        @toggled.push(Source { page, line: index + 1 })
+        @skipped.push(
+          :commented(Source { page, line: index + 1 }, proof_only(opens_transcript(line)))
+        )
       }
 
       if looks_like_command(markdown.after_quotes(line)) {
-        @strays.push(Source { page, line: index + 1 })
+        @skipped.push(:stray(Source { page, line: index + 1 }))
       }
     }
   }
@@ -113,8 +142,6 @@ fn is_disguised(line: Str) -> Bool {
     and markdown.opening_fence(line)?.label != "transcript"
 }
 
-// These are kept apart from `commented`, and out of `outcome_count`, since inside a block such a
-// line is only text and has no outcome.
 fn is_toggled(line: Str) -> Bool {
   markdown.fence_after_comment_start(line)?.label == "transcript"
 }
@@ -130,7 +157,7 @@ fn Contents.add_inner_line(edit self, source: Source, line: Str, outer: Block) {
   }
 
   if is_shown {
-    @shown.push(source)
+    @skipped.push(:shown(source))
   } else {
     @unreadable.push(Unreadable { source, mistake: :inside_block })
   }
@@ -139,7 +166,7 @@ fn Contents.add_inner_line(edit self, source: Source, line: Str, outer: Block) {
 fn Contents.add_block(edit self, page: Str, block: Block) {
   source = Source { page, line: block.opening + 1 }
   if block.fence.label != "transcript" {
-    if has_command(block.body) { @unlabeled.push(source) }
+    if has_command(block.body) { @skipped.push(:unlabeled(source)) }
     return
   }
 

@@ -6,6 +6,24 @@ fn command_lines(contents: Contents) -> List<Int> {
   contents.examples.flat_map(example => example.exchanges.map(exchange => exchange.source.line))
 }
 
+// Returns the kind and the source of each thing that was skipped.
+fn skipped_in(contents: Contents) -> List<Text> {
+  contents.skipped.map(skipped => match skipped {
+    :unlabeled(source) => "unlabeled {source}"
+    :shown(source) => "shown {source}"
+    :commented(source, _) => "commented {source}"
+    :stray(source) => "stray {source}"
+    :unread(entry) => "{entry}"
+  })
+}
+
+// Two pages can differ in size, and still say the same.
+fn expect_same_reading(text: Str, other: Str) {
+  (one, two) = (read(text), read(other))
+  expect one.examples == two.examples and one.unreadable == two.unreadable and one.star == two.star
+  expect skipped_in(one) == skipped_in(two)
+}
+
 test "only the blocks labeled transcript are examples" {
   contents = read("""
     C: this is prose
@@ -28,8 +46,7 @@ test "only the blocks labeled transcript are examples" {
     """)
   expect command_lines(contents) == [4, 8]
   expect contents.unreadable == []
-  expect contents.unlabeled == [Source { page: "a.md", line: 10 }]
-  expect contents.shown == [Source { page: "a.md", line: 11 }]
+  expect skipped_in(contents) == ["unlabeled a.md:10", "shown a.md:11", "stray a.md:1"]
 }
 
 test "a block that has a command when it's labeled transcript is reported when it isn't" {
@@ -37,45 +54,48 @@ test "a block that has a command when it's labeled transcript is reported when i
   command = each("", "A", "/join #a", `{x}`, "é", ":", "A\\b")
   body = "{each("", "S: hi\n", "[a]\n")}{indent}C:{each("", " ", "\t", "  ")}{command}\n```"
   expect command_lines(read("```transcript\n{body}")).size == 1
-  expect read("```{each("", "text", "transcripts")}\n{body}").unlabeled
-    == [Source { page: "a.md", line: 1 }]
+  expect skipped_in(read("```{each("", "text", "transcripts")}\n{body}")) == ["unlabeled a.md:1"]
 }
 
 test "a Windows path isn't taken for a command, unless there's a reply too" {
-  expect read("```bat\nC:\\Users> dir\n```").unlabeled == []
-  expect read("```\nC:\\quit\nS:bye\n```").unlabeled == [Source { page: "a.md", line: 1 }]
+  expect skipped_in(read("```bat\nC:\\Users> dir\n```")) == []
+  expect skipped_in(read("```\nC:\\quit\nS:bye\n```")) == ["unlabeled a.md:1"]
 }
 
 test "a page from Windows reads the same" {
-  expect read("\u{feff}```transcript\r\nC: A\r\nS: ok\r\n```\r\n")
-    == read("```transcript\nC: A\nS: ok\n```")
+  expect_same_reading(
+    "\u{feff}```transcript\r\nC: A\r\nS: ok\r\n```\r\n",
+    "```transcript\nC: A\nS: ok\n```",
+  )
 }
 
 test "a comment is seen below a byte order mark, however its lines end" {
   text = "\u{feff}<!--\n{sample}\n-->\n{sample}".replace("\n", each("\n", "\r\n", "\r"))
-  expect read(text).commented == [Source { page: "a.md", line: 2 }]
+  expect skipped_in(read(text)) == ["commented a.md:2"]
   expect command_lines(read(text)) == [11]
 }
 
 test "a page whose lines end with CR alone reads the same" {
-  expect read("Hi\r```transcript\rC: A\rS: ok\r```\r")
-    == read("Hi\n```transcript\nC: A\nS: ok\n```")
+  expect_same_reading(
+    "Hi\r```transcript\rC: A\rS: ok\r```\r",
+    "Hi\n```transcript\nC: A\nS: ok\n```",
+  )
 }
 
 const sample = "```transcript\nC: A\nS:   > ok \n\nS: ```\n[next]\n```"
 
 test "a transcript reads the same in any quotes and lists, and so does the one after it" {
   containers = [each(Container.all), each(Container.all), each(Container.all)]
-  contents = read("{within(containers[..each(1..=3)], sample)}\n{sample}")
-  expect contents == read("{sample}\n{sample}")
-  expect command_lines(contents) == [2, 9]
+  text = "{within(containers[..each(1..=3)], sample)}\n{sample}"
+  expect_same_reading(text, "{sample}\n{sample}")
+  expect command_lines(read(text)) == [2, 9]
 }
 
 test "another block in a quote or a list is seen, and doesn't hide the transcript after it" {
   other = within([each(Container.all), each(Container.all)], "```text\nC: A\n```")
   contents = read("{other}\n```transcript\nC: B\n```")
   expect command_lines(contents) == [5]
-  expect contents.unlabeled == [Source { page: "a.md", line: 1 }]
+  expect skipped_in(contents) == ["unlabeled a.md:1"]
 }
 
 test "a block ends with its quote" {
@@ -92,7 +112,7 @@ test "a fence opens no block after prose, and closes none from a quote or list i
 test "a transcript that a stray fence swallows is a mistake" {
   stray = each("```sh\nls", "- ```sh\n  ls", "\n    ```", "~~~\nls", "````\nls", "Hi <!--\n``` -->")
   contents = read("{stray}\n{within([each(Container.all)], "```transcript\nS: hi\n```")}")
-  expect contents.examples == [] and contents.shown == []
+  expect contents.examples == [] and not contents.skipped.any(skipped => skipped is :shown(_))
   expect contents.unreadable
     == [Unreadable { source: Source { page: "a.md", line: 3 }, mistake: :inside_block }]
 }
@@ -121,8 +141,9 @@ test "whatever looks like a transcript's fence gives an example or a finding, wh
   for lookalike in lookalikes(opening) {
     contents = read("{above}\n{lookalike}\n{rest else ""}\n````")
     greetings = contents.examples.filter_map(example => example.greeting?.source.line)
-    findings = contents.unreadable.map(found => found.source) + contents.shown
-    expect greetings == [3] or findings.any(source => source.line == 2)
+    expect greetings == [3]
+      or contents.unreadable.any(found => found.source.line == 2)
+      or skipped_in(contents).has("shown a.md:2")
   }
 }
 
@@ -136,6 +157,14 @@ test "a mistake in one example doesn't hide the others" {
   expect command_lines(contents) == [6]
   expect contents.unreadable.map(found => "{found.source} {found.mistake.name}")
     == ["a.md:3 unknown_line", "a.md:8 unclosed_block"]
+}
+
+test "the contents have the size of all the pages, and end with what wasn't read" {
+  pages = [Page { name: "b.md", text: "C: é\r\n" }, Page { name: "c.md", text: "```\nC:\n```" }]
+  contents = read_all(pages, unread: [:link("a")])
+  expect contents.size == 17
+  expect skipped_in(contents)[..2] == ["unlabeled c.md:1", "stray b.md:1"]
+  expect contents.skipped[2..] is [:unread(:link("a"))]
 }
 
 test "no text makes the reader panic" (before: Text, command: Text, reply: Text) {

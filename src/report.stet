@@ -1,5 +1,6 @@
 // Words a review for the authors. Each finding begins with its kind, and its details are indented.
 import ./limits { max_command_words, max_commands, max_manual_size, max_names }
+import ./page { Skipped }
 import ./review { Problem, Review, Warning }
 import ./transcript { Exchange, Greeting, Source, Unreadable }
 import ./unseen
@@ -144,17 +145,23 @@ fn exchange_lines(exchange: Exchange) -> List<Text> {
 
 fn warning_line(warning: Warning) -> Text {
   match warning {
-    :unlabeled(source) =>
-      "skipped: {source}: this block has a C: line, but isn't labeled transcript"
-    :shown(source) => "skipped: {source}: this transcript is only the text of another block"
-    :commented(source) => "skipped: {source}: this transcript is inside an HTML comment"
-    :stray(source) => "skipped: {source}: this C: line isn't in any block"
-    :unread(:link(name)) => "skipped: {name}: this is a link, and isn't followed"
-    :unread(:other_markdown(name)) => "skipped: {name}: only pages that end in .md are read"
+    :skipped(skipped) => skipped_line(skipped)
     :dead_end(state, entered_at) =>
       "no way out: {citation(entered_at)}no commands lead from [{state}] to [closed]"
     :bare(state, entered_at) =>
       "bare state: {citation(entered_at)}only * examples have commands in [{state}]"
+  }
+}
+
+fn skipped_line(skipped: Skipped) -> Text {
+  match skipped {
+    :unlabeled(source) =>
+      "skipped: {source}: this block has a C: line, but isn't labeled transcript"
+    :shown(source) => "skipped: {source}: this transcript is only the text of another block"
+    :commented(source, _) => "skipped: {source}: this transcript is inside an HTML comment"
+    :stray(source) => "skipped: {source}: this C: line isn't in any block"
+    :unread(:link(name)) => "skipped: {name}: this is a link, and isn't followed"
+    :unread(:other_markdown(name)) => "skipped: {name}: only pages that end in .md are read"
   }
 }
 

@@ -2,7 +2,7 @@
 import ./conflicts
 import ./limits { max_command_words, max_commands, max_manual_size, max_names }
 import ./machine { Machine }
-import ./page { Contents, Unread }
+import ./page { Contents, Skipped }
 import ./pattern { Casing }
 import ./replay { Mismatch }
 import ./routes { Uncaptured }
@@ -26,11 +26,7 @@ pub type Problem =
 
 // `entered_at` is the first command that leads to the state from another.
 pub type Warning =
-  | unlabeled(Source)
-  | shown(Source)
-  | commented(Source)
-  | stray(Source)
-  | unread(Unread)
+  | skipped(Skipped)
   | dead_end(state: Text, entered_at: Source?)
   | bare(state: Text, entered_at: Source?)
 
@@ -104,11 +100,7 @@ pub fn review(contents: Contents) -> Review {
     }
   }
 
-  var warnings = contents.unlabeled.map(source => Warning.unlabeled(source))
-    + contents.shown.map(source => Warning.shown(source))
-    + (contents.commented + contents.toggled).sorted().map(source => Warning.commented(source))
-    + contents.strays.map(source => Warning.stray(source))
-    + contents.unread.map(entry => Warning.unread(entry))
+  var warnings = contents.skipped.map(skipped => Warning.skipped(skipped))
 
   // This comes before any copy is made, since a small manual can ask for billions.
   if size_problem(contents) is some(problem) {
