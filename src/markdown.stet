@@ -47,6 +47,8 @@ pub fn Block.can_show(self, inner: Fence) -> Bool {
 }
 
 pub fn opening_fence(line: Str) -> Fence? {
+  if not has_fence_mark(line) { return none }
+
   (rest, quote_depth) = after_markers(line)
   (marks, info) = try split_fence(rest)
   Fence { marks, label: (info.words().first() else "").lower_ascii(), quote_depth }
@@ -54,7 +56,7 @@ pub fn opening_fence(line: Str) -> Fence? {
 
 // The fence that a person sees on this line. Markdown may see none, or one with another label.
 pub fn apparent_fence(line: Str) -> Fence? {
-  if not line.has('`') and not line.has('~') { return none }
+  if not has_fence_mark(line) { return none }
 
   var visible = ""
   for c in line.chars {
@@ -68,6 +70,9 @@ pub fn apparent_fence(line: Str) -> Fence? {
   opening_fence(visible)
 }
 
+// Most lines have none, and this rules them out quickly.
+fn has_fence_mark(line: Str) -> Bool { line.has('`') or line.has('~') }
+
 // An HTML comment is taken as whole lines, and one that begins after other text isn't seen.
 pub fn begins_comment(line: Str) -> Bool { after_markers(line).0.starts_with("<!--") }
 
@@ -76,6 +81,8 @@ pub fn ends_comment(line: Str) -> Bool { line.contains("-->") }
 // The fence that a person sees after `<!--` on this line. It comes first there, or else it's the
 // last word, so that a comment can mention a fence in a sentence.
 pub fn fence_after_comment_start(line: Str) -> Fence? {
+  if not has_fence_mark(line) { return none }
+
   comment = try line.cut_text("<!--").1
   apparent_fence(comment.cut_text("-->").0) else apparent_fence(try comment.words().last())
 }

@@ -1,5 +1,6 @@
 // Finds the examples in the manual's Markdown pages. Each is a fenced block labeled "transcript".
-import ./markdown { Block }
+import ./markdown { Block, Fence }
+import ./mistake { Mistake }
 import ./pattern { Casing }
 import ./sharing
 import ./transcript { Example, Source, Unreadable }
@@ -49,7 +50,9 @@ pub fn read_all(pages: [Page], casing: Casing = :exact, unread: [Unread] = []) -
     casing,
   }
 
-  for page in pages {
+  for index, page in pages {
+    invariant outcome_count(contents) == pages[..index].sum(done => transcript_count(done))
+
     text = markdown.with_line_feeds(page.text)
     contents.add_page(page.name, text.lines())
   }
@@ -99,86 +102,100 @@ spec fn opens_transcript(line: Str) -> Bool {
     or (markdown.apparent_fence(line) is some(seen) and seen.label == "transcript")
 }
 
+data Line { page: Str, number: Int, text: Str }
+
+fn Line.source(self) -> Source { Source { page: @page, line: @number } }
+
 fn Contents.add_page(edit self, page: Str, lines: [Str]) {
   claim outcome_count(self) == outcome_count(old self) + lines.count(line => opens_transcript(line))
   claim if are_commands_visible(old self) { are_commands_visible(self) }
 
   var current: Block? = none, is_in_comment = false
-  for index, line in lines {
+  for index, text in lines {
+    invariant outcome_count(self)
+      == outcome_count(old self) + lines[..index].count(done => opens_transcript(done))
+
+    line = Line { page, number: index + 1, text }
     if current is some(block) and index < block.end {
-      @add_inner_line(Source { page, line: index + 1 }, line, block)
-    } else if is_in_comment or markdown.begins_comment(line) {
-      is_in_comment = not markdown.ends_comment(line)
-      if is_disguised(line)
-          or markdown.opening_fence(line)?.label == "transcript"
-          or is_toggled(line) {
-        @skipped.push(
-          :commented(Source { page, line: index + 1 }, proof_only(opens_transcript(line)))
-        )
-      }
+      @add_line_in_block(line, block)
+    } else if is_in_comment or markdown.begins_comment(text) {
+      is_in_comment = not markdown.ends_comment(text)
+      if transcript_fence(text) is some(fence) { @add_commented(line, fence) }
     } else {
       current = markdown.block_at(lines, index)
-      if is_disguised(line) {
-        source = Source { page, line: index + 1 }
-        @unreadable.push(Unreadable { source, mistake: :disguised_fence })
-      } else if current is some(block) {
-        @add_block(page, block)
-      } else if is_toggled(line) {
-        @skipped.push(
-          :commented(Source { page, line: index + 1 }, proof_only(opens_transcript(line)))
-        )
-      }
-
-      if looks_like_command(markdown.after_quotes(line)) {
-        @skipped.push(:stray(Source { page, line: index + 1 }))
-      }
+      if current is some(block) { @add_block(line, block) } else { @add_prose(line) }
     }
   }
 }
 
-// Whether the line would open a transcript, but for a character that can't be seen.
-fn is_disguised(line: Str) -> Bool {
-  markdown.apparent_fence(line)?.label == "transcript"
-    and markdown.opening_fence(line)?.label != "transcript"
+// The ways that a line can have a transcript's fence.
+type TranscriptFence =
+  | sound(Fence)
+  | disguised            // It would be sound, but for a character that can't be seen.
+  | after_comment_start  // It follows `<!--`, as when an editor comments a transcript out.
+
+fn transcript_fence(line: Str) -> TranscriptFence? {
+  if markdown.opening_fence(line) is some(fence) and fence.label == "transcript" {
+    return :sound(fence)
+  }
+
+  if markdown.apparent_fence(line)?.label == "transcript" { return :disguised }
+  if markdown.fence_after_comment_start(line)?.label == "transcript" { return :after_comment_start }
+  none
 }
 
-fn is_toggled(line: Str) -> Bool {
-  markdown.fence_after_comment_start(line)?.label == "transcript"
+// Takes a line that's outside any block or comment.
+fn Contents.add_prose(edit self, line: Line) {
+  match transcript_fence(line.text) {
+    some(:disguised) => @add_mistake(line, :disguised_fence)
+    some(:after_comment_start) => @add_commented(line, :after_comment_start)
+    some(:sound(_)) | none => {}  // A sound fence would have begun a block.
+  }
+
+  if looks_like_command(markdown.after_quotes(line.text)) { @skipped.push(:stray(line.source())) }
 }
 
 // A transcript inside another block isn't played, so its author has to hear of it.
-fn Contents.add_inner_line(edit self, source: Source, line: Str, outer: Block) {
-  is_shown = if is_disguised(line) {
-    outer.is_closed
-  } else {
-    fence = markdown.opening_fence(line) else return
-    if fence.label != "transcript" { return }
-    outer.can_show(fence)
+fn Contents.add_line_in_block(edit self, line: Line, outer: Block) {
+  is_shown = match transcript_fence(line.text) {
+    some(:sound(fence)) => outer.can_show(fence)
+    some(:disguised) => outer.is_closed
+    some(:after_comment_start) | none => return  // No comment begins inside a block.
   }
 
-  if is_shown {
-    @skipped.push(:shown(source))
-  } else {
-    @unreadable.push(Unreadable { source, mistake: :inside_block })
+  if is_shown { @skipped.push(:shown(line.source())) } else { @add_mistake(line, :inside_block) }
+}
+
+// `opening` is the block's first line.
+fn Contents.add_block(edit self, opening: Line, block: Block) {
+  match transcript_fence(opening.text) {
+    some(:sound(_)) => @add_transcript(opening, block)
+    some(:disguised) => @add_mistake(opening, :disguised_fence)
+    some(:after_comment_start) | none => if has_command(block.body) {
+      @skipped.push(:unlabeled(opening.source()))
+    }
   }
 }
 
-fn Contents.add_block(edit self, page: Str, block: Block) {
-  source = Source { page, line: block.opening + 1 }
-  if block.fence.label != "transcript" {
-    if has_command(block.body) { @skipped.push(:unlabeled(source)) }
-    return
-  }
+fn Contents.add_transcript(edit self, opening: Line, block: Block) {
+  claim outcome_count(self) == outcome_count(old self) + 1
+  claim if are_commands_visible(old self) { are_commands_visible(self) }
 
-  if not block.is_closed {
-    return @unreadable.push(Unreadable { source, mistake: :unclosed_block })
-  }
+  if not block.is_closed { return @add_mistake(opening, :unclosed_block) }
 
-  example = transcript.parse(source, block.body, @casing) catch failure {
+  example = transcript.parse(opening.source(), block.body, @casing) catch failure {
     return @unreadable.push(failure)
   }
 
   @examples.push(example)
+}
+
+fn Contents.add_mistake(edit self, line: Line, mistake: Mistake) {
+  @unreadable.push(Unreadable { source: line.source(), mistake })
+}
+
+fn Contents.add_commented(edit self, line: Line, fence: TranscriptFence) {
+  @skipped.push(:commented(line.source(), proof_only(fence is not :after_comment_start)))
 }
 
 // In a block that has a reply, even a line that looks like a path is taken for a command.
