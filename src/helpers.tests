@@ -2,11 +2,13 @@ import ./page { Page }
 import ./pattern { Casing }
 import ./transcript { Example, Exchange }
 
+pub fn page_of(transcript: Str) -> Text { "```transcript\n{transcript}\n```\n" }
+
 // Makes a page of each transcript, named a.md, b.md and so on. Its first line is the page's second.
 pub fn pages_of(transcripts: [Str]) -> List<Page> {
   List.filled_by(transcripts.size, index => Page {
     name: "{Char(u8('a' + index))}.md",
-    text: "```transcript\n{transcripts[index]}\n```\n",
+    text: page_of(transcripts[index]),
   })
 }
 

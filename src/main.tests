@@ -4,6 +4,7 @@ import tasks
 import server/scenarios {
   checkpoint, close, connect_to, main_host, remove_file, send_sigterm, write_bytes, write_file,
 }
+import ./helpers { page_of }
 
 with scenarios
 
@@ -22,14 +23,10 @@ const sign_in_page = """
   ```
   """
 
-fn page_of(transcript: Str) -> Text { "```transcript\n{transcript}\n```\n" }
+const quit_page = page_of("C: QUIT\nS: bye\n[closed]")
 
-// Starts the server with the page above, and with these other files in the manual's folder.
-fn with_server(files: [(Str, Str)] = [], scenario: fn()) {
-  with_pages([("a.md", sign_in_page[..])] + files, scenario)
-}
-
-fn with_pages(files: [(Str, Str)], flags: [Str] = [], scenario: fn()) {
+// Starts the server with just these files in the manual's folder.
+fn with_server(files: [(Str, Str)], flags: [Str] = [], scenario: fn()) {
   paths = files.map(((name, _)) => "manual/{name}")
   var all_files = List<(Str, [u8])>()
   for index, (_, text) in files { all_files.push((paths[index], text.bytes)) }
@@ -42,6 +39,15 @@ fn with_pages(files: [(Str, Str)], flags: [Str] = [], scenario: fn()) {
 fn say(connection: Str, line: Str) -> Text {
   write_bytes(connection, "{line}\r\n", 1s).bytes().utf8_lossy()
 }
+
+// Passes over any greeting, sends each line in turn, and returns the replies.
+fn converse(connection: Str, lines: [Str]) -> List<Text> {
+  _ = write_bytes(connection, "", 1s)
+  lines.map(line => say(connection, line))
+}
+
+// The reply to a command that no example explains.
+fn unexplained_in(state: Str) -> Text { "? no example explains that in [{state}]\r\n" }
 
 // Makes one request in author mode, and returns the reply's lines without the final ".".
 fn ask(request: Str, connection: Str = "author") -> Text {
@@ -63,12 +69,8 @@ fn make_link(name: Str, target: Path) {
   })
 }
 
-const quit_page = page_of("C: QUIT\nS: bye\n[closed]")
-
-const unexplained_reply = "? no example explains that in [start]\r\n"
-
 test "a caller is greeted, gets replies filled with their own values, and is hung up on" {
-  with_server([("more/hello.MD", page_of("S: ready"))], () => {
+  with_server([("a.md", sign_in_page), ("more/hello.MD", page_of("S: ready"))], () => {
     expect write_bytes("bo", "", 1s).bytes() == "ready\r\n"
     expect say("bo", "USER bo") == "hello bo\r\n"
     reply = write_bytes("bo", "WHO\nQUIT\nWHO\n", 1s)
@@ -81,7 +83,7 @@ test "a caller is greeted, gets replies filled with their own values, and is hun
 test "a greeting and a reply reach the caller to the byte, whatever space they have" {
   lines = ["after  ", "  before", "\ttabs\t", " ", "", "a  b", "# [x] C: é\u{a0}", ".", "```"]
   written = lines.map(line => "S: {line}").join("\n")
-  with_server([("b.md", page_of("{written}\nC: GET\n{written}"))], () => {
+  with_server([("a.md", sign_in_page), ("b.md", page_of("{written}\nC: GET\n{written}"))], () => {
     sent = lines.map(line => "{line}\r\n").join("")
     expect write_bytes("ann", "", 1s).bytes() == sent
     expect say("ann", "GET") == sent
@@ -89,13 +91,14 @@ test "a greeting and a reply reach the caller to the byte, whatever space they h
 }
 
 test "the rest of a line comes back with the caller's own spacing" {
-  with_server([("b.md", page_of("C: SAY \{text...}\nS: <\{text}>"))], () => {
+  echo = page_of("C: SAY \{text...}\nS: <\{text}>")
+  with_server([("a.md", sign_in_page), ("b.md", echo)], () => {
     expect say("ann", " SAY \t Hi  there\t\{x} \t") == "<Hi  there\t\{x}>\r\n"
   })
 }
 
 test "callers who talk at once never get each other's values" {
-  with_server(() => {
+  with_server([("a.md", sign_in_page)], () => {
     replies = simulate(only: [], () => tasks.map(["ann", "bo", "cy"], name => {
       say(name, "USER {name}") + say(name, "WHO")
     }))
@@ -105,9 +108,9 @@ test "callers who talk at once never get each other's values" {
 }
 
 test "an unexplained command leaves the session as it was, and is reported with its state" {
-  with_server(() => {
+  with_server([("a.md", sign_in_page)], () => {
     _ = say("ann", "USER ann")
-    expect say("ann", "USER bo") == "? no example explains that in [named]\r\n"
+    expect say("ann", "USER bo") == unexplained_in("named")
     expect say("ann", "WHO") == "you are\r\nann\r\n"
     expect ask("REPORT") == """
       accepted: 1 example, 0 warnings
@@ -133,7 +136,7 @@ test "callers hear only of what they typed, and authors of each unexplained line
   actions: Actions,
 ) {
   set_time_limit(120s)
-  with_server(() => {
+  with_server([("a.md", sign_in_page)], () => {
     var names = Map<Caller, Text>(), tries = Map<Text, Int>()
     for number, action in actions + [:clear] {
       turn: (Caller, Text, Text?) = match action {
@@ -157,10 +160,10 @@ test "callers hear only of what they typed, and authors of each unexplained line
       }
 
       (caller, line, reply) = turn
-      state = if names.has(caller) { "[named]" } else { "[start]" }
-      expect say(caller.name, line) == "{reply else "? no example explains that in {state}"}\r\n"
+      state = if names.has(caller) { "named" } else { "start" }
+      expect say(caller.name, line) == (reply.map(text => "{text}\r\n") else unexplained_in(state))
       if reply is none {
-        tries.increment("{state}: {line}")
+        tries.increment("[{state}]: {line}")
       } else if action is :sign_in(_) {
         names[caller] = "n{number}"
       } else if action is :quit(_) {
@@ -172,7 +175,8 @@ test "callers hear only of what they typed, and authors of each unexplained line
 }
 
 test "a manual with a conflict isn't played, and authors are told both lines" {
-  with_server([("b.md", page_of("C: USER \{name}\nS: hi\n[named]"))], () => {
+  rival = page_of("C: USER \{name}\nS: hi\n[named]")
+  with_server([("a.md", sign_in_page), ("b.md", rival)], () => {
     reply = write_bytes("ann", "USER ann\n", 1s)
     expect reply.bytes() == "? the manual hasn't been accepted yet\r\n"
     expect reply.is_closed()
@@ -184,7 +188,7 @@ test "a manual with a conflict isn't played, and authors are told both lines" {
 test "a conflict shows the spaces that end a reply, and its unseen characters" {
   spaced = quit_page.replace("bye", "bye  ")
   pasted = quit_page.replace("bye", "bye\u{a0}")
-  with_pages([("a.md", quit_page), ("b.md", spaced), ("c.md", pasted)], () => {
+  with_server([("a.md", quit_page), ("b.md", spaced), ("c.md", pasted)], () => {
     expect ask("REPORT") == """
       refused: 1 problem, 0 warnings
       conflict: these examples of one command in [start] disagree
@@ -204,7 +208,7 @@ test "a conflict shows the spaces that end a reply, and its unseen characters" {
 test "a failed replay tells an earlier value from text that spells one" {
   value = page_of("[s]\nC: Q \{x=1}\nS: \{n}\n[closed]")
   text = page_of("C: N \{n}\n[s]\nC: Q 1\nS: \{\{earlier n}\n[closed]")
-  with_pages([("a.md", quit_page), ("b.md", value), ("c.md", text)], () => {
+  with_server([("a.md", quit_page), ("b.md", value), ("c.md", text)], () => {
     expect ask("REPORT") == """
       refused: 1 problem, 0 warnings
       doesn't replay: b.md:3: C: Q 1
@@ -218,7 +222,7 @@ test "a failed replay tells an earlier value from text that spells one" {
 test "a command with a character that can't be seen is a mistake, which names the first" {
   pasted = page_of("C: HELO\u{a0}me\nS: hello")
   padded = page_of("C: PING\u{200b}\u{a0}\nS: pong")
-  with_pages([("a.md", quit_page), ("b.md", pasted), ("c.md", padded)], () => {
+  with_server([("a.md", quit_page), ("b.md", pasted), ("c.md", padded)], () => {
     expect ask("REPORT") == """
       refused: 2 problems, 0 warnings
       mistake: b.md:2: this command has U+00A0, which can't be seen
@@ -229,7 +233,7 @@ test "a command with a character that can't be seen is a mistake, which names th
 
 test "a reply, a # line and a caller's line may have one" {
   weigh = page_of("#\u{a0}\nC: WEIGH \{what}\nS: \{what} is 5\u{a0}kg")
-  with_pages([("a.md", quit_page), ("b.md", weigh)], () => {
+  with_server([("a.md", quit_page), ("b.md", weigh)], () => {
     expect ask("REPORT") == "accepted: 2 examples, 0 warnings"
     expect say("ann", "WEIGH a\u{a0}b") == "a\u{a0}b is 5\u{a0}kg\r\n"
   })
@@ -237,22 +241,21 @@ test "a reply, a # line and a caller's line may have one" {
 
 test "a command that looks like HTTP replays, and so does a blank one" {
   web_page = page_of("C: GET \{path} HTTP/1.1\n[headers]\nC:\nS: 404 \{path}\n[closed]")
-  with_server([("web.md", web_page)], () => {
+  with_server([("a.md", sign_in_page), ("web.md", web_page)], () => {
     expect say("ann", "GET /a HTTP/1.1\r\n") == "404 /a\r\n"
   })
 }
 
 test "hidden files, and files that aren't Markdown, aren't pages" {
   broken = page_of("oops")
-  with_server(
-    [(".b.md", broken), (".git/c.md", broken), ("d/.e.md", broken), ("f.txt", broken)],
-    () => { expect ask("REPORT") == "accepted: 1 example, 0 warnings" },
-  )
+  others = [".b.md", ".git/c.md", "d/.e.md", "f.txt"].map(name => (name, broken[..]))
+  with_server([("a.md", sign_in_page[..])] + others, () => {
+    expect ask("REPORT") == "accepted: 1 example, 0 warnings"
+  })
 }
 
 test "a link to a folder of shared pages isn't followed, and authors are told" {
-  with_server(() => {
-    write_file("manual/a.md", quit_page)
+  with_server([("a.md", quit_page)], () => {
     write_file("shared/b.md", page_of("C: QUIT\nS: later\n[closed]"))
     make_link("common", "../shared")
     _ = ask("RELOAD")
@@ -266,7 +269,6 @@ test "a link to a folder of shared pages isn't followed, and authors are told" {
 
 test "a link is reported even if it stays in the manual or leads nowhere, unless it's hidden" {
   with_server([("v2/a.md", quit_page)], () => {
-    remove_file("manual/a.md")
     make_link("latest", "v2")
     make_link(".cache", "v2")
     make_link("v2/gone", "nothing")
@@ -282,7 +284,7 @@ test "a link is reported even if it stays in the manual or leads nowhere, unless
 test "a page that's named .mdx or .markdown isn't read, and authors are told" {
   rival = page_of("C: QUIT\nS: later\n[closed]")
   copies = ["b.mdx", ".f.mdx", "g.txt"].map(name => (name, rival[..]))
-  with_pages([("a.md", quit_page[..]), ("d/E.MARKDOWN", "")] + copies, () => {
+  with_server([("a.md", quit_page[..]), ("d/E.MARKDOWN", "")] + copies, () => {
     make_link("c.mdx", "a.md")
     _ = ask("RELOAD")
     expect ask("REPORT") == """
@@ -344,14 +346,15 @@ test "each link or Markdown file that isn't hidden or a page gets one warning, a
   standing: Standing,
 ) {
   set_time_limit(120s)
-  with_server([(".git/config", ""), ("d/f.md/notes.txt", ""), ("g.mdx/notes.txt", "")], () => {
-    write_file("shared/b.md", page_of("oops"))
-    write_file("manual/a.md", match standing {
-      :accepted => quit_page
-      :mistaken => page_of("oops")
-      :empty => ""
-    })
+  page: Text = match standing {
+    :accepted => quit_page
+    :mistaken => page_of("oops")
+    :empty => ""
+  }
 
+  others = [".git/config", "d/f.md/notes.txt", "g.mdx/notes.txt"].map(name => (name, ""))
+  with_server([("a.md", page[..])] + others, () => {
+    write_file("shared/b.md", page_of("oops"))
     var expected = ask("RELOAD").lines().map(line => Text(line))
     var warnings = List<Text>()
     for place in Place.all {
@@ -372,7 +375,7 @@ test "each link or Markdown file that isn't hidden or a page gets one warning, a
 }
 
 test "a link that's named as a page is read as one, or else refuses the manual" {
-  with_server([("noop.txt", page_of("C: NOOP"))], () => {
+  with_server([("a.md", sign_in_page), ("noop.txt", page_of("C: NOOP"))], () => {
     make_link("b.MD", "noop.txt")
     expect ask("RELOAD") == "accepted: 2 examples, 0 warnings"
 
@@ -385,26 +388,25 @@ test "a link that's named as a page is read as one, or else refuses the manual" 
 
 test "a transcript that's commented out isn't played, so authors see who tries it" {
   old_page = "<!-- withdrawn\n{page_of("C: PURGE\nS: gone")}-->\n{page_of("C: NOOP\nS: ok")}"
-  with_server([("old.md", old_page)], () => {
-    write_file("manual/a.md", quit_page)
-    _ = ask("RELOAD")
+  with_server([("a.md", quit_page), ("old.md", old_page)], () => {
     expect ask("REPORT") == """
       accepted: 2 examples, 1 warning
       skipped: old.md:2: this transcript is inside an HTML comment
       """
     expect say("ann", "NOOP") == "ok\r\n"
-    expect say("ann", "PURGE") == unexplained_reply
+    expect say("ann", "PURGE") == unexplained_in("start")
     expect ask("UNEXPLAINED") == "unexplained: tried 1 time in [start]: PURGE"
   })
 }
 
 test "a transcript whose fence is on the comment's first line gets the same warning" {
-  with_server([("old.md", "<!-- ```transcript\nC: PURGE\nS: gone\n``` -->\n")], () => {
+  old_page = "<!-- ```transcript\nC: PURGE\nS: gone\n``` -->\n"
+  with_server([("a.md", sign_in_page), ("old.md", old_page)], () => {
     expect ask("REPORT") == """
       accepted: 1 example, 1 warning
       skipped: old.md:1: this transcript is inside an HTML comment
       """
-    expect say("ann", "PURGE") == unexplained_reply
+    expect say("ann", "PURGE") == unexplained_in("start")
   })
 }
 
@@ -412,7 +414,7 @@ test "a transcript that's commented out in a quote or a list isn't played, and h
   comment = "<!--\n{page_of("C: QUIT\nS: withdrawn")}-->"
   quoted = "> {comment.replace("\n", "\n> ")}"
   listed = "1. {comment.replace("\n", "\n   ")}"
-  with_pages([("a.md", quit_page), ("b.md", quoted), ("c.md", listed)], () => {
+  with_server([("a.md", quit_page), ("b.md", quoted), ("c.md", listed)], () => {
     expect ask("REPORT") == """
       accepted: 1 example, 2 warnings
       skipped: b.md:2: this transcript is inside an HTML comment
@@ -424,27 +426,25 @@ test "a transcript that's commented out in a quote or a list isn't played, and h
 
 test "one whose fence is on the first line of a list's comment doesn't spoil the next" {
   text = "- <!-- ```transcript\n  C: OLD\n  S: withdrawn\n  ``` -->\n\n{page_of("C: NEW\nS: ok")}"
-  with_pages([("a.md", quit_page), ("b.md", text)], () => {
+  with_server([("a.md", quit_page), ("b.md", text)], () => {
     expect ask("REPORT") == """
       accepted: 2 examples, 1 warning
       skipped: b.md:1: this transcript is inside an HTML comment
       """
     expect say("ann", "NEW") == "ok\r\n"
-    expect say("ann", "OLD") == unexplained_reply
+    expect say("ann", "OLD") == unexplained_in("start")
   })
 }
 
 test "a comment that's never closed runs to the end of its page, and no further" {
   old_page = "<!-- withdrawn\n{page_of("C: PURGE\nS: gone")}{page_of("C: NOOP\nS: ok")}"
   with_server([("old.md", old_page), ("quit.md", quit_page)], () => {
-    remove_file("manual/a.md")
-    _ = ask("RELOAD")
     expect ask("REPORT") == """
       accepted: 1 example, 2 warnings
       skipped: old.md:2: this transcript is inside an HTML comment
       skipped: old.md:6: this transcript is inside an HTML comment
       """
-    for line in ["PURGE", "NOOP"] { expect say("ann", line) == unexplained_reply }
+    for line in ["PURGE", "NOOP"] { expect say("ann", line) == unexplained_in("start") }
   })
 }
 
@@ -462,13 +462,13 @@ test "a C: line that isn't in any block gets a warning, and isn't played" {
     C: HIDDEN
     -->
     """
-  with_pages([("a.md", quit_page), ("b.md", text)], () => {
+  with_server([("a.md", quit_page), ("b.md", text)], () => {
     expect ask("REPORT") == """
       accepted: 1 example, 2 warnings
       skipped: b.md:2: this C: line isn't in any block
       skipped: b.md:6: this C: line isn't in any block
       """
-    expect say("ann", "PING") == unexplained_reply
+    expect say("ann", "PING") == unexplained_in("start")
     expect say("ann", "QUIT") == "bye\r\n"
   })
 }
@@ -488,7 +488,7 @@ test "warnings of what's skipped come kind by kind, and before those about state
     -->
     """
   dead_end = page_of("C: Z\n[z]")
-  with_pages([("0.mdx", ""), ("a.md", quit_page), ("b.md", text), ("c.md", dead_end)], () => {
+  with_server([("0.mdx", ""), ("a.md", quit_page), ("b.md", text), ("c.md", dead_end)], () => {
     expect ask("REPORT") == """
       accepted: 2 examples, 7 warnings
       skipped: b.md:4: this block has a C: line, but isn't labeled transcript
@@ -504,14 +504,14 @@ test "warnings of what's skipped come kind by kind, and before those about state
 
 test "copies that pass the limit on bytes are refused in one line, with no warnings" {
   large = page_of("[start, far]\n# {"x".repeat(2_100_000)}\nC: A")
-  with_pages([("0.mdx", ""), ("a.md", quit_page), ("b.md", "C: X\n"), ("c.md", large)], () => {
+  with_server([("0.mdx", ""), ("a.md", quit_page), ("b.md", "C: X\n"), ("c.md", large)], () => {
     expect ask("REPORT") == "refused: the pages come to more than 4194304 bytes"
   })
 }
 
 test "copies that pass the limits on both bytes and commands get a finding, and the warnings" {
   large = page_of("[start, far]\n# {"x".repeat(2_100_000)}{"\nC: A".repeat(5_000)}")
-  with_pages([("0.mdx", ""), ("a.md", quit_page), ("b.md", "C: X\n"), ("c.md", large)], () => {
+  with_server([("0.mdx", ""), ("a.md", quit_page), ("b.md", "C: X\n"), ("c.md", large)], () => {
     expect ask("REPORT") == """
       refused: 1 problem, 2 warnings
       too large: a manual can have at most 10000 commands
@@ -524,7 +524,7 @@ test "copies that pass the limits on both bytes and commands get a finding, and 
 test "an unseen character is reported before a mistake in its command's text, but not in its place" {
   late = page_of("C: A\n[closed]\nC: B\u{a0}")
   unclosed = page_of("[*]\nC: \{x\u{2003}")
-  with_pages([("a.md", quit_page), ("b.md", late), ("c.md", unclosed)], () => {
+  with_server([("a.md", quit_page), ("b.md", late), ("c.md", unclosed)], () => {
     expect ask("REPORT") == """
       refused: 2 problems, 0 warnings
       mistake: b.md:4: the connection has ended at [closed], so no command can follow
@@ -536,7 +536,7 @@ test "an unseen character is reported before a mistake in its command's text, bu
 test "a failed replay that doubles braces leaves an earlier value's single, and shows a last space" {
   value = page_of("[s]\nC: Q \{x=1}\nS: \{\{\{n} ")
   text = page_of("C: N \{n}\n[s]\nC: Q 1\nS: \{\{\{\{earlier n} \nC: QUIT\n[closed]")
-  with_pages([("a.md", quit_page), ("b.md", value), ("c.md", text)], () => {
+  with_server([("a.md", quit_page), ("b.md", value), ("c.md", text)], () => {
     expect ask("REPORT") == """
       refused: 1 problem, 0 warnings
       doesn't replay: b.md:3: C: Q 1
@@ -549,21 +549,21 @@ test "a failed replay that doubles braces leaves an earlier value's single, and 
 
 test "comments don't nest, so a transcript below an inner comment's end is played" {
   text = "<!--\n<!-- note -->\n{page_of("C: OLD\nS: still here")}-->\n"
-  with_pages([("a.md", quit_page), ("b.md", text)], () => {
+  with_server([("a.md", quit_page), ("b.md", text)], () => {
     expect ask("REPORT") == "accepted: 2 examples, 0 warnings"
     expect say("ann", "OLD") == "still here\r\n"
   })
 }
 
 test "the rest of a line has to begin in the same word as the text before its placeholder" {
-  with_pages([("a.md", quit_page), ("b.md", page_of("C: Subject:\{s...}\nS: got \{s}"))], () => {
+  with_server([("a.md", quit_page), ("b.md", page_of("C: Subject:\{s...}\nS: got \{s}"))], () => {
     expect say("ann", "Subject:hi there") == "got hi there\r\n"
-    expect say("ann", "Subject: hi there") == unexplained_reply
+    expect say("ann", "Subject: hi there") == unexplained_in("start")
   })
 }
 
 test "a reload reaches new callers, and a session that has begun keeps its manual" {
-  with_server(() => {
+  with_server([("a.md", sign_in_page)], () => {
     _ = say("ann", "USER ann")
     write_file("manual/a.md", page_of("C: WHO\nS: nobody\n[closed]"))
     expect ask("RELOAD") == "accepted: 1 example, 0 warnings"
@@ -573,7 +573,7 @@ test "a reload reaches new callers, and a session that has begun keeps its manua
 }
 
 test "a reload that's refused leaves the last accepted manual in play" {
-  with_server(() => {
+  with_server([("a.md", sign_in_page)], () => {
     write_file("manual/b.md", page_of("C: USER \{name}\nS: hi\n[named]"))
     expect ask("RELOAD").lines()[..3] == [
       "refused: 1 problem, 0 warnings",
@@ -588,7 +588,7 @@ test "a reload that's refused leaves the last accepted manual in play" {
 }
 
 test "a page that can't be read refuses the manual, and so does too much text" {
-  with_server(() => {
+  with_server([("a.md", sign_in_page)], () => {
     write_file("manual/b.md", [0xff])
     expect ask("RELOAD").starts_with(`refused: can't read manual/b.md: `)
 
@@ -601,7 +601,7 @@ test "a page that can't be read refuses the manual, and so does too much text" {
 }
 
 test "a command leaves the report once a page explains it" {
-  with_server(() => {
+  with_server([("a.md", sign_in_page)], () => {
     for line in ["HELP", "NOOP"] { _ = say("ann", line) }
     write_file("manual/b.md", page_of("C: HELP\nS: no"))
     expect ask("RELOAD") == """
@@ -612,7 +612,7 @@ test "a command leaves the report once a page explains it" {
 }
 
 test "authors can reload at once, while a caller gets all of one manual or all of the other" {
-  with_server(() => {
+  with_server([("a.md", sign_in_page)], () => {
     write_file(
       "manual/a.md",
       page_of("C: USER \{name}\nS: new\n[known]\nC: WHO\nS: \{name}\n[closed]"),
@@ -632,9 +632,9 @@ test "authors can reload at once, while a caller gets all of one manual or all o
 }
 
 test "authors see the commands that no page explains, the most tried first" {
-  with_server(() => {
+  with_server([("a.md", sign_in_page)], () => {
     expect ask("UNEXPLAINED") == ""
-    for line in ["HELP", "NOOP", " NOOP "] { expect say("ann", line) == unexplained_reply }
+    for line in ["HELP", "NOOP", " NOOP "] { expect say("ann", line) == unexplained_in("start") }
     expect ask("unexplained") == """
       unexplained: tried 2 times in [start]: NOOP
       unexplained: tried 1 time in [start]: HELP
@@ -645,7 +645,7 @@ test "authors see the commands that no page explains, the most tried first" {
 // Sends `count` different commands that no page explains, from "VERB 1" on.
 fn flood(connection: Str, verb: Str, count: Size) {
   for batch in List.filled_by(count, index => "{verb} {index + 1}").chunks(500) {
-    expect say(connection, batch.join("\r\n")) == unexplained_reply.repeat(batch.size)
+    expect say(connection, batch.join("\r\n")) == unexplained_in("start").repeat(batch.size)
   }
 }
 
@@ -655,9 +655,9 @@ fn over_quota_line(count: Int) -> Text {
 
 test "a runaway client doesn't hide another caller's commands, and CLEAR doesn't start it afresh" {
   set_time_limit(120s)
-  with_server(() => {
+  with_server([("a.md", sign_in_page)], () => {
     flood("ann", "RETR", 10_000)
-    expect say("ann", "RETR 1") == unexplained_reply
+    expect say("ann", "RETR 1") == unexplained_in("start")
     for _ in 0..2 { _ = say("bo", "HELP") }
 
     twice =
@@ -668,14 +668,14 @@ test "a runaway client doesn't hide another caller's commands, and CLEAR doesn't
 
     for caller in ["bo", "ann"] { _ = say(caller, "RETR 5000") }
     expect ask("CLEAR") == (twice + rest).join("\n")
-    expect say("ann", "RETR 1") == unexplained_reply
+    expect say("ann", "RETR 1") == unexplained_in("start")
     expect ask("UNEXPLAINED") == over_quota_line(1)
   })
 }
 
 test "a command that two callers add at once uses up the quota of only one" {
   set_time_limit(120s)
-  with_server(() => {
+  with_server([("a.md", sign_in_page)], () => {
     for name in ["ann", "bo"] { flood(name, name, 999) }
     _ = simulate(only: [], () => tasks.map(["ann", "bo"], name => say(name, "HELP")))
     for name in ["ann", "bo"] { _ = say(name, "last of {name}") }
@@ -696,14 +696,14 @@ test "a connection's tries are listed until it has added 1,000 commands, and are
   visits: Visits,
 ) {
   set_time_limit(120s)
-  with_server(() => {
+  with_server([("a.md", sign_in_page)], () => {
     flood("ann", "RETR", 998)
     _ = ask("CLEAR")
     var added = [998, 0, 0], tries = Map<Word, Int>(), over_count = 0
     for visit in visits + [:try_words(:ann, :get, :put), :try_words(:ann, :list, :help), :clear] {
       match visit {
         :try_words(caller, first, second) => for word in [first, second] {
-          expect say(caller.name, word.name) == unexplained_reply
+          expect say(caller.name, word.name) == unexplained_in("start")
           if not tries.has(word) and added[Int(caller)] == 1_000 {
             over_count += 1
           } else {
@@ -732,14 +732,14 @@ test "a connection's tries are listed until it has added 1,000 commands, and are
 }
 
 test "callers who try a command at once are all counted" {
-  with_server(() => {
+  with_server([("a.md", sign_in_page)], () => {
     _ = simulate(only: [], () => tasks.map_index(3, i => say("caller-{i}", "HELP")))
     expect ask("UNEXPLAINED") == "unexplained: tried 3 times in [start]: HELP"
   })
 }
 
 test "a command that's tried during a CLEAR is listed exactly once" {
-  with_server(() => {
+  with_server([("a.md", sign_in_page)], () => {
     (_, cleared) = simulate(only: [], () => tasks.all(() => say("ann", "HELP"), () => ask("CLEAR")))
     expect cleared + ask("CLEAR") == "unexplained: tried 1 time in [start]: HELP"
     expect ask("UNEXPLAINED") == ""
@@ -747,7 +747,7 @@ test "a command that's tried during a CLEAR is listed exactly once" {
 }
 
 test "an author can quit" {
-  with_server(() => {
+  with_server([("a.md", sign_in_page)], () => {
     connect_to("author", 7001)
     reply = write_bytes("author", "QUIT\n", 1s)
     expect reply.bytes() == ".\r\n" and reply.is_closed()
@@ -755,23 +755,23 @@ test "an author can quit" {
 }
 
 test "a caller can't send control characters to an author's terminal" {
-  with_server(() => {
+  with_server([("a.md", sign_in_page)], () => {
     _ = say("ann", "A\u{1b}[2J\r.\u{9b}\u{202e}B")
     expect not ask("UNEXPLAINED").chars.any(c => c.is_unsafe_to_print())
   })
 }
 
 test "a line that's too long or isn't text is refused, and the session goes on" {
-  with_server(() => {
+  with_server([("a.md", sign_in_page)], () => {
     expect say("ann", "x".repeat(1_025)) == "? that line is over 1024 bytes\r\n"
     expect write_bytes("ann", [0xff, '\n'], 1s).bytes() == "? that line isn't UTF-8\r\n"
     expect ask("UNEXPLAINED") == ""
-    expect say("ann", "x".repeat(1_024)) == unexplained_reply
+    expect say("ann", "x".repeat(1_024)) == unexplained_in("start")
   })
 }
 
 test "a line that isn't a request closes an author's connection" {
-  with_server(() => {
+  with_server([("a.md", sign_in_page)], () => {
     connect_to("author", 7001)
     reply = write_bytes("author", "HELLO\nUNEXPLAINED\n", 1s)
     expect reply.bytes() == "? the requests are REPORT, RELOAD, UNEXPLAINED, CLEAR, QUIT\r\n.\r\n"
@@ -780,7 +780,7 @@ test "a line that isn't a request closes an author's connection" {
 }
 
 test "a shutdown doesn't wait for an idle caller" {
-  with_server(() => {
+  with_server([("a.md", sign_in_page)], () => {
     _ = say("ann", "HELP")
     since = checkpoint()
     send_sigterm()
@@ -791,53 +791,47 @@ test "a shutdown doesn't wait for an idle caller" {
 
 // ## Examples for several states
 
-// Makes a page of a transcript whose lines are separated by " / ".
-fn page_from(lines: Str) -> Text { page_of(lines.replace(" / ", "\n")) }
+const mail_page = page_of("""
+  S: 220 ready
+  C: HELO \{host=a}
+  S: 250 Hello \{host}
+  [ready]
+  C: MAIL \{from=ann}
+  S: 250 OK
+  [mail]
+  C: DATA
+  S: 354 Go on
+  [data]
+  C: \{text...=Hi Bo}
+  C: .
+  S: 250 Queued
+  [ready]
+  """)
 
-const mail = `S: 220 ready / C: HELO {host=a} / S: 250 Hello {host} / [ready] / `
-  + `C: MAIL {from=ann} / S: 250 OK / [mail] / C: DATA / S: 354 Go on / [data] / `
-  + `C: {text...=Hi Bo} / C: . / S: 250 Queued / [ready]`
-
-fn any_in(states: Str) -> Text {
-  "[{states}] / C: NOOP / S: 250 OK / C: QUIT / S: 221 Bye / [closed]"
+fn noop_and_quit_in(states: Str) -> Text {
+  page_of("[{states}]\nC: NOOP\nS: 250 OK\nC: QUIT\nS: 221 Bye\n[closed]")
 }
 
-const anywhere = any_in("* except data")
-
-// Starts the server with just these transcripts, each on a page.
-fn with_transcripts(transcripts: [(Str, Str)], flags: [Str] = [], scenario: fn()) {
-  pages = transcripts.map(((name, lines)) => (name, page_from(lines)))
-  files: List<(Str, Str)> = pages.map(((name, text)) => (name, text[..]))
-  with_pages(files, flags, scenario)
-}
-
-fn with_mail_server(others: [(Str, Str)], scenario: fn()) {
-  with_transcripts([("mail.md", mail[..])] + others, scenario)
-}
-
-// Sends each line in turn, and returns the replies without their last line ending.
-fn converse(connection: Str, lines: [Str]) -> List<Text> {
-  _ = write_bytes(connection, "", 1s)
-  lines.map(line => Text(say(connection, line).trim_suffix("\r\n")))
-}
-
-fn unexplained_in(state: Str) -> Text { "? no example explains that in [{state}]" }
+const outside_data_page = noop_and_quit_in("* except data")
+const mail_manual: List<(Str, Str)> = [("mail.md", mail_page), ("any.md", outside_data_page)]
 
 test "one example explains QUIT and NOOP in every state but those after except" {
-  with_mail_server([], () => {
+  with_server([("mail.md", mail_page)], () => {
     expect converse("ann", ["NOOP"]) == [unexplained_in("start")]
     expect ask("REPORT").count("\nno way out: ") == 4
 
-    write_file("manual/any.md", page_from(anywhere))
+    write_file("manual/any.md", outside_data_page)
     expect ask("RELOAD") == "accepted: 2 examples, 0 warnings"
     expect write_bytes("bo", "", 1s).bytes() == "220 ready\r\n"
     lines: List<Str> = ["NOOP", "HELO me", "MAIL x", "NOOP", "DATA", "QUIT", ".", "QUIT"]
-    expect converse("bo", lines)
-      == ["250 OK", "250 Hello me", "250 OK", "250 OK", "354 Go on", "", "250 Queued", "221 Bye"]
+    expect converse("bo", lines) == [
+      "250 OK\r\n", "250 Hello me\r\n", "250 OK\r\n", "250 OK\r\n", "354 Go on\r\n", "",
+      "250 Queued\r\n", "221 Bye\r\n",
+    ]
 
-    write_file("manual/any.md", page_from(any_in("*")))
+    write_file("manual/any.md", noop_and_quit_in("*"))
     expect ask("RELOAD") == "accepted: 2 examples, 0 warnings"
-    expect converse("cy", lines[..6])[5] == "221 Bye"
+    expect converse("cy", lines[..6])[5] == "221 Bye\r\n"
   })
 }
 
@@ -850,24 +844,24 @@ test "a line for several states that's wrong is one mistake" {
     "ready, ready",
     "ready, closed",
   )
-  with_mail_server([("any.md", any_in(states))], () => {
+  with_server([("mail.md", mail_page), ("any.md", noop_and_quit_in(states))], () => {
     found = ask("REPORT")
     expect found.starts_with("refused: 1 problem, 0 warnings\nmistake: any.md:2: ")
     expect found.lines().size == 2 and found.contains("dta") == states.contains("dta")
   })
 }
 
-const reset = `C: RSET / S: 250 Reset, {host} / [ready]`
+const reset = "C: RSET\nS: 250 Reset, \{host}\n[ready]"
 
 test "an example for a list of states answers in those, and in no other" {
-  with_mail_server([("any.md", anywhere), ("b.md", "[ready, mail] / {reset}")], () => {
+  with_server(mail_manual + [("b.md", page_of("[ready, mail]\n{reset}"))], () => {
     expect ask("REPORT") == "accepted: 3 examples, 0 warnings"
     expect converse("ann", ["RSET", "HELO me", "RSET", "MAIL x", "RSET", "DATA"]) == [
       unexplained_in("start"),
-      "250 Hello me",
-      "250 Reset, me",
-      "250 OK",
-      "250 Reset, me",
+      "250 Hello me\r\n",
+      "250 Reset, me\r\n",
+      "250 OK\r\n",
+      "250 Reset, me\r\n",
       unexplained_in("ready"),
     ]
   })
@@ -875,8 +869,8 @@ test "an example for a list of states answers in those, and in no other" {
 
 test "all of an example's lines count toward the manual's bytes once for each of its states" {
   lines = "[* except data]\n# {"x".repeat(1 << 20)}\n\nC: QUIT\n[closed]"
-  with_mail_server([("any.md", lines)], () => {
-    room = (4 << 20) - page_from(mail).size - page_of(lines).size - 2 * "{lines}\n".size
+  with_server([("mail.md", mail_page), ("any.md", page_of(lines))], () => {
+    room = (4 << 20) - mail_page.size - page_of(lines).size - 2 * "{lines}\n".size
     write_file("manual/prose.md", "x".repeat(room))
     expect ask("RELOAD") == "accepted: 2 examples, 0 warnings"
     write_file("manual/prose.md", "x".repeat(room + 1))
@@ -888,7 +882,7 @@ test "all of an example's lines count toward the manual's bytes once for each of
 }
 
 test "a shared reply's missing value is reported once, with the states that lack it" {
-  with_mail_server([("any.md", anywhere), ("b.md", "[* except data] / {reset}")], () => {
+  with_server(mail_manual + [("b.md", page_of("[* except data]\n{reset}"))], () => {
     expect ask("REPORT") == """
       refused: 1 problem, 0 warnings
       missing value: b.md:4: a caller can get here with no \{host}, just by connecting
@@ -898,8 +892,8 @@ test "a shared reply's missing value is reported once, with the states that lack
 }
 
 test "shared commands that disagree are one conflict, until except makes room" {
-  later = "[ready, mail] / C: QUIT / S: 221 Later / [closed]"
-  with_mail_server([("any.md", anywhere), ("b.md", later)], () => {
+  later = page_of("[ready, mail]\nC: QUIT\nS: 221 Later\n[closed]")
+  with_server(mail_manual + [("b.md", later)], () => {
     expect ask("REPORT") == """
       refused: 1 problem, 0 warnings
       conflict: these examples of one command in [mail] disagree
@@ -912,17 +906,17 @@ test "shared commands that disagree are one conflict, until except makes room" {
         in: [mail], [ready]
       """
 
-    write_file("manual/any.md", page_from(any_in("* except data, mail, ready")))
+    write_file("manual/any.md", noop_and_quit_in("* except data, mail, ready"))
     expect ask("RELOAD") == "accepted: 3 examples, 0 warnings"
-    expect converse("ann", ["QUIT"]) == ["221 Bye"]
-    expect converse("bo", ["HELO me", "QUIT"])[1] == "221 Later"
+    expect converse("ann", ["QUIT"]) == ["221 Bye\r\n"]
+    expect converse("bo", ["HELO me", "QUIT"])[1] == "221 Later\r\n"
   })
 }
 
 test "a state's own literal wins over a shared placeholder, so it mustn't take the sample" {
-  help = `[* except data] / C: HELP {topic=MAIL} / S: 214 See {topic}`
-  done = "[mail] / C: HELP MAIL / S: 214 Done"
-  with_mail_server([("any.md", anywhere), ("b.md", help), ("c.md", done)], () => {
+  help = page_of("[* except data]\nC: HELP \{topic=MAIL}\nS: 214 See \{topic}")
+  done = page_of("[mail]\nC: HELP MAIL\nS: 214 Done")
+  with_server(mail_manual + [("b.md", help), ("c.md", done)], () => {
     expect ask("REPORT") == """
       refused: 1 problem, 0 warnings
       doesn't replay: b.md:3: C: HELP MAIL
@@ -932,15 +926,15 @@ test "a state's own literal wins over a shared placeholder, so it mustn't take t
         in: [mail]
       """
 
-    write_file("manual/b.md", page_from(help.replace("MAIL", "DATA")))
+    write_file("manual/b.md", help.replace("MAIL", "DATA"))
     expect ask("RELOAD") == "accepted: 4 examples, 0 warnings"
     expect converse("ann", ["HELO me", "HELP MAIL", "MAIL x", "HELP MAIL"])
-      == ["250 Hello me", "214 See MAIL", "250 OK", "214 Done"]
+      == ["250 Hello me\r\n", "214 See MAIL\r\n", "250 OK\r\n", "214 Done\r\n"]
   })
 }
 
 test "a star doesn't hide a misspelled state" {
-  with_mail_server([("any.md", anywhere), ("b.md", "[ready] / C: LOGOUT / [strat]")], () => {
+  with_server(mail_manual + [("b.md", page_of("[ready]\nC: LOGOUT\n[strat]"))], () => {
     expect ask("REPORT") == """
       accepted: 3 examples, 1 warning
       bare state: b.md:3: only * examples have commands in [strat]
@@ -949,7 +943,7 @@ test "a star doesn't hide a misspelled state" {
 }
 
 test "nor does it take the blame for one that's unreachable" {
-  with_mail_server([("any.md", anywhere), ("b.md", "[raedy] / C: HELP")], () => {
+  with_server(mail_manual + [("b.md", page_of("[raedy]\nC: HELP"))], () => {
     expect ask("REPORT") == """
       refused: 1 problem, 0 warnings
       unreachable: b.md:3: no commands lead from [start] to [raedy]
@@ -959,27 +953,28 @@ test "nor does it take the blame for one that's unreachable" {
 
 // ## Ignoring case
 
-const short_mail: List<(Text, Text)> = [
-  (
-    "mail.md",
-    `S: 220 ready / C: HELO {host=a} / S: 250 Hello {host} / [ready] / `
-      + `C: MAIL FROM:<{from=ann}> / S: 250 Sender {from} OK / [mail] / `
-      + `C: RSET / S: 250 Reset / [ready]`,
-  ),
-  ("any.md", any_in("*")),
-]
+const sender_page = page_of("""
+  S: 220 ready
+  C: HELO \{host=a}
+  S: 250 Hello \{host}
+  [ready]
+  C: MAIL FROM:<\{from=ann}>
+  S: 250 Sender \{from} OK
+  [mail]
+  C: RSET
+  S: 250 Reset
+  [ready]
+  """)
 
-fn with_short_mail(others: [(Str, Str)] = [], flags: [Str] = ["--ignore-case"], scenario: fn()) {
-  pages: List<(Str, Str)> = short_mail.map(((name, lines)) => (name[..], lines[..]))
-  with_transcripts(pages + others, flags, scenario)
-}
+const anywhere_page = noop_and_quit_in("*")
+const sender_manual: List<(Str, Str)> = [("mail.md", sender_page), ("any.md", anywhere_page)]
 
 test "with --ignore-case, a caller can type commands in either case" {
-  with_short_mail(() => {
+  with_server(sender_manual, ["--ignore-case"], () => {
     expect ask("REPORT") == "accepted: 2 examples, 0 warnings"
     expect write_bytes("bo", "", 1s).bytes() == "220 ready\r\n"
     expect converse("bo", ["helo me", "Mail From:<bo>", "noop", "RSET"])
-      == ["250 Hello me", "250 Sender bo OK", "250 OK", "250 Reset"]
+      == ["250 Hello me\r\n", "250 Sender bo OK\r\n", "250 OK\r\n", "250 Reset\r\n"]
     reply = write_bytes("bo", "qUiT\r\n", 1s)
     expect reply.bytes() == "221 Bye\r\n" and reply.is_closed()
     expect ask("UNEXPLAINED") == ""
@@ -987,38 +982,39 @@ test "with --ignore-case, a caller can type commands in either case" {
 }
 
 test "without it, case matters, before a reload and after" {
-  with_short_mail(flags: [], () => {
+  with_server(sender_manual, () => {
     for name in ["ann", "bo"] {
       expect write_bytes(name, "", 1s).bytes() == "220 ready\r\n"
       expect converse(name, ["helo me", "HELO me", "MAIL from:<bo>"])
-        == [unexplained_in("start"), "250 Hello me", unexplained_in("ready")]
+        == [unexplained_in("start"), "250 Hello me\r\n", unexplained_in("ready")]
       expect ask("RELOAD").starts_with("accepted")
     }
   })
 }
 
 test "unexplained commands are listed as they were typed, and one page explains them all" {
-  with_short_mail(() => {
+  with_server(sender_manual, ["--ignore-case"], () => {
     _ = converse("ann", ["help", "HELP", "help"])
     expect ask("UNEXPLAINED") == """
       unexplained: tried 2 times in [start]: help
       unexplained: tried 1 time in [start]: HELP
       """
 
-    write_file("manual/b.md", page_from("C: Help / S: 214 See the manual"))
+    write_file("manual/b.md", page_of("C: Help\nS: 214 See the manual"))
     expect ask("RELOAD") == "accepted: 3 examples, 0 warnings"
-    expect converse("bo", ["HELP"]) == ["214 See the manual"]
+    expect converse("bo", ["HELP"]) == ["214 See the manual\r\n"]
   })
 }
 
 test "letters other than A to Z keep their case" {
-  with_short_mail([("b.md", "C: CAFÉ / S: 250 Black")], () => {
-    expect converse("ann", ["cafÉ", "café"]) == ["250 Black", unexplained_in("start")]
+  accented = page_of("C: CAFÉ\nS: 250 Black")
+  with_server(sender_manual + [("b.md", accented)], ["--ignore-case"], () => {
+    expect converse("ann", ["cafÉ", "café"]) == ["250 Black\r\n", unexplained_in("start")]
   })
 }
 
 test "and so do the names of states" {
-  with_short_mail([("b.md", "[Ready] / C: HELP")], () => {
+  with_server(sender_manual + [("b.md", page_of("[Ready]\nC: HELP"))], ["--ignore-case"], () => {
     expect ask("REPORT") == """
       refused: 1 problem, 0 warnings
       unreachable: b.md:3: no commands lead from [start] to [Ready]
@@ -1027,23 +1023,23 @@ test "and so do the names of states" {
 }
 
 test "--ignore-case outlasts a manual that it makes conflict, at the start or on a reload" {
-  rival = "C: noop / S: 250 Fine"
-  with_short_mail([("b.md", rival)], () => {
+  rival = page_of("C: noop\nS: 250 Fine")
+  with_server(sender_manual + [("b.md", rival)], ["--ignore-case"], () => {
     found = ask("REPORT")
     expect found.contains("any.md:3: C: NOOP\n") and found.contains("b.md:2: C: noop\n")
 
     remove_file("manual/b.md")
     expect ask("RELOAD") == "accepted: 2 examples, 0 warnings"
-    expect converse("ann", ["Noop"]) == ["250 OK"]
+    expect converse("ann", ["Noop"]) == ["250 OK\r\n"]
 
-    write_file("manual/b.md", page_from(rival))
+    write_file("manual/b.md", rival)
     expect ask("RELOAD").starts_with("refused: 1 problem")
-    expect converse("bo", ["noop"]) == ["250 OK"]
+    expect converse("bo", ["noop"]) == ["250 OK\r\n"]
   })
 }
 
 test "callers whose lines differ only in case each get their own values, even during a reload" {
-  with_short_mail(() => {
+  with_server(sender_manual, ["--ignore-case"], () => {
     names = ["ann", "Ann", "ANN"]
     (replies, _) = simulate(
       only: [],
@@ -1054,7 +1050,7 @@ test "callers whose lines differ only in case each get their own values, even du
     )
 
     for at, name in names {
-      expect replies[at] == ["250 Hello {name}", "250 Sender {name} OK"]
+      expect replies[at] == ["250 Hello {name}\r\n", "250 Sender {name} OK\r\n"]
     }
   })
 }
