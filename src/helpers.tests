@@ -1,6 +1,10 @@
 import ./page { Page }
 import ./pattern { Casing }
+import ./report
+import ./review
 import ./transcript { Example, Exchange }
+
+pub const quit = "C: QUIT\n[closed]"
 
 pub fn page_of(transcript: Str) -> Text { "```transcript\n{transcript}\n```\n" }
 
@@ -20,6 +24,32 @@ pub fn examples_of(transcripts: [Str], casing: Casing = :exact) -> List<Example>
 
 pub fn exchanges_of(transcripts: [Str]) -> List<Exchange> {
   examples_of(transcripts).flat_map(example => example.exchanges)
+}
+
+pub fn report_on_pages(pages: [Page], casing: Casing = :exact) -> Text {
+  contents = page.read_all(pages, casing)
+  report.lines(review.review(contents), contents.examples.size).join("\n")
+}
+
+pub fn report_on(transcripts: [Str], casing: Casing = :exact) -> Text {
+  report_on_pages(pages_of(transcripts), casing)
+}
+
+// Reports on a manual whose a.md is just `quit`, and whose b.md has this text.
+pub fn report_beside_quit(text: Str) -> Text {
+  report_on_pages(pages_of([quit]) + [Page { name: "b.md", text }])
+}
+
+// Expects `found` to say just what the `plain` report does, and to give and count a warning for
+// each of these sources, in this order and with this reason.
+pub fn expect_added_warnings(found: Str, plain: Str, sources: [Text], reason: Str) {
+  warnings = sources.map(source => "skipped: {source}: {reason}")
+  lines = found.lines().map(line => Text(line))
+  expect lines.filter(line => line.ends_with(reason)) == warnings
+  expect lines[1..].filter(line => not warnings.has(line)).join("\n") == (plain.cut('\n').1 else "")
+
+  count = warnings.size + plain.count("\nskipped: ") + plain.count("\nno way out: ")
+  expect lines[0] == "{plain.cut(',').0}, {count.with_noun("warning", "warnings")}"
 }
 
 // What a block or a comment can stand in, with what goes before its first line and its others.

@@ -1,17 +1,8 @@
-import ./helpers { Container, char_of, pages_of, unseen_codes, within }
+import ./helpers {
+  Container, char_of, expect_added_warnings, pages_of, quit, report_beside_quit, report_on,
+  report_on_pages, unseen_codes, within,
+}
 import ./page { Page }
-import ./pattern { Casing }
-
-fn report_on_pages(pages: [Page], casing: Casing = :exact) -> Text {
-  contents = page.read_all(pages, casing)
-  lines(review.review(contents), contents.examples.size).join("\n")
-}
-
-fn report_on(transcripts: [Str], casing: Casing = :exact) -> Text {
-  report_on_pages(pages_of(transcripts), casing)
-}
-
-const quit = "C: QUIT\n[closed]"
 
 expect report_on([quit]) == "accepted: 1 example, 0 warnings"
 
@@ -57,8 +48,7 @@ test "a state with no way out doesn't refuse the set, and nor does a skipped blo
 }
 
 test "a mislabeled block is reported even if it has no space after C:" {
-  pages = pages_of([quit]) + [Page { name: "b.md", text: "```transcirpt\nC:QUIT\nS:no\n```" }]
-  expect report_on_pages(pages) == """
+  expect report_beside_quit("```transcirpt\nC:QUIT\nS:no\n```") == """
     accepted: 1 example, 1 warning
     skipped: b.md:1: this block has a C: line, but isn't labeled transcript
     """
@@ -67,7 +57,7 @@ test "a mislabeled block is reported even if it has no space after C:" {
 test "a transcript whose fence is mistyped is reported by its command" {
   (opening, closing) = each(("``", "``"), ("'''", "'''"), ("``", "```"), ("Example: ```", "```"))
   text = "{opening}transcript\nC: QUIT\nS: later\n{closing}"
-  expect report_on_pages(pages_of([quit]) + [Page { name: "b.md", text }]) == """
+  expect report_beside_quit(text) == """
     accepted: 1 example, 1 warning
     skipped: b.md:2: this C: line isn't in any block
     """
@@ -75,28 +65,25 @@ test "a transcript whose fence is mistyped is reported by its command" {
 
 test "a transcript inside another block is reported, and refuses the set unless it's only shown" {
   greeting = "```transcript\nS: hi\n```"
-  expect report_on_pages(pages_of([quit]) + [Page { name: "b.md", text: "~~~\n{greeting}\n~~~" }])
-    == """
-      accepted: 1 example, 1 warning
-      skipped: b.md:2: this transcript is only the text of another block
-      """
-  expect report_on_pages(pages_of([quit]) + [Page { name: "b.md", text: "```sh\n{greeting}" }])
-    == """
-      refused: 1 problem, 0 warnings
-      mistake: b.md:2: this transcript is inside a block, which needs closing or a longer fence
-      """
+  expect report_beside_quit("~~~\n{greeting}\n~~~") == """
+    accepted: 1 example, 1 warning
+    skipped: b.md:2: this transcript is only the text of another block
+    """
+  expect report_beside_quit("```sh\n{greeting}") == """
+    refused: 1 problem, 0 warnings
+    mistake: b.md:2: this transcript is inside a block, which needs closing or a longer fence
+    """
 }
 
 test "a comment can end on its first line, and none begins inside a block" {
   text = "<!-- check this -->\n```html\n<!--\n```\n```transcript\nC: NOOP\nS: ok\n```"
-  expect report_on_pages(pages_of([quit]) + [Page { name: "b.md", text }])
-    == "accepted: 2 examples, 0 warnings"
+  expect report_beside_quit(text) == "accepted: 2 examples, 0 warnings"
 }
 
 test "a fence after <!-- gets a warning, even after some words or in a quote or a list" {
   opening = each("<!-- old: ", "<!-- <!-- ", "- <!-- ", "> <!--")
   text = "{opening}```transcript\nC: QUIT\nS: later\n```\n-->"
-  expect report_on_pages(pages_of([quit]) + [Page { name: "b.md", text }]) == """
+  expect report_beside_quit(text) == """
     accepted: 1 example, 1 warning
     skipped: b.md:1: this transcript is inside an HTML comment
     """
@@ -104,7 +91,7 @@ test "a fence after <!-- gets a warning, even after some words or in a quote or 
 
 test "so does one partway along a line, where no comment begins, and its command gets another" {
   text = "Some prose <!-- ```transcript\nC: QUIT\nS: later\n```\n-->"
-  expect report_on_pages(pages_of([quit]) + [Page { name: "b.md", text }]) == """
+  expect report_beside_quit(text) == """
     accepted: 1 example, 2 warnings
     skipped: b.md:1: this transcript is inside an HTML comment
     skipped: b.md:2: this C: line isn't in any block
@@ -197,14 +184,10 @@ fn Place.continued(self, text: Str) -> Text {
 test "a page is judged as if its comments were blank, with a warning for each transcript in them" (
   sections: List<Section>,
 ) {
-  var text = "", blanked = "", warnings = List<Text>()
+  var text = "", blanked = "", sources = List<Text>()
   for section in sections {
     for (part, is_withdrawn) in section.parts() {
-      line = text.count("\n") + 1
-      if is_withdrawn {
-        warnings.push("skipped: b.md:{line}: this transcript is inside an HTML comment")
-      }
-
+      if is_withdrawn { sources.push("b.md:{text.count("\n") + 1}") }
       text.add("{part}\n")
 
       // The page to compare with has no comment, however a reader might look for one.
@@ -219,16 +202,9 @@ test "a page is judged as if its comments were blank, with a warning for each tr
     }
   }
 
-  found = report_on_pages(pages_of([quit]) + [Page { name: "b.md", text }])
-    .lines()
-    .map(line => Text(line))
-  plain = report_on_pages(pages_of([quit]) + [Page { name: "b.md", text: blanked }])
-    .replace("<!++", "<!--")
-  expect found.filter(line => line.ends_with("HTML comment")) == warnings
-  expect found[1..].filter(line => not warnings.has(line)).join("\n") == (plain.cut('\n').1 else "")
-
-  count = warnings.size + plain.count("\nskipped: ")
-  expect found[0] == "{plain.cut(',').0}, {count.with_noun("warning", "warnings")}"
+  found = report_beside_quit(text)
+  plain = report_beside_quit(blanked).replace("<!++", "<!--")
+  expect_added_warnings(found, plain, sources, "this transcript is inside an HTML comment")
 }
 
 // What can come before the text of a line that's outside any block or comment.
@@ -263,17 +239,14 @@ test "each C: line outside blocks and comments gets one warning, and changes not
   stretches: List<(Section?, Margin, Prose)>,
   standing: Standing,
 ) {
-  var text = "", blanked = "", warnings = List<Text>()
+  var text = "", blanked = "", sources = List<Text>()
   for (section, margin, prose) in stretches {
     for (part, _) in section?.parts() else [] {
       text.add("{part}\n")
       blanked.add("{part}\n")
     }
 
-    if margin.is_ignored and prose.is_command {
-      warnings.push("skipped: z.md:{text.count("\n") + 1}: this C: line isn't in any block")
-    }
-
+    if margin.is_ignored and prose.is_command { sources.push("z.md:{text.count("\n") + 1}") }
     text.add("{margin.text}{prose.text}\n")
     blanked.add("\n")
   }
@@ -286,13 +259,9 @@ test "each C: line outside blocks and comments gets one warning, and changes not
     :too_large => pages_of([List.filled_by(251, number => "C: \{n{number}}").join("\n")])
   }
 
-  found = report_on_pages(others + [Page { name: "z.md", text }]).lines().map(line => Text(line))
+  found = report_on_pages(others + [Page { name: "z.md", text }])
   plain = report_on_pages(others + [Page { name: "z.md", text: blanked }])
-  expect found.filter(line => line.ends_with("isn't in any block")) == warnings
-  expect found[1..].filter(line => not warnings.has(line)).join("\n") == (plain.cut('\n').1 else "")
-
-  count = warnings.size + plain.count("\nskipped: ") + plain.count("\nno way out: ")
-  expect found[0] == "{plain.cut(',').0}, {count.with_noun("warning", "warnings")}"
+  expect_added_warnings(found, plain, sources, "this C: line isn't in any block")
 }
 
 test "a conflict isn't accepted because its page was joined to another, byte order mark and all" {
