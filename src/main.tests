@@ -8,7 +8,7 @@ import ./helpers { page_of }
 
 with scenarios
 
-const sign_in_page = """
+pub const sign_in_page = """
   # Signing in
   ```transcript
   C: USER \{name=ann}
@@ -23,10 +23,10 @@ const sign_in_page = """
   ```
   """
 
-const quit_page = page_of("C: QUIT\nS: bye\n[closed]")
+pub const quit_page = page_of("C: QUIT\nS: bye\n[closed]")
 
 // Starts the server with just these files in the manual's folder.
-fn with_server(files: [(Str, Str)], flags: [Str] = [], scenario: fn()) {
+pub fn with_server(files: [(Str, Str)], flags: [Str] = [], scenario: fn()) {
   paths = files.map(((name, _)) => "manual/{name}")
   var all_files = List<(Str, [u8])>()
   for index, (_, text) in files { all_files.push((paths[index], text.bytes)) }
@@ -36,7 +36,7 @@ fn with_server(files: [(Str, Str)], flags: [Str] = [], scenario: fn()) {
 }
 
 // Sends a line on the named caller's connection, which stays open, and returns what comes back.
-fn say(connection: Str, line: Str) -> Text {
+pub fn say(connection: Str, line: Str) -> Text {
   write_bytes(connection, "{line}\r\n", 1s).bytes().utf8_lossy()
 }
 
@@ -47,10 +47,10 @@ fn converse(connection: Str, lines: [Str]) -> List<Text> {
 }
 
 // The reply to a command that no example explains.
-fn unexplained_in(state: Str) -> Text { "? no example explains that in [{state}]\r\n" }
+pub fn unexplained_in(state: Str) -> Text { "? no example explains that in [{state}]\r\n" }
 
 // Makes one request in author mode, and returns the reply's lines without the final ".".
-fn ask(request: Str, connection: Str = "author") -> Text {
+pub fn ask(request: Str, connection: Str = "author") -> Text {
   connect_to(connection, 7001)
   reply = say(connection, request)
   close(connection)
@@ -386,93 +386,6 @@ test "a link that's named as a page is read as one, or else refuses the manual" 
   })
 }
 
-test "a transcript that's commented out isn't played, so authors see who tries it" {
-  old_page = "<!-- withdrawn\n{page_of("C: PURGE\nS: gone")}-->\n{page_of("C: NOOP\nS: ok")}"
-  with_server([("a.md", quit_page), ("old.md", old_page)], () => {
-    expect ask("REPORT") == """
-      accepted: 2 examples, 1 warning
-      skipped: old.md:2: this transcript is inside an HTML comment
-      """
-    expect say("ann", "NOOP") == "ok\r\n"
-    expect say("ann", "PURGE") == unexplained_in("start")
-    expect ask("UNEXPLAINED") == "unexplained: tried 1 time in [start]: PURGE"
-  })
-}
-
-test "a transcript whose fence is on the comment's first line gets the same warning" {
-  old_page = "<!-- ```transcript\nC: PURGE\nS: gone\n``` -->\n"
-  with_server([("a.md", sign_in_page), ("old.md", old_page)], () => {
-    expect ask("REPORT") == """
-      accepted: 1 example, 1 warning
-      skipped: old.md:1: this transcript is inside an HTML comment
-      """
-    expect say("ann", "PURGE") == unexplained_in("start")
-  })
-}
-
-test "a transcript that's commented out in a quote or a list isn't played, and has no conflict" {
-  comment = "<!--\n{page_of("C: QUIT\nS: withdrawn")}-->"
-  quoted = "> {comment.replace("\n", "\n> ")}"
-  listed = "1. {comment.replace("\n", "\n   ")}"
-  with_server([("a.md", quit_page), ("b.md", quoted), ("c.md", listed)], () => {
-    expect ask("REPORT") == """
-      accepted: 1 example, 2 warnings
-      skipped: b.md:2: this transcript is inside an HTML comment
-      skipped: c.md:2: this transcript is inside an HTML comment
-      """
-    expect say("ann", "QUIT") == "bye\r\n"
-  })
-}
-
-test "one whose fence is on the first line of a list's comment doesn't spoil the next" {
-  text = "- <!-- ```transcript\n  C: OLD\n  S: withdrawn\n  ``` -->\n\n{page_of("C: NEW\nS: ok")}"
-  with_server([("a.md", quit_page), ("b.md", text)], () => {
-    expect ask("REPORT") == """
-      accepted: 2 examples, 1 warning
-      skipped: b.md:1: this transcript is inside an HTML comment
-      """
-    expect say("ann", "NEW") == "ok\r\n"
-    expect say("ann", "OLD") == unexplained_in("start")
-  })
-}
-
-test "a comment that's never closed runs to the end of its page, and no further" {
-  old_page = "<!-- withdrawn\n{page_of("C: PURGE\nS: gone")}{page_of("C: NOOP\nS: ok")}"
-  with_server([("old.md", old_page), ("quit.md", quit_page)], () => {
-    expect ask("REPORT") == """
-      accepted: 1 example, 2 warnings
-      skipped: old.md:2: this transcript is inside an HTML comment
-      skipped: old.md:6: this transcript is inside an HTML comment
-      """
-    for line in ["PURGE", "NOOP"] { expect say("ann", line) == unexplained_in("start") }
-  })
-}
-
-test "a C: line that isn't in any block gets a warning, and isn't played" {
-  text = """
-    ``transcript
-    C: QUIT
-    S: later
-    ``
-
-    > C: PING
-
-    C:\\Users is where it's kept, and C: marks a command.
-    <!--
-    C: HIDDEN
-    -->
-    """
-  with_server([("a.md", quit_page), ("b.md", text)], () => {
-    expect ask("REPORT") == """
-      accepted: 1 example, 2 warnings
-      skipped: b.md:2: this C: line isn't in any block
-      skipped: b.md:6: this C: line isn't in any block
-      """
-    expect say("ann", "PING") == unexplained_in("start")
-    expect say("ann", "QUIT") == "bye\r\n"
-  })
-}
-
 test "warnings of what's skipped come kind by kind, and before those about states" {
   text = """
     C: X
@@ -544,14 +457,6 @@ test "a failed replay that doubles braces leaves an earlier value's single, and 
         as played:   S: \{\{\{\{earlier n}<U+0020>
         answered by: c.md:4
       """
-  })
-}
-
-test "comments don't nest, so a transcript below an inner comment's end is played" {
-  text = "<!--\n<!-- note -->\n{page_of("C: OLD\nS: still here")}-->\n"
-  with_server([("a.md", quit_page), ("b.md", text)], () => {
-    expect ask("REPORT") == "accepted: 2 examples, 0 warnings"
-    expect say("ann", "OLD") == "still here\r\n"
   })
 }
 

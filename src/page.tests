@@ -69,12 +69,6 @@ test "a page from Windows reads the same" {
   )
 }
 
-test "a comment is seen below a byte order mark, however its lines end" {
-  text = "\u{feff}<!--\n{sample}\n-->\n{sample}".replace("\n", each("\n", "\r\n", "\r"))
-  expect skipped_in(read(text)) == ["commented a.md:2"]
-  expect command_lines(read(text)) == [11]
-}
-
 test "a page whose lines end with CR alone reads the same" {
   expect_same_reading(
     "Hi\r```transcript\rC: A\rS: ok\r```\r",

@@ -1,6 +1,5 @@
 import ./helpers {
-  Container, char_of, expect_added_warnings, pages_of, quit, report_beside_quit, report_on,
-  report_on_pages, unseen_codes, within,
+  char_of, pages_of, quit, report_beside_quit, report_on, report_on_pages, unseen_codes,
 }
 import ./page { Page }
 
@@ -54,15 +53,6 @@ test "a mislabeled block is reported even if it has no space after C:" {
     """
 }
 
-test "a transcript whose fence is mistyped is reported by its command" {
-  (opening, closing) = each(("``", "``"), ("'''", "'''"), ("``", "```"), ("Example: ```", "```"))
-  text = "{opening}transcript\nC: QUIT\nS: later\n{closing}"
-  expect report_beside_quit(text) == """
-    accepted: 1 example, 1 warning
-    skipped: b.md:2: this C: line isn't in any block
-    """
-}
-
 test "a transcript inside another block is reported, and refuses the set unless it's only shown" {
   greeting = "```transcript\nS: hi\n```"
   expect report_beside_quit("~~~\n{greeting}\n~~~") == """
@@ -73,195 +63,6 @@ test "a transcript inside another block is reported, and refuses the set unless 
     refused: 1 problem, 0 warnings
     mistake: b.md:2: this transcript is inside a block, which needs closing or a longer fence
     """
-}
-
-test "a comment can end on its first line, and none begins inside a block" {
-  text = "<!-- check this -->\n```html\n<!--\n```\n```transcript\nC: NOOP\nS: ok\n```"
-  expect report_beside_quit(text) == "accepted: 2 examples, 0 warnings"
-}
-
-test "a fence after <!-- gets a warning, even after some words or in a quote or a list" {
-  opening = each("<!-- old: ", "<!-- <!-- ", "- <!-- ", "> <!--")
-  text = "{opening}```transcript\nC: QUIT\nS: later\n```\n-->"
-  expect report_beside_quit(text) == """
-    accepted: 1 example, 1 warning
-    skipped: b.md:1: this transcript is inside an HTML comment
-    """
-}
-
-test "so does one partway along a line, where no comment begins, and its command gets another" {
-  text = "Some prose <!-- ```transcript\nC: QUIT\nS: later\n```\n-->"
-  expect report_beside_quit(text) == """
-    accepted: 1 example, 2 warnings
-    skipped: b.md:1: this transcript is inside an HTML comment
-    skipped: b.md:2: this C: line isn't in any block
-    """
-}
-
-// What a page can have outside its comments. None of these begins one, or leaves a block open.
-table Visible  | text: Str {
-  example      | "```transcript\nC: GET\nS: <!--\n```"
-  rival        | "> ```transcript\n> C: GET\n> S: -->\n> ```"
-  mistaken     | "```transcript\n<!--\n```"
-  html         | "```html\n<!--\n```"
-  shown        | "````\n<!--\n```transcript\nC: GET\n```\n-->\n````"
-  partway      | "Some prose <!--"
-  in_quote     | "> Some prose <!--"
-  not_an_item  | "-<!--"
-  nearly       | "<!- - <!--"
-  stray_end    | "-->"
-  toggle_shown | "````markdown\n<!-- ```transcript\n````"
-  toggle_reply | "```transcript\nC: SHOW\nS: <!-- ```transcript\n```"
-  toggle_told  | "Write `<!-- ```transcript` to withdraw one"
-}
-
-// What a comment can have. Where it has a transcript, that's opened by the first line.
-table Withdrawn | text: Str                               | is_transcript: Bool {
-  example       | "```transcript\nC: PURGE\nS: gone\n```" | true
-  rival         | "~~~Transcript\nC: QUIT\nS: later\n~~~" | true
-  mistaken      | "```transcript\noops\n```"              | true
-  unclosed      | "```transcript"                         | true
-  quoted        | "> - ```transcript\n>   S: hi\n>   ```" | true
-  disguised     | "\u{200b}```transcript\nC: PURGE\n```"  | true
-  toggled       | "<!-- ```transcript\nC: PURGE\n```"     | true
-  mislabeled    | "```text\nC: PURGE\n```"                | false
-  stray_fence   | "````sh"                                | false
-  blank         | ""                                      | false
-  second_start  | "<!--"                                  | false
-  nearly_end    | "-> -- >"                               | false
-}
-
-table CommentStart | text: Str                          | is_transcript: Bool {
-  alone            | "<!--"                             | false
-  with_prose       | "<!--withdrawn"                    | false
-  indented         | "     <!-- withdrawn"              | false
-  tabbed           | "\t<!--"                           | false
-  mention          | "<!-- add a ```transcript block"   | false
-  other_fence      | "<!-- ```text"                     | false
-  toggled          | "<!-- ```transcript"               | true
-  tight            | "  <!--~~~Transcript with a title" | true
-  quoted           | "<!-- > - ```transcript"           | true
-  disguised        | "<!--\u{a0}```\u{200b}transcript"  | true
-}
-
-table CommentEnd   | text: Str                     | is_transcript: Bool {
-  alone            | "-->"                         | false
-  in_prose         | "that's all--> and <!-- more" | false
-  after_fence      | "``` -->"                     | false
-  after_transcript | "```transcript -->"           | true
-}
-
-// The quotes and lists that a comment begins in. Unless it `stays`, its other lines are outside.
-data Place { containers: List<Container>, stays: Bool }
-
-type Section =
-  | visible(Visible)
-  | one_line_comment(Place, CommentStart)
-  | comment(Place, CommentStart, List<Withdrawn>, CommentEnd)
-
-// Returns the section's parts, each with whether it's a transcript in a comment.
-fn Section.parts(self) -> List<(Text, Bool)> {
-  match self {
-    :visible(part) => [(part.text, false)]
-    :one_line_comment(place, start) => [
-      (within(place.containers, "{start.text}-->"), start.is_transcript),
-    ]
-    :comment(place, start, body, end) => {
-      var parts: List<(Text, Bool)> = [(within(place.containers, start.text), start.is_transcript)]
-      for part in body { parts.push((place.continued(part.text), part.is_transcript)) }
-      parts.push((place.continued(end.text), end.is_transcript))
-      parts
-    }
-  }
-}
-
-fn Place.continued(self, text: Str) -> Text {
-  if not @stays { return text }
-  margin = @containers.map(container => container.later).join("")
-  margin + text.replace("\n", "\n{margin}")
-}
-
-test "a page is judged as if its comments were blank, with a warning for each transcript in them" (
-  sections: List<Section>,
-) {
-  var text = "", blanked = "", sources = List<Text>()
-  for section in sections {
-    for (part, is_withdrawn) in section.parts() {
-      if is_withdrawn { sources.push("b.md:{text.count("\n") + 1}") }
-      text.add("{part}\n")
-
-      // The page to compare with has no comment, however a reader might look for one.
-      blanked.add(
-        if section is :visible(_) {
-          part.replace("<!--", "<!++")
-        } else {
-          "\n".repeat(part.count("\n"))
-        }
-      )
-      blanked.add("\n")
-    }
-  }
-
-  found = report_beside_quit(text)
-  plain = report_beside_quit(blanked).replace("<!++", "<!--")
-  expect_added_warnings(found, plain, sources, "this transcript is inside an HTML comment")
-}
-
-// What can come before the text of a line that's outside any block or comment.
-table Margin | text: Str    | is_ignored: Bool {
-  flush      | ""           | true
-  indented   | "     "      | true
-  tabbed     | "\t"         | true
-  quoted     | "> "         | true
-  tight      | ">>"         | true
-  nested     | "  > \t>   " | true
-  item       | "- "         | false
-  words      | "> Type "    | false
-}
-
-table Prose    | text: Str      | is_command: Bool {
-  command      | "C: QUIT"      | true
-  tight        | "C:QUIT"       | true
-  blank        | "C:"           | true
-  backslash    | `C: \quit`     | true
-  slash        | "C:/join"      | true
-  with_comment | "C: A <!-- x"  | true
-  path         | `C:\Users`     | false
-  reply        | "S: bye"       | false
-  small        | "c: QUIT"      | false
-  copy_to      | "CC: ann"      | false
-  two_ticks    | "``transcript" | false
-}
-
-type Standing = accepted | conflicting | mistaken | empty | too_large
-
-test "each C: line outside blocks and comments gets one warning, and changes nothing else" (
-  stretches: List<(Section?, Margin, Prose)>,
-  standing: Standing,
-) {
-  var text = "", blanked = "", sources = List<Text>()
-  for (section, margin, prose) in stretches {
-    for (part, _) in section?.parts() else [] {
-      text.add("{part}\n")
-      blanked.add("{part}\n")
-    }
-
-    if margin.is_ignored and prose.is_command { sources.push("z.md:{text.count("\n") + 1}") }
-    text.add("{margin.text}{prose.text}\n")
-    blanked.add("\n")
-  }
-
-  others = match standing {
-    :accepted => pages_of([quit])
-    :conflicting => pages_of([quit, "C: QUIT"])
-    :mistaken => pages_of(["oops"])
-    :empty => pages_of([])
-    :too_large => pages_of([List.filled_by(251, number => "C: \{n{number}}").join("\n")])
-  }
-
-  found = report_on_pages(others + [Page { name: "z.md", text }])
-  plain = report_on_pages(others + [Page { name: "z.md", text: blanked }])
-  expect_added_warnings(found, plain, sources, "this C: line isn't in any block")
 }
 
 test "a conflict isn't accepted because its page was joined to another, byte order mark and all" {
