@@ -25,6 +25,10 @@ pub const sign_in_page = """
 
 pub const quit_page = page_of("C: QUIT\nS: bye\n[closed]")
 
+pub fn noop_and_quit_in(states: Str) -> Text {
+  page_of("[{states}]\nC: NOOP\nS: 250 OK\nC: QUIT\nS: 221 Bye\n[closed]")
+}
+
 // Starts the server with just these files in the manual's folder.
 pub fn with_server(files: [(Str, Str)], flags: [Str] = [], scenario: fn()) {
   paths = files.map(((name, _)) => "manual/{name}")
@@ -41,7 +45,7 @@ pub fn say(connection: Str, line: Str) -> Text {
 }
 
 // Passes over any greeting, sends each line in turn, and returns the replies.
-fn converse(connection: Str, lines: [Str]) -> List<Text> {
+pub fn converse(connection: Str, lines: [Str]) -> List<Text> {
   _ = write_bytes(connection, "", 1s)
   lines.map(line => say(connection, line))
 }
@@ -691,271 +695,5 @@ test "a shutdown doesn't wait for an idle caller" {
     send_sigterm()
     expect since.exit_codes() == [0]
     expect checkpoint().at - since.at < 1000
-  })
-}
-
-// ## Examples for several states
-
-const mail_page = page_of("""
-  S: 220 ready
-  C: HELO \{host=a}
-  S: 250 Hello \{host}
-  [ready]
-  C: MAIL \{from=ann}
-  S: 250 OK
-  [mail]
-  C: DATA
-  S: 354 Go on
-  [data]
-  C: \{text...=Hi Bo}
-  C: .
-  S: 250 Queued
-  [ready]
-  """)
-
-fn noop_and_quit_in(states: Str) -> Text {
-  page_of("[{states}]\nC: NOOP\nS: 250 OK\nC: QUIT\nS: 221 Bye\n[closed]")
-}
-
-const outside_data_page = noop_and_quit_in("* except data")
-const mail_manual: List<(Str, Str)> = [("mail.md", mail_page), ("any.md", outside_data_page)]
-
-test "one example explains QUIT and NOOP in every state but those after except" {
-  with_server([("mail.md", mail_page)], () => {
-    expect converse("ann", ["NOOP"]) == [unexplained_in("start")]
-    expect ask("REPORT").count("\nno way out: ") == 4
-
-    write_file("manual/any.md", outside_data_page)
-    expect ask("RELOAD") == "accepted: 2 examples, 0 warnings"
-    expect write_bytes("bo", "", 1s).bytes() == "220 ready\r\n"
-    lines: List<Str> = ["NOOP", "HELO me", "MAIL x", "NOOP", "DATA", "QUIT", ".", "QUIT"]
-    expect converse("bo", lines) == [
-      "250 OK\r\n", "250 Hello me\r\n", "250 OK\r\n", "250 OK\r\n", "354 Go on\r\n", "",
-      "250 Queued\r\n", "221 Bye\r\n",
-    ]
-
-    write_file("manual/any.md", noop_and_quit_in("*"))
-    expect ask("RELOAD") == "accepted: 2 examples, 0 warnings"
-    expect converse("cy", lines[..6])[5] == "221 Bye\r\n"
-  })
-}
-
-test "a line for several states that's wrong is one mistake" {
-  states = each(
-    "* except dta",
-    "* except start, ready, mail, data",
-    "* except",
-    "ready,",
-    "ready, ready",
-    "ready, closed",
-  )
-  with_server([("mail.md", mail_page), ("any.md", noop_and_quit_in(states))], () => {
-    found = ask("REPORT")
-    expect found.starts_with("refused: 1 problem, 0 warnings\nmistake: any.md:2: ")
-    expect found.lines().size == 2 and found.contains("dta") == states.contains("dta")
-  })
-}
-
-const reset = "C: RSET\nS: 250 Reset, \{host}\n[ready]"
-
-test "an example for a list of states answers in those, and in no other" {
-  with_server(mail_manual + [("b.md", page_of("[ready, mail]\n{reset}"))], () => {
-    expect ask("REPORT") == "accepted: 3 examples, 0 warnings"
-    expect converse("ann", ["RSET", "HELO me", "RSET", "MAIL x", "RSET", "DATA"]) == [
-      unexplained_in("start"),
-      "250 Hello me\r\n",
-      "250 Reset, me\r\n",
-      "250 OK\r\n",
-      "250 Reset, me\r\n",
-      unexplained_in("ready"),
-    ]
-  })
-}
-
-test "all of an example's lines count toward the manual's bytes once for each of its states" {
-  lines = "[* except data]\n# {"x".repeat(1 << 20)}\n\nC: QUIT\n[closed]"
-  with_server([("mail.md", mail_page), ("any.md", page_of(lines))], () => {
-    room = (4 << 20) - mail_page.size - page_of(lines).size - 2 * "{lines}\n".size
-    write_file("manual/prose.md", "x".repeat(room))
-    expect ask("RELOAD") == "accepted: 2 examples, 0 warnings"
-    write_file("manual/prose.md", "x".repeat(room + 1))
-    expect ask("RELOAD") == """
-      refused: the pages come to more than 4194304 bytes
-      callers still get the last manual that was accepted
-      """
-  })
-}
-
-test "a shared reply's missing value is reported once, with the states that lack it" {
-  with_server(mail_manual + [("b.md", page_of("[* except data]\n{reset}"))], () => {
-    expect ask("REPORT") == """
-      refused: 1 problem, 0 warnings
-      missing value: b.md:4: a caller can get here with no \{host}, just by connecting
-        in: [start], [mail], [ready]
-      """
-  })
-}
-
-test "shared commands that disagree are one conflict, until except makes room" {
-  later = page_of("[ready, mail]\nC: QUIT\nS: 221 Later\n[closed]")
-  with_server(mail_manual + [("b.md", later)], () => {
-    expect ask("REPORT") == """
-      refused: 1 problem, 0 warnings
-      conflict: these examples of one command in [mail] disagree
-        any.md:5: C: QUIT
-            S: 221 Bye
-            [closed]
-        b.md:3: C: QUIT
-            S: 221 Later
-            [closed]
-        in: [mail], [ready]
-      """
-
-    write_file("manual/any.md", noop_and_quit_in("* except data, mail, ready"))
-    expect ask("RELOAD") == "accepted: 3 examples, 0 warnings"
-    expect converse("ann", ["QUIT"]) == ["221 Bye\r\n"]
-    expect converse("bo", ["HELO me", "QUIT"])[1] == "221 Later\r\n"
-  })
-}
-
-test "a state's own literal wins over a shared placeholder, so it mustn't take the sample" {
-  help = page_of("[* except data]\nC: HELP \{topic=MAIL}\nS: 214 See \{topic}")
-  done = page_of("[mail]\nC: HELP MAIL\nS: 214 Done")
-  with_server(mail_manual + [("b.md", help), ("c.md", done)], () => {
-    expect ask("REPORT") == """
-      refused: 1 problem, 0 warnings
-      doesn't replay: b.md:3: C: HELP MAIL
-        as written:  S: 214 See MAIL
-        as played:   S: 214 Done
-        answered by: c.md:3
-        in: [mail]
-      """
-
-    write_file("manual/b.md", help.replace("MAIL", "DATA"))
-    expect ask("RELOAD") == "accepted: 4 examples, 0 warnings"
-    expect converse("ann", ["HELO me", "HELP MAIL", "MAIL x", "HELP MAIL"])
-      == ["250 Hello me\r\n", "214 See MAIL\r\n", "250 OK\r\n", "214 Done\r\n"]
-  })
-}
-
-test "a star doesn't hide a misspelled state" {
-  with_server(mail_manual + [("b.md", page_of("[ready]\nC: LOGOUT\n[strat]"))], () => {
-    expect ask("REPORT") == """
-      accepted: 3 examples, 1 warning
-      bare state: b.md:3: only * examples have commands in [strat]
-      """
-  })
-}
-
-test "nor does it take the blame for one that's unreachable" {
-  with_server(mail_manual + [("b.md", page_of("[raedy]\nC: HELP"))], () => {
-    expect ask("REPORT") == """
-      refused: 1 problem, 0 warnings
-      unreachable: b.md:3: no commands lead from [start] to [raedy]
-      """
-  })
-}
-
-// ## Ignoring case
-
-const sender_page = page_of("""
-  S: 220 ready
-  C: HELO \{host=a}
-  S: 250 Hello \{host}
-  [ready]
-  C: MAIL FROM:<\{from=ann}>
-  S: 250 Sender \{from} OK
-  [mail]
-  C: RSET
-  S: 250 Reset
-  [ready]
-  """)
-
-const anywhere_page = noop_and_quit_in("*")
-const sender_manual: List<(Str, Str)> = [("mail.md", sender_page), ("any.md", anywhere_page)]
-
-test "with --ignore-case, a caller can type commands in either case" {
-  with_server(sender_manual, ["--ignore-case"], () => {
-    expect ask("REPORT") == "accepted: 2 examples, 0 warnings"
-    expect write_bytes("bo", "", 1s).bytes() == "220 ready\r\n"
-    expect converse("bo", ["helo me", "Mail From:<bo>", "noop", "RSET"])
-      == ["250 Hello me\r\n", "250 Sender bo OK\r\n", "250 OK\r\n", "250 Reset\r\n"]
-    reply = write_bytes("bo", "qUiT\r\n", 1s)
-    expect reply.bytes() == "221 Bye\r\n" and reply.is_closed()
-    expect ask("UNEXPLAINED") == ""
-  })
-}
-
-test "without it, case matters, before a reload and after" {
-  with_server(sender_manual, () => {
-    for name in ["ann", "bo"] {
-      expect write_bytes(name, "", 1s).bytes() == "220 ready\r\n"
-      expect converse(name, ["helo me", "HELO me", "MAIL from:<bo>"])
-        == [unexplained_in("start"), "250 Hello me\r\n", unexplained_in("ready")]
-      expect ask("RELOAD").starts_with("accepted")
-    }
-  })
-}
-
-test "unexplained commands are listed as they were typed, and one page explains them all" {
-  with_server(sender_manual, ["--ignore-case"], () => {
-    _ = converse("ann", ["help", "HELP", "help"])
-    expect ask("UNEXPLAINED") == """
-      unexplained: tried 2 times in [start]: help
-      unexplained: tried 1 time in [start]: HELP
-      """
-
-    write_file("manual/b.md", page_of("C: Help\nS: 214 See the manual"))
-    expect ask("RELOAD") == "accepted: 3 examples, 0 warnings"
-    expect converse("bo", ["HELP"]) == ["214 See the manual\r\n"]
-  })
-}
-
-test "letters other than A to Z keep their case" {
-  accented = page_of("C: CAFÉ\nS: 250 Black")
-  with_server(sender_manual + [("b.md", accented)], ["--ignore-case"], () => {
-    expect converse("ann", ["cafÉ", "café"]) == ["250 Black\r\n", unexplained_in("start")]
-  })
-}
-
-test "and so do the names of states" {
-  with_server(sender_manual + [("b.md", page_of("[Ready]\nC: HELP"))], ["--ignore-case"], () => {
-    expect ask("REPORT") == """
-      refused: 1 problem, 0 warnings
-      unreachable: b.md:3: no commands lead from [start] to [Ready]
-      """
-  })
-}
-
-test "--ignore-case outlasts a manual that it makes conflict, at the start or on a reload" {
-  rival = page_of("C: noop\nS: 250 Fine")
-  with_server(sender_manual + [("b.md", rival)], ["--ignore-case"], () => {
-    found = ask("REPORT")
-    expect found.contains("any.md:3: C: NOOP\n") and found.contains("b.md:2: C: noop\n")
-
-    remove_file("manual/b.md")
-    expect ask("RELOAD") == "accepted: 2 examples, 0 warnings"
-    expect converse("ann", ["Noop"]) == ["250 OK\r\n"]
-
-    write_file("manual/b.md", rival)
-    expect ask("RELOAD").starts_with("refused: 1 problem")
-    expect converse("bo", ["noop"]) == ["250 OK\r\n"]
-  })
-}
-
-test "callers whose lines differ only in case each get their own values, even during a reload" {
-  with_server(sender_manual, ["--ignore-case"], () => {
-    names = ["ann", "Ann", "ANN"]
-    (replies, _) = simulate(
-      only: [],
-      () => tasks.all(
-        () => tasks.map(names, name => converse(name, ["helo {name}", "mail FROM:<{name}>"])),
-        () => ask("RELOAD"),
-      ),
-    )
-
-    for at, name in names {
-      expect replies[at] == ["250 Hello {name}\r\n", "250 Sender {name} OK\r\n"]
-    }
   })
 }

@@ -193,224 +193,3 @@ test "an empty manual is refused, and so is one over a limit" {
   expect report_on([commands[..250].join("\n")]).starts_with("accepted")
   expect report_on([commands.join("\n")]).ends_with("at most 250 placeholder names")
 }
-
-// ## Examples for several states
-
-const typo_advice = "only a state that an example names can follow except, so check the spelling of"
-
-test "a name after except has to be named somewhere else, and has to leave a state" {
-  expect report_on([
-    "C: GO\n[far]\n{quit}",
-    "[* except fra, far, near]\nC: QUIT\nS: no conflict is reported",
-    "[* except near]\nC: A",
-    "# Nowhere\n[* except far, start]\nC: B",
-  ]) == """
-    refused: 3 problems, 0 warnings
-    mistake: b.md:2: {typo_advice} [fra], [near]
-    mistake: c.md:2: {typo_advice} [near]
-    mistake: d.md:3: except leaves this example no state, so name fewer
-    """
-}
-
-test "but those are only looked for once there's no other mistake" {
-  exception = each("far", "start", "start, far")
-  found = report_on(["C: GO\n[far]\noops", "[* except {exception}]\n{quit}"])
-  expect found.starts_with("refused: 1 problem, 0 warnings\nmistake: a.md:4: ")
-}
-
-// Leads from [start] through `state_count` states in all, with one command in each.
-fn chain(state_count: Size) -> Text {
-  List.filled_by(state_count - 1, number => "C: NEXT\n[s{number + 1}]\n").join("") + quit
-}
-
-fn numbered_commands(count: Size) -> Text {
-  List.filled_by(count, number => "C: X{number + 1}\n").join("")
-}
-
-const too_many_commands =
-  "refused: 1 problem, 0 warnings\ntoo large: a manual can have at most 10000 commands"
-
-test "an example's commands count once for each of its states" {
-  set_time_limit(120s)
-  expect report_on([chain(100), "[*]\n{numbered_commands(99)}"])
-    == "accepted: 2 examples, 0 warnings"
-  expect report_on([chain(100), "[*]\n{numbered_commands(100)}"]) == too_many_commands
-}
-
-test "so do its words, and the commands after its shared ones" {
-  states = each("[s1, s2, s3, s4]", "[* except start]")
-  brief = "{states}\nC: A\n[s1]\n{"C: B\n".repeat(2_497)}"
-  expect report_on([chain(5), brief, "C: C\n".repeat(3)]).starts_with("accepted")
-  expect report_on([chain(5), brief, "C: C\n".repeat(4)]) == too_many_commands
-
-  wordy = "{states}\nC: A\n[s1]\n{"C: {"B ".repeat(480)}\n".repeat(26)}"
-  expect report_on([chain(5), wordy, "C: {"C ".repeat(71)}"]).starts_with("accepted")
-  expect report_on([chain(5), wordy, "C: {"C ".repeat(72)}"]).ends_with("at most 50000 words")
-}
-
-test "a manual that asks for 25 million copies of its commands is refused without making them" {
-  expect report_on([chain(5_000), "[*]\n{numbered_commands(5_000)}"]) == too_many_commands
-}
-
-test "a conflict is one finding for each group of lines, and quotes each line once" {
-  expect report_on([
-    chain(4),
-    "[*]\nC: A\nS: 1\n[s1]\nC: B\nS: 1",
-    "[s3, s2, start]\nC: A\nS: 2\n[s1]",
-    "[s2]\nC: A\nS: 1\n[s1]\nC: B\nS: 2",
-  ]) == """
-    refused: 3 problems, 0 warnings
-    conflict: these examples of one command in [start] disagree
-      b.md:3: C: A
-          S: 1
-          [s1]
-      c.md:3: C: A
-          S: 2
-          [s1]
-      in: [start], [s3]
-    conflict: these examples of one command in [s1] disagree
-      b.md:6: C: B
-          S: 1
-          [s1]
-      d.md:6: C: B
-          S: 2
-          [s1]
-    conflict: these examples of one command in [s2] disagree
-      b.md:3: C: A
-          S: 1
-          [s1]
-      c.md:3: C: A
-          S: 2
-          [s1]
-      d.md:3: C: A
-          S: 1
-          [s1]
-      in: [s2]
-    """
-}
-
-test "a shared command can conflict with a later line of its own example" {
-  expect report_on([chain(3), "[*]\nC: A\n[s2]\nC: A\nS: again"]) == """
-    refused: 1 problem, 0 warnings
-    conflict: these examples of one command in [s2] disagree
-      b.md:3: C: A
-          [s2]
-      b.md:5: C: A
-          S: again
-          [s2]
-      in: [s2]
-    """
-}
-
-test "a missing value is one finding for each reply line and name" {
-  expect report_on([
-    "C: GO\n[s1]\nC: SET \{x}\n[s2]\n{quit}",
-    "[s2, s1]\nC: GET\nS: \{x} \{y}\n[s2]\nC: MORE\nS: \{y}",
-  ]) == """
-    refused: 3 problems, 0 warnings
-    missing value: b.md:4: a caller can get here with no \{x}, by way of a.md:2
-      in: [s1], [s2]
-    missing value: b.md:4: a caller can get here with no \{y}, by way of a.md:2
-      in: [s1], [s2]
-    missing value: b.md:7: a caller can get here with no \{y}, by way of a.md:4
-    """
-}
-
-test "each command that doesn't replay is one finding, with the states where it doesn't" {
-  expect report_on([
-    chain(5),
-    "[*]\nC: A \{x=1}\nC: B \{x=2}\n[s1]\nC: C \{x=3}",
-    "[s4, s2]\nC: A 1\nS: a",
-    "[s3]\nC: B 2\nS: b",
-    "[s1]\nC: C 3\nS: c",
-  ]) == """
-    refused: 3 problems, 0 warnings
-    doesn't replay: b.md:6: C: C 3
-      as written:  (the reply ends)
-      as played:   S: c
-      answered by: e.md:3
-    doesn't replay: b.md:3: C: A 1
-      as written:  (the reply ends)
-      as played:   S: a
-      answered by: c.md:3
-      in: [s2], [s4]
-    doesn't replay: b.md:4: C: B 2
-      as written:  (the reply ends)
-      as played:   S: b
-      answered by: d.md:3
-      in: [s3]
-    """
-}
-
-test "an unreachable state is cited by its first command that isn't there by a star" {
-  expect report_on(["[*]\n{quit}", "[x, y]\nC: A\n[y]\nC: B\n[z]"]) == """
-    refused: 3 problems, 1 warning
-    unreachable: b.md:3: no commands lead from [start] to [x]
-    unreachable: b.md:3: no commands lead from [start] to [y]
-    unreachable: a.md:3: no commands lead from [start] to [z]
-    bare state: b.md:5: only * examples have commands in [z]
-    """
-}
-
-test "a state is bare if it has commands and all are there by a star, unless it's [start]" {
-  expect report_on([
-    "[* except silent]\nC: A\n[z]",
-    "[* except silent, own]\nC: B\n[own]\nC: C\n[listed]",
-    "[own, listed]\nC: D\n[silent]",
-    "[listed]\nC: E\n[m]",
-    "[* except silent]\n{quit}",
-  ]) == """
-    accepted: 5 examples, 3 warnings
-    no way out: c.md:3: no commands lead from [silent] to [closed]
-    bare state: d.md:3: only * examples have commands in [m]
-    bare state: a.md:3: only * examples have commands in [z]
-    """
-}
-
-test "a warning cites the first command that leads to its state, whichever copy has it" {
-  expect report_on(["[a, b]\nC: A\n[a]\nC: B\n[b]\nC: C\n[a]", quit])
-    .contains("no way out: a.md:3: no commands lead from [a] to [closed]")
-}
-
-test "bare states are reported whenever states with no way out would be" {
-  bare: List<Str> = ["[*]\n{quit}", "C: A\n[typo]"]
-  expect report_on(bare + ["C: QUIT"]).ends_with("only * examples have commands in [typo]")
-  other: Text = each("oops", "[* except tpyo]\nC: B", "C: B\n".repeat(10_000))
-  expect report_on(bare + [other[..]]).starts_with("refused: 1 problem, 0 warnings")
-}
-
-// ## Ignoring case
-
-test "if case is ignored, commands that differ only in case conflict, and are quoted as written" {
-  transcripts: List<Str> = [quit, "C: MAIL To:<\{to}>x\nS: OK", "C: mail TO:<\{to}>X\nS: ok"]
-  expect report_on(transcripts, :exact) == "accepted: 3 examples, 0 warnings"
-  expect report_on(transcripts, :ignored) == """
-    refused: 1 problem, 0 warnings
-    conflict: these examples of one command in [start] disagree
-      b.md:2: C: MAIL To:<\{to}>x
-          S: OK
-          [start]
-      c.md:2: C: mail TO:<\{to}>X
-          S: ok
-          [start]
-    """
-}
-
-test "they don't if they agree, which takes the same names in the same case" {
-  expect report_on([quit, "C: quit\n[closed]"], :ignored) == "accepted: 2 examples, 0 warnings"
-  (one, other) = each(("C: GET \{key}", "C: get \{Key}"), (quit, "C: quit\n[Closed]"))
-  expect report_on([one, other], :ignored).contains("\nconflict: ")
-}
-
-test "if case is ignored, a literal takes a sample in any case, even a shared command's" {
-  transcripts: List<Str> = [quit, "[*]\nC: User \{name=Root}\nS: Hi \{name}", "C: USER root\nS: No"]
-  expect report_on(transcripts, :exact) == "accepted: 3 examples, 0 warnings"
-  expect report_on(transcripts, :ignored) == """
-    refused: 1 problem, 0 warnings
-    doesn't replay: b.md:3: C: User Root
-      as written:  S: Hi Root
-      as played:   S: No
-      answered by: c.md:2
-      in: [start]
-    """
-}
