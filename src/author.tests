@@ -97,7 +97,7 @@ test "a command with a character that can't be seen is a mistake, which names th
   })
 }
 
-test "an unseen character is reported before a mistake in its command's text, but not in its place" {
+test "an unseen character is reported before a bad placeholder, but not before a closed connection" {
   late = page_of("C: A\n[closed]\nC: B\u{a0}")
   unclosed = page_of("[*]\nC: \{x\u{2003}")
   with_server([("a.md", quit_page), ("b.md", late), ("c.md", unclosed)], () => {

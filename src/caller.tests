@@ -47,7 +47,7 @@ test "a command that looks like HTTP replays, and so does a blank one" {
   })
 }
 
-test "a reply, a # line and a caller's line may have one" {
+test "a reply, a # line and a caller's line may have a character that can't be seen" {
   weigh = page_of("#\u{a0}\nC: WEIGH \{what}\nS: \{what} is 5\u{a0}kg")
   with_server([("a.md", quit_page), ("b.md", weigh)], () => {
     expect ask("REPORT") == "accepted: 2 examples, 0 warnings"

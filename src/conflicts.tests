@@ -52,7 +52,7 @@ test "a conflict lists every example of its pattern" {
     == ["a.md:2 b.md:2 c.md:2", "b.md:4 c.md:4"]
 }
 
-test "greetings have to agree too" {
+test "greetings that differ conflict" {
   greetings = examples_of(["S: hi", "S: hi", "S: hello"]).filter_map(example => example.greeting)
   expect among_greetings(greetings) == greetings
   expect among_greetings(greetings[..2]) == []

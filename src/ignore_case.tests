@@ -23,7 +23,7 @@ test "if case is ignored, commands that differ only in case conflict, and are qu
     """
 }
 
-test "they don't if they agree, which takes the same names in the same case" {
+test "if case is ignored, examples can still agree, but only with their names in the same case" {
   expect report_on([quit, "C: quit\n[closed]"], :ignored) == "accepted: 2 examples, 0 warnings"
   (one, other) = each(("C: GET \{key}", "C: get \{Key}"), (quit, "C: quit\n[Closed]"))
   expect report_on([one, other], :ignored).contains("\nconflict: ")
@@ -72,7 +72,7 @@ test "with --ignore-case, a caller can type commands in either case" {
   })
 }
 
-test "without it, case matters, before a reload and after" {
+test "without --ignore-case, case matters, before a reload and after" {
   with_server(sender_manual, () => {
     for name in ["ann", "bo"] {
       expect write_bytes(name, "", 1s).bytes() == "220 ready\r\n"
@@ -83,7 +83,7 @@ test "without it, case matters, before a reload and after" {
   })
 }
 
-test "unexplained commands are listed as they were typed, and one page explains them all" {
+test "with --ignore-case, unexplained commands are listed as typed, and one page explains them all" {
   with_server(sender_manual, ["--ignore-case"], () => {
     _ = converse("ann", ["help", "HELP", "help"])
     expect ask("UNEXPLAINED") == """
@@ -97,14 +97,14 @@ test "unexplained commands are listed as they were typed, and one page explains 
   })
 }
 
-test "letters other than A to Z keep their case" {
+test "with --ignore-case, letters other than A to Z keep their case" {
   accented = page_of("C: CAFÉ\nS: 250 Black")
   with_server(sender_manual + [("b.md", accented)], ["--ignore-case"], () => {
     expect converse("ann", ["cafÉ", "café"]) == ["250 Black\r\n", unexplained_in("start")]
   })
 }
 
-test "and so do the names of states" {
+test "with --ignore-case, the names of states keep their case" {
   with_server(sender_manual + [("b.md", page_of("[Ready]\nC: HELP"))], ["--ignore-case"], () => {
     expect ask("REPORT") == """
       refused: 1 problem, 0 warnings

@@ -62,14 +62,14 @@ test "a Windows path isn't taken for a command, unless there's a reply too" {
   expect skipped_in(read("```\nC:\\quit\nS:bye\n```")) == ["unlabeled a.md:1"]
 }
 
-test "a page from Windows reads the same" {
+test "a page with CR LF and a byte order mark reads the same as a plain one" {
   expect_same_reading(
     "\u{feff}```transcript\r\nC: A\r\nS: ok\r\n```\r\n",
     "```transcript\nC: A\nS: ok\n```",
   )
 }
 
-test "a page whose lines end with CR alone reads the same" {
+test "a page whose lines end with CR alone reads the same as one with LF" {
   expect_same_reading(
     "Hi\r```transcript\rC: A\rS: ok\r```\r",
     "Hi\n```transcript\nC: A\nS: ok\n```",
@@ -113,13 +113,13 @@ test "a transcript that a stray fence swallows is a mistake" {
 
 // Pasted text brings these along. A NUL follows each letter of UTF-16.
 const odd_spaces = ['\u{a0}', '\u{2003}', '\u{202f}', '\u{3000}', '\u{b}']
-const unseen = ['\u{feff}', '\u{200b}', '\u{200e}', '\u{2060}', '\u{ad}', '\u{0}']
+const widthless = ['\u{feff}', '\u{200b}', '\u{200e}', '\u{2060}', '\u{ad}', '\u{0}']
 
 // Returns each line that looks like this one, but has one character that can't be seen.
 fn lookalikes(line: Str) -> List<Text> {
   var found = List<Text>()
   for at in 0..=line.size {
-    for c in unseen { found.push("{line[..at]}{c}{line[at..]}") }
+    for c in widthless { found.push("{line[..at]}{c}{line[at..]}") }
     if line.get(at) != ' ' { continue }
     for c in odd_spaces { found.push("{line[..at]}{c}{line[at + 1..]}") }
   }

@@ -37,7 +37,7 @@ test "an example doesn't replay if a literal elsewhere takes its command" {
   expect mismatches_in([root, literal]) == ["a.md:2 by b.md:2: {difference}"]
 }
 
-test "nor if that literal gives the same reply, but leaves an older value in place" {
+test "an example doesn't replay if a literal gives its reply, but leaves an older value in place" {
   rename = "[named]\nC: NICK \{name=root}\nS: ok\nC: WHO\nS: \{name}"
   expect mismatches_in([rename, "[named]\nC: NICK root\nS: ok"])
     == ["a.md:5 by a.md:5: S: root / S: \{earlier name}"]
@@ -68,7 +68,7 @@ test "a very long line is quoted in part" {
   expect found == "a.md:2 by a.md:2: S: {"x".repeat(1_024)}... / S: {"x".repeat(1_024)}..."
 }
 
-test "that part is measured before codes are written, and only the line's last spaces get one" {
+test "a long line is cut before codes are written, and only the line's last spaces get one" {
   (ending, quoted) = each(("", "<U+0020><U+0020>..."), ("x", "  ..."))
   reply = "{"\u{a0}".repeat(511)}   {ending}"
   expect mismatches_in(["C: A \{x=1}\nS: {reply}", "C: A 1\nS: no"])

@@ -93,7 +93,7 @@ test "an unseen character anywhere after C: is named, whatever else is wrong wit
   }
 }
 
-test "a command may have any other character of the first two planes" {
+test "a command may have any character of the first two planes but the unseen ones" {
   refused = unseen_codes.map(code => char_of(code))
   var commands = ""
   for number in 0x80..0x20000 {

@@ -379,7 +379,7 @@ test "a set is accepted exactly when every caller can replay it, and then plays 
   _ = expect_same_verdicts(vocabulary, 6_000)
 }
 
-test "and so it is with greetings, longer replies, two names and every kind of placeholder" {
+test "the model agrees on greetings, longer replies, two names and every kind of placeholder" {
   set_time_limit(120s)
   vocabulary = Vocabulary {
     commands: Command.all,
@@ -436,13 +436,13 @@ fn with_shared_commands() -> Vocabulary {
   }
 }
 
-test "and so it is with examples for several states, which the model has written out in each" {
+test "the model agrees on examples for several states, which it has written out in each" {
   set_time_limit(120s)
   accepted = expect_same_verdicts(with_shared_commands(), 10_000)
   expect accepted.count(steps => Set.of(steps.map(step => step.source)).size < steps.size) > 200
 }
 
-test "and so it is if case is ignored, however authors and callers spell their commands" {
+test "the model agrees if case is ignored, however authors and callers spell their commands" {
   set_time_limit(120s)
   vocabulary = Vocabulary { ..with_shared_commands(), casing: :ignored }
   accepted = expect_same_verdicts(vocabulary, 6_000)

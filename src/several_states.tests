@@ -23,7 +23,7 @@ test "a name after except has to be named somewhere else, and has to leave a sta
     """
 }
 
-test "but those are only looked for once there's no other mistake" {
+test "mistakes after except are only looked for once there's no other mistake" {
   exception = each("far", "start", "start, far")
   found = report_on(["C: GO\n[far]\noops", "[* except {exception}]\n{quit}"])
   expect found.starts_with("refused: 1 problem, 0 warnings\nmistake: a.md:4: ")
@@ -48,7 +48,7 @@ test "an example's commands count once for each of its states" {
   expect report_on([chain(100), "[*]\n{numbered_commands(100)}"]) == too_many_commands
 }
 
-test "so do its words, and the commands after its shared ones" {
+test "an example's words, and the commands after its shared ones, count once for each state" {
   states = each("[s1, s2, s3, s4]", "[* except start]")
   brief = "{states}\nC: A\n[s1]\n{"C: B\n".repeat(2_497)}"
   expect report_on([chain(5), brief, "C: C\n".repeat(3)]).starts_with("accepted")
@@ -339,7 +339,7 @@ test "a star doesn't hide a misspelled state" {
   })
 }
 
-test "nor does it take the blame for one that's unreachable" {
+test "a star doesn't take the blame for a state that's unreachable" {
   with_server(mail_manual + [("b.md", page_of("[raedy]\nC: HELP"))], () => {
     expect ask("REPORT") == """
       refused: 1 problem, 0 warnings

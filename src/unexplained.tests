@@ -74,20 +74,20 @@ test "a command that two callers add at once uses up the quota of only one" {
 }
 
 type Word = get | put | list | help | noop
-type Visit = try_words(Caller, Word, Word) | reconnect(Caller) | clear
-type Visits = List<Visit> where it.size <= 12
+type Event = try_words(Caller, Word, Word) | reconnect(Caller) | clear
+type Events = List<Event> where it.size <= 12
 
 // Ann begins two short of her 1,000, and all the callers have the same address.
 test "a connection's tries are listed until it has added 1,000 commands, and are all counted" (
-  visits: Visits,
+  events: Events,
 ) {
   set_time_limit(120s)
   with_server([("a.md", sign_in_page)], () => {
     flood("ann", "RETR", 998)
     _ = ask("CLEAR")
     var added = [998, 0, 0], tries = Map<Word, Int>(), over_count = 0
-    for visit in visits + [:try_words(:ann, :get, :put), :try_words(:ann, :list, :help), :clear] {
-      match visit {
+    for event in events + [:try_words(:ann, :get, :put), :try_words(:ann, :list, :help), :clear] {
+      match event {
         :try_words(caller, first, second) => for word in [first, second] {
           expect say(caller.name, word.name) == unexplained_in("start")
           if not tries.has(word) and added[Int(caller)] == 1_000 {
