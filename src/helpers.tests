@@ -27,8 +27,7 @@ pub fn exchanges_of(transcripts: [Str]) -> List<Exchange> {
 }
 
 pub fn report_on_pages(pages: [Page], casing: Casing = :exact) -> Text {
-  contents = page.read_all(pages, casing)
-  report.lines(review.review(contents), contents.examples.size).join("\n")
+  report.lines(review.review(page.read_all(pages, casing))).join("\n")
 }
 
 pub fn report_on(transcripts: [Str], casing: Casing = :exact) -> Text {

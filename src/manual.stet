@@ -6,7 +6,7 @@ import ./machine { Machine }
 import ./page { Page, Unread }
 import ./pattern { Casing }
 import ./report
-import ./review
+import ./review { Obstacle, Review }
 
 // One reading of the folder. It has a machine if its examples were accepted.
 pub data Edition { machine: Frozen<Machine>? = none, report: Frozen<List<Text>> }
@@ -14,28 +14,28 @@ pub data Edition { machine: Frozen<Machine>? = none, report: Frozen<List<Text>> 
 pub fn load(folder: Path, casing: Casing) -> Edition {
   listing = read_folder(folder) catch failure {
     return match failure {
-      io.Error(error) => refused("can't read {error.unquoted()}")
-      TooLarge(_) => refused(report.too_many_bytes)
+      io.Error(error) => not_judged(:cant_read("{error.unquoted()}"))
+      Obstacle(obstacle) => not_judged(obstacle)
     }
   }
 
   // Callers are still served while a large manual is replayed.
-  cores.compute(() => edition_of(listing, casing)) else refused("the server is stopping")
+  cores.compute(() => {
+    edition_of(review.review(page.read_all(listing.pages, casing, listing.unread)))
+  }) else not_judged(:server_stopping)
 }
 
-fn refused(reason: Str) -> Edition { Edition { report: Frozen.of(["refused: {reason}"]) } }
+fn not_judged(obstacle: Obstacle) -> Edition {
+  edition_of(Review { verdict: :not_judged(obstacle) })
+}
 
-fn edition_of(listing: Listing, casing: Casing) -> Edition {
-  contents = page.read_all(listing.pages, casing, listing.unread)
-  found = review.review(contents)
-  lines = Frozen.of(report.lines(found, contents.examples.size))
+fn edition_of(take found: Review) -> Edition {
+  lines = Frozen.of(report.lines(found))
   match take found.verdict {
     :accepted(machine) => Edition { machine: Frozen.of(machine), report: lines }
-    :refused(_) => Edition { report: lines }
+    :refused(_) | :not_judged(_) => Edition { report: lines }
   }
 }
-
-data TooLarge {}
 
 // The .md files in and below a folder, and what else there may hide examples, each in order of
 // name.
@@ -57,7 +57,7 @@ fn read_folder(folder: Path) -> Listing {
     }
 
     text = io.read_text(entry.path, room) catch error {
-      if error.reason is :too_large { fail TooLarge {} }
+      if error.reason is :too_large { fail Obstacle.too_many_bytes }
       fail error
     }
 

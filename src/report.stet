@@ -1,31 +1,37 @@
 // Words a review for the authors. Each finding begins with its kind, and its details are indented.
 import ./limits { max_command_words, max_commands, max_manual_size, max_names }
 import ./page { Skipped }
-import ./review { Problem, Review, Warning }
+import ./review { Obstacle, Problem, Review, Warning }
 import ./transcript { Exchange, Greeting, Source, Unreadable }
 import ./unseen
 
-pub const too_many_bytes = "the pages come to more than {max_manual_size} bytes"
-
 // The first line is the verdict.
-pub fn lines(found: Review, example_count: Size) -> List<Text> {
-  // This is all that's said of pages that are too large to read, and copies get the same.
-  if found.verdict is :refused([:too_many_bytes]) { return problem_lines(:too_many_bytes) }
-
-  examples = example_count.with_noun("example", "examples")
-  warnings = found.warnings.size.with_noun("warning", "warnings")
-  verdict_lines: List<Text> = match found.verdict {
-    :accepted(_) => ["accepted: {examples}, {warnings}"]
+pub fn lines(found: Review) -> List<Text> {
+  match found.verdict {
+    :accepted(_) => {
+      examples = found.example_count.with_noun("example", "examples")
+      full_report("accepted: {examples}", [], found.warnings)
+    }
     :refused(problems) => {
       findings = gather(problems)
-      summary: List<Text> = [
-        "refused: {findings.size.with_noun("problem", "problems")}, {warnings}",
-      ]
-      summary + findings.flat_map(finding => finding_lines(finding))
+      problem_count = findings.size.with_noun("problem", "problems")
+      full_report("refused: {problem_count}", findings, found.warnings)
     }
+    :not_judged(obstacle) => ["refused: {reason_for(obstacle)}"]
   }
+}
 
-  verdict_lines + found.warnings.map(warning => warning_line(warning))
+fn full_report(verdict: Str, findings: [Finding], warnings: [Warning]) -> List<Text> {
+  var worded: List<Text> = ["{verdict}, {warnings.size.with_noun("warning", "warnings")}"]
+  for finding in findings { worded.append(finding_lines(finding)) }
+  for warning in warnings { worded.push(warning_line(warning)) }
+  worded
+}
+
+table reason_for(obstacle: Obstacle) -> Text {
+  :cant_read(error) => "can't read {error}"
+  :too_many_bytes   => "the pages come to more than {max_manual_size} bytes"
+  :server_stopping  => "the server is stopping"
 }
 
 // A problem as it is in the first state that has it. If it's about a shared command, `states` are
@@ -91,7 +97,6 @@ fn problem_lines(problem: Problem) -> List<Text> {
     :too_many_commands => ["too large: a manual can have at most {max_commands} commands"]
     :too_many_words => ["too large: a manual's commands can have at most {max_command_words} words"]
     :too_many_names => ["too large: a manual can have at most {max_names} placeholder names"]
-    :too_many_bytes => ["refused: {too_many_bytes}"]
     :greeting_conflict(greetings) => {
       heading: List<Text> = ["conflict: these examples begin with different greetings"]
       heading + greetings.flat_map(greeting => greeting_lines(greeting))

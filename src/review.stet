@@ -17,7 +17,6 @@ pub type Problem =
   | too_many_commands
   | too_many_words
   | too_many_names
-  | too_many_bytes
   | greeting_conflict(List<Greeting>)
   | conflict(List<Exchange>)
   | unreachable(Exchange)
@@ -30,9 +29,12 @@ pub type Warning =
   | dead_end(state: Text, entered_at: Source?)
   | bare(state: Text, entered_at: Source?)
 
-pub type Verdict = accepted(Machine) | refused(List<Problem>)
+// Why a manual is refused before its examples are judged.
+pub type Obstacle = cant_read(Text) | too_many_bytes | server_stopping
 
-pub data Review { verdict: Verdict, warnings: List<Warning> }
+pub type Verdict = accepted(Machine) | refused(List<Problem>) | not_judged(Obstacle)
+
+pub data Review { verdict: Verdict, warnings: List<Warning> = [], example_count: Size = 0 }
 
 pub fn review(contents: Contents) -> Review {
   spec all_copies = sharing.copies(contents.examples, contents.star)
@@ -83,14 +85,16 @@ pub fn review(contents: Contents) -> Review {
   }
 
   // Once every example can be read, the states with no way out are reported, and no others.
-  claim if size_problem(contents) is none and contents.unreadable.is_empty() {
+  claim if limit_refusal(contents) is none
+      and contents.unreadable.is_empty()
+      and not contents.examples.is_empty() {
     every state: Text {
       warns_of(result.warnings, state) == routes.dead_ends(all_exchanges).has(state)
     }
   }
 
   // Unless the set is too large to look at, each contradiction is among its problems.
-  claim if size_problem(contents) is none {
+  claim if limit_refusal(contents) is none {
     every a in all_exchanges {
       every b in all_exchanges {
         if conflicts.contradict(a, b) {
@@ -101,10 +105,14 @@ pub fn review(contents: Contents) -> Review {
   }
 
   var warnings = contents.skipped.map(skipped => Warning.skipped(skipped))
+  example_count = contents.examples.size
+  if example_count == 0 and contents.unreadable.is_empty() {
+    return Review { verdict: :refused([:no_examples]), warnings, example_count }
+  }
 
   // This comes before any copy is made, since a small manual can ask for billions.
-  if size_problem(contents) is some(problem) {
-    return Review { verdict: :refused([problem]), warnings }
+  if limit_refusal(contents) is some(refusal) {
+    return Review { verdict: refusal, warnings, example_count }
   }
 
   copies = sharing.copies(contents.examples, contents.star)
@@ -113,7 +121,8 @@ pub fn review(contents: Contents) -> Review {
   // An unreadable example may be the one that joins two states, so routes wait until there's none.
   if contents.unreadable.is_empty() { warnings.append(state_warnings(exchanges)) }
 
-  Review { verdict: judge(contents.unreadable, copies, exchanges, contents.casing), warnings }
+  verdict = judge(contents.unreadable, copies, exchanges, contents.casing)
+  Review { verdict, warnings, example_count }
 }
 
 spec fn is_meant_for(contents: Contents, command: Source, state: Text) -> Bool {
@@ -126,9 +135,8 @@ spec fn is_meant_for(contents: Contents, command: Source, state: Text) -> Bool {
   }
 }
 
-fn size_problem(contents: Contents) -> Problem? {
-  if contents.examples.is_empty() and contents.unreadable.is_empty() { return :no_examples }
-
+// Returns the verdict on a manual whose copies would pass a limit.
+fn limit_refusal(contents: Contents) -> Verdict? {
   var commands = 0, words = 0, bytes = contents.size
   for example in contents.examples {
     count = sharing.copy_count(example, contents.star)
@@ -137,10 +145,10 @@ fn size_problem(contents: Contents) -> Problem? {
     if count > 1 { bytes += (count - 1) * example.size }
   }
 
-  if commands > max_commands { return :too_many_commands }
-  if words > max_command_words { return :too_many_words }
-  if names_in(contents.examples).size > max_names { return :too_many_names }
-  if bytes > max_manual_size { return :too_many_bytes }
+  if commands > max_commands { return :refused([:too_many_commands]) }
+  if words > max_command_words { return :refused([:too_many_words]) }
+  if names_in(contents.examples).size > max_names { return :refused([:too_many_names]) }
+  if bytes > max_manual_size { return :not_judged(:too_many_bytes) }
   none
 }
 

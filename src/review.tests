@@ -359,6 +359,7 @@ fn expect_same_verdicts(vocabulary: Vocabulary, manual_count: Int) -> List<List<
           unplayable_count += 1
         }
       }
+      :not_judged(obstacle) => panic("a small manual wasn't judged: {obstacle}")
     }
   }
 
@@ -529,7 +530,7 @@ test "a report has the findings that copies would get, each once and with all of
     written = random_manual(edit rng, with_shared_commands())
     if written.any(script => script.has_bad_exception(written)) { continue }
 
-    found = states_by_subject(report.lines(review_of(written), written.size))
+    found = states_by_subject(report.lines(review_of(written)))
     expect found == states_by_subject_if_copied(written)
     for subject, states in found {
       kind = if subject.contains(": ") { subject.cut(':').0 } else { "conflict" }
