@@ -18,7 +18,7 @@ pub fn pages_of(transcripts: [Str]) -> List<Page> {
 
 pub fn examples_of(transcripts: [Str], casing: Casing = :exact) -> List<Example> {
   contents = page.read_all(pages_of(transcripts), casing)
-  if contents.unreadable.first() is some(found) { panic("{found.source}: {found.mistake.name}") }
+  if contents.unreadable.first() is some(found) { panic("{found.source}: {found.mistake}") }
   contents.examples
 }
 

@@ -149,8 +149,8 @@ test "a zero-width space can still keep a transcript that's only shown from clos
 test "a mistake in one example doesn't hide the others" {
   contents = read("```transcript\nC: A\nwhat\n```\n```transcript\nC: B\n```\n```transcript\nC: C")
   expect command_lines(contents) == [6]
-  expect contents.unreadable.map(found => "{found.source} {found.mistake.name}")
-    == ["a.md:3 unknown_line", "a.md:8 unclosed_block"]
+  expect contents.unreadable.map(found => ("{found.source}", found.mistake))
+    == [("a.md:3", :unknown_line), ("a.md:8", :unclosed_block)]
 }
 
 test "the contents have the size of all the pages, and end with what wasn't read" {

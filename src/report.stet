@@ -1,8 +1,9 @@
 // Words a review for the authors. Each finding begins with its kind, and its details are indented.
 import ./limits { max_command_words, max_commands, max_manual_size, max_names }
+import ./mistake { Mistake }
 import ./page { Skipped }
 import ./review { Obstacle, Problem, Review, Warning }
-import ./transcript { Exchange, Greeting, Source, Unreadable }
+import ./transcript { Exchange, Greeting, Source }
 import ./unseen
 
 // The first line is the verdict.
@@ -92,7 +93,7 @@ fn finding_lines(finding: Finding) -> List<Text> {
 
 fn problem_lines(problem: Problem) -> List<Text> {
   match problem {
-    :unreadable(found) => ["mistake: {found.source}: {found.mistake.advice}{detail_of(found)}"]
+    :unreadable(found) => ["mistake: {found.source}: {advice_for(found.mistake)}"]
     :no_examples => ["empty: no .md page has a block that begins with ```transcript"]
     :too_many_commands => ["too large: a manual can have at most {max_commands} commands"]
     :too_many_words => ["too large: a manual's commands can have at most {max_command_words} words"]
@@ -128,10 +129,42 @@ fn problem_lines(problem: Problem) -> List<Text> {
   }
 }
 
-// The words that complete a mistake's advice.
-fn detail_of(found: Unreadable) -> Text {
-  if found.character is some(c) { return " {unseen.code_of(c)}, which can't be seen" }
-  if found.states.is_empty() { "" } else { " {state_list(found.states)}" }
+fn advice_for(mistake: Mistake) -> Text {
+  match mistake {
+    :bad_placeholder => `write {name}, {name=sample} or {name...} with an ASCII name, or {{ for {`
+    :bad_sample => `a sample is one word, or for {name...} several, with no space around it`
+    :crowded_word => "a word of a command can have only one placeholder"
+    :rest_not_last => `nothing can follow {name...}, which takes the rest of the line`
+    :repeated_name => "a command can capture each name only once"
+    :command_too_long => "this command is longer than a caller may send"
+    :unseen_in_command(character) =>
+      "this command has {unseen.code_of(character)}, which can't be seen"
+    :unknown_line => "a line of a transcript is `C: command`, `S: reply`, `[state]` or `# comment`"
+    :bad_state_name => "a state's name is an ASCII letter, then up to 63 of those, digits, - or _"
+    :no_command_between => "the state can't change without a command"
+    :reply_after_state => "a reply goes right below its command, before the next state"
+    :greeting_elsewhere => "a reply with no command is the greeting, which belongs in [start]"
+    :late_state_line => "a line for several states goes before the example's first command"
+    :second_state_line =>
+      "a line for several states has to be the only state line before the first command"
+    :shared_greeting =>
+      "an example for several states can't have a greeting, so give that one of its own"
+    :empty_state_name => "a state's name is missing from this list"
+    :repeated_state => "this list has the same state twice"
+    :closed_in_list => "the connection has ended at [closed], so leave it out of this list"
+    :bad_star => "write [*] for every state, or [* except one, another] to leave some out"
+    :unknown_exception(states) => "only a state that an example names can follow except, "
+      + "so check the spelling of {state_list(states)}"
+    :no_state_left => "except leaves this example no state, so name fewer"
+    :after_closed => "the connection has ended at [closed], so no command can follow"
+    :crowded_reply => "a reply can have at most 250 placeholders"
+    :nothing_captured => "a greeting comes before any command, so it can't have a placeholder"
+    :foreign_sample => `this example hasn't captured that value, so write {name} with no sample`
+    :empty_example => "this transcript has no command and no greeting"
+    :unclosed_block => "this transcript has no closing fence"
+    :disguised_fence => "this fence has a character that can't be seen, such as a no-break space"
+    :inside_block => "this transcript is inside a block, which needs closing or a longer fence"
+  }
 }
 
 fn state_list(states: [Text]) -> Text { states.map(state => "[{state}]").join(", ") }

@@ -55,7 +55,7 @@ pub fn bad_exception(example: Example, star: Set<Text>) -> Unreadable? {
 
   unknown = line.names.keys().filter(name => not star.has(name))
   if not unknown.is_empty() {
-    return Unreadable { source: line.source, mistake: :unknown_exception, states: unknown }
+    return Unreadable { source: line.source, mistake: :unknown_exception(unknown) }
   }
 
   if line.names.size < star.size { return none }

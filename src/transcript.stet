@@ -55,13 +55,7 @@ pub data Example {
   size: Int = 0,  // The bytes of its lines as written, with their endings but no indentation.
 }
 
-// `states` or `character` is what the mistake is about, if its advice needs that.
-pub data Unreadable {
-  source: Source,
-  mistake: Mistake,
-  states: List<Text> = [],
-  character: Char? = none,
-}
+pub data Unreadable { source: Source, mistake: Mistake }
 
 // `opening` is where the transcript's fence is, and `lines` are the ones below it.
 pub fn parse(opening: Source, lines: [Str], casing: Casing = :exact) -> Example {
@@ -79,7 +73,7 @@ pub fn parse(opening: Source, lines: [Str], casing: Casing = :exact) -> Example 
       == lines[..index].flat_map(done => dialogue_in(done.trim_start()))
 
     source = Source { page: opening.page, line: opening.line + 1 + index }
-    reader.read_line(source, line.trim_start()) catch Mistake(mistake) {
+    reader.read_line(source, line.trim_start()) catch mistake {
       fail Unreadable { source, mistake }
     }
   }
@@ -137,7 +131,7 @@ fn Reader.read_line(edit self, source: Source, line: Str) {
 
   name = line.trim_end().strip_prefix("[")?.strip_suffix("]") else fail Mistake.unknown_line
   is_for_several = name.has(',') or name.trim().starts_with("*")
-  if is_for_several { @read_states(source, name) } else { @read_state(name) }
+  if is_for_several { @share_among_states(source, name) } else { @move_to(name) }
 }
 
 fn Reader.read_command(edit self, source: Source, written: Str) {
@@ -146,9 +140,7 @@ fn Reader.read_command(edit self, source: Source, written: Str) {
   }
 
   if @state == closed { fail Mistake.after_closed }
-  if unseen.first_in(written) is some(character) {
-    fail Unreadable { source, mistake: :unseen_in_command, character }
-  }
+  if unseen.first_in(written) is some(character) { fail Mistake.unseen_in_command(character) }
 
   command = pattern.parse(written, @casing)
   @captured.extend(command.names)
@@ -203,7 +195,7 @@ fn Reader.read_greeting(edit self, source: Source, pieces: [Piece]) {
   }
 }
 
-fn Reader.read_state(edit self, name: Str) {
+fn Reader.move_to(edit self, name: Str) {
   claim dialogue_of(@example) == dialogue_of(old @example)
 
   if not template.is_name(name) { fail Mistake.bad_state_name }
@@ -221,7 +213,7 @@ fn Reader.read_state(edit self, name: Str) {
 }
 
 // `inside` is what stands between the brackets of a line for several states.
-fn Reader.read_states(edit self, source: Source, inside: Str) {
+fn Reader.share_among_states(edit self, source: Source, inside: Str) {
   claim dialogue_of(@example) == dialogue_of(old @example)
 
   if not @example.exchanges.is_empty() { fail Mistake.late_state_line }

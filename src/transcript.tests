@@ -54,6 +54,7 @@ test "a mistake is reported with its line" {
     ("[a]\nC: WHO\nS: \{name=ann}", 3, :foreign_sample),
     ("C: A \{x}\nS: {`{x}`.repeat(250)}\nS: \{x}", 3, :crowded_reply),
     ("C: A\nS: \{x", 2, :bad_placeholder),
+    ("C: A\nC: B\u{a0}", 2, :unseen_in_command('\u{a0}')),
     ("[a]\n# nothing", 0, :empty_example),
     ("[a, b]", 0, :empty_example),
     ("C: A\n[a, b]", 2, :late_state_line),
