@@ -1,22 +1,27 @@
 // Plays an example against the merged machine, as a caller would, and compares what comes back.
 import ./machine { Machine, Session }
+import ./stand_in
 import ./template
 import ./transcript { Example, Exchange, Source }
-import ./unseen
 
-const max_quote_size = 1_024  // A filled line can be far longer than the page that it's from.
+// A filled line can be far longer than the page that it's from, and thousands of examples can each
+// get that line, so a mismatch keeps only this many of its bytes.
+const max_excerpt_size = 1_024
 
 // `answered_by` is the example that the machine used for `exchange`'s command.
-pub data Mismatch { exchange: Exchange, answered_by: Source, written: Text, played: Text }
+pub data Mismatch { exchange: Exchange, answered_by: Source, written: Outcome, played: Outcome }
+
+// What an example or the machine has at the first place where the two differ.
+pub type Outcome = line(excerpt: Text, rest: Rest) | end_of_reply | state(Text)
+
+// What follows the excerpt in its line.
+pub type Rest = nothing | only_spaces | more_text
 
 // `names` are all those that the manual's replies use. The machine has to be merged from examples
 // that include this one.
 pub fn first_mismatch(machine: Machine, example: Example, names: [Text]) -> Mismatch? {
   first = try example.exchanges.first()
-
-  // What came before the example is unknown. No text from a page has a line feed, so none can be
-  // mistaken for these stand-ins, and an example that replays with them does with any values.
-  var written_values = Map.of(names, name => (name, "\n\{earlier {name}}"))
+  var written_values = Map.of(names, name => (name, stand_in.for_name(name)))
   var session = Session { state: first.state, values: written_values }
   for exchange in example.exchanges {
     for index, name in exchange.command.names {
@@ -44,29 +49,21 @@ fn first_difference(
   state: Str,
   other_reply: [Text],
   other_state: Str,
-) -> (Text, Text) {
+) -> (Outcome, Outcome) {
   for at in 0..max(reply.size, other_reply.size) {
     if reply.get(at) != other_reply.get(at) {
-      return quote_both(reply.get(at), other_reply.get(at))
+      (line, other_line) = stand_in.spell_out_both(reply.get(at), other_reply.get(at))
+      return (outcome_of(line), outcome_of(other_line))
     }
   }
 
-  ("[{state}]", "[{other_state}]")
+  (:state(state), :state(other_state))
 }
 
-fn quote_both(line: read Text?, other: read Text?) -> (Text, Text) {
-  // A page's text can spell a stand-in. If that's the only difference, plain braces are doubled.
-  are_alike = line?.replace("\n", "") == other?.replace("\n", "")
-  (quote(line, doubles_braces: are_alike), quote(other, doubles_braces: are_alike))
-}
-
-fn quote(reply_line: read Text?, doubles_braces: Bool) -> Text {
-  line = reply_line else return "(the reply ends)"
-  text = if doubles_braces {
-    line.replace(`{`, `{{`).replace("\n\{", "")
-  } else {
-    line.replace("\n", "")
-  }
-
-  "S: {unseen.quote(text, max_quote_size)}"
+fn outcome_of(reply_line: read Text?) -> Outcome {
+  line = reply_line else return :end_of_reply
+  excerpt = line.first_bytes(max_excerpt_size)
+  rest = line[excerpt.size..]
+  if rest.is_empty() { return :line(excerpt, :nothing) }
+  :line(excerpt, if rest.trim_end_chars(" ").is_empty() { :only_spaces } else { :more_text })
 }

@@ -1,11 +1,13 @@
 import ./helpers { examples_of }
+import ./report { quote_outcome }
 
 fn mismatches_in(transcripts: [Str]) -> List<Text> {
   examples = examples_of(transcripts)
   merged = machine.merge(examples)
   examples.filter_map(example => {
     found = try first_mismatch(merged, example, ["name"])
-    "{found.exchange.source} by {found.answered_by}: {found.written} / {found.played}"
+    difference = "{quote_outcome(found.written)} / {quote_outcome(found.played)}"
+    "{found.exchange.source} by {found.answered_by}: {difference}"
   })
 }
 

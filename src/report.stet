@@ -2,6 +2,7 @@
 import ./limits { max_command_words, max_commands, max_manual_size, max_names }
 import ./mistake { Mistake }
 import ./page { Skipped }
+import ./replay { Outcome }
 import ./review { Obstacle, Problem, Review, Warning }
 import ./transcript { Exchange, Greeting, Source }
 import ./unseen
@@ -122,8 +123,8 @@ fn problem_lines(problem: Problem) -> List<Text> {
     }
     :mismatch(found) => [
       "doesn't replay: {found.exchange.source}: C: {found.exchange.command.typed}",
-      "  as written:  {found.written}",
-      "  as played:   {found.played}",
+      "  as written:  {quote_outcome(found.written)}",
+      "  as played:   {quote_outcome(found.played)}",
       "  answered by: {found.answered_by}",
     ]
   }
@@ -179,6 +180,15 @@ fn exchange_lines(exchange: Exchange) -> List<Text> {
   for line in exchange.reply { quoted.push("      S: {unseen.quote(line.written)}") }
   quoted.push("      [{exchange.next}]")
   quoted
+}
+
+// Spaces get codes only at the end of the whole line, and not wherever its excerpt ends.
+pub table quote_outcome(outcome: Outcome) -> Text {
+  :line(excerpt, :nothing)     => "S: {unseen.quote(excerpt)}"
+  :line(excerpt, :only_spaces) => "S: {unseen.quote(excerpt)}..."
+  :line(excerpt, :more_text)   => "S: {unseen.quote("{excerpt}...")}"
+  :end_of_reply                => "(the reply ends)"
+  :state(name)                 => "[{name}]"
 }
 
 fn warning_line(warning: Warning) -> Text {

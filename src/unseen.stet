@@ -14,17 +14,15 @@ fn is_unseen(c: Char) -> Bool {
 pub fn code_of(c: Char) -> Text { "U+{Int(c).hex(4).upper_ascii()}" }
 
 // Quotes a line of a reply or a greeting, with codes for its unseen characters and for the spaces
-// at its end. One that's over `max_size` bytes is cut there, and ends with "...".
-pub fn quote(line: Str, max_size: Size? = none) -> Text {
-  shown = line.first_bytes(max_size else line.size)
+// at its end.
+pub fn quote(line: Str) -> Text {
   end = line.trim_end_chars(" ").size
   var quoted = "", at = 0
-  for c in shown.chars {
+  for c in line.chars {
     if is_unseen(c) or at >= end { quoted.add("<{code_of(c)}>") } else { quoted.push_char(c) }
     at += c.utf8_size()
   }
 
-  if shown.size < line.size { quoted.add("...") }
   quoted
 }
 
