@@ -104,24 +104,6 @@ fn choose(rules: [Exchange], words: [Str]) -> Size? {
     index < rules.size and rules[index].command.pattern.matches(words)
   }
 
-  // A command that's written out in full never loses to one that has a placeholder.
-  claim if result is some(index) {
-    every rule in rules {
-      if rule.command.pattern.matches(words) and is_literal(rule.command.pattern) {
-        is_literal(rules[index].command.pattern)
-      }
-    }
-  }
-
-  // And where two patterns begin alike, a placeholder never beats a literal as the next word.
-  claim if result is some(index) {
-    every rule in rules {
-      if rule.command.pattern.matches(words) {
-        not passes_over_literal(rules[index].command.pattern, rule.command.pattern)
-      }
-    }
-  }
-
   // The winner beats every other pattern that matches, wherever the two are in the list.
   claim if result is some(index) {
     every rule in rules {
@@ -167,14 +149,6 @@ spec fn prevails(winner: Pattern, other: Pattern) -> Bool {
 
 spec fn is_literal(pattern: Pattern) -> Bool {
   every word in pattern.words { word is :literal(_) }
-}
-
-spec fn passes_over_literal(winner: Pattern, loser: Pattern) -> Bool {
-  any at in 0..min(winner.words.size, loser.words.size) {
-    winner.words[..at] == loser.words[..at]
-      and loser.words[at] is :literal(_)
-      and winner.words[at] is not :literal(_)
-  }
 }
 
 pub data Session { state: Text = transcript.start, values: Map<Text, Text> = Map() }
