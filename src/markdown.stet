@@ -18,14 +18,13 @@ pub data Block {
   is_closed: Bool,  // If not, the page or the quote ended before a closing fence came.
 }
 
-// Returns the block that begins at this line, if one does.
-pub fn block_at(lines: [Str], opening: Size) -> Block? {
+// Returns the block that begins at this line, which has this fence.
+pub fn block_at(lines: [Str], opening: Size, fence: Fence) -> Block {
   from lines
   require opening < lines.size
-  claim result?.fence == opening_fence(lines[opening])
-  claim if result is some(block) { block.opening == opening < block.end <= lines.size }
+  claim result.fence == fence
+  claim result.opening == opening < result.end <= lines.size
 
-  fence = try opening_fence(lines[opening])
   var body = List<Str>()
   for index in opening + 1..lines.size {
     line = unquote(lines[index], fence.quote_depth)
@@ -57,6 +56,7 @@ pub fn opening_fence(line: Str) -> Fence? {
 // The fence that a person sees on this line. Markdown may see none, or one with another label.
 pub fn apparent_fence(line: Str) -> Fence? {
   if not has_fence_mark(line) { return none }
+  if line.bytes.all(c => c is ' '..='~') { return opening_fence(line) }  // Nothing is hidden.
 
   var visible = ""
   for c in line.chars {
@@ -81,8 +81,6 @@ pub fn ends_comment(line: Str) -> Bool { line.contains("-->") }
 // The fence that a person sees after `<!--` on this line. It comes first there, or else it's the
 // last word, so that a comment can mention a fence in a sentence.
 pub fn fence_after_comment_start(line: Str) -> Fence? {
-  if not has_fence_mark(line) { return none }
-
   comment = try line.cut_text("<!--").1
   apparent_fence(comment.cut_text("-->").0) else apparent_fence(try comment.words().last())
 }

@@ -102,7 +102,8 @@ spec fn opens_transcript(line: Str) -> Bool {
     or (markdown.apparent_fence(line) is some(seen) and seen.label == "transcript")
 }
 
-data Line { page: Str, number: Int, text: Str }
+// `fence` is the one that Markdown sees on the line, whatever its label.
+data Line { page: Str, number: Int, text: Str, fence: Fence? }
 
 fn Line.source(self) -> Source { Source { page: @page, line: @number } }
 
@@ -115,15 +116,18 @@ fn Contents.add_page(edit self, page: Str, lines: [Str]) {
     invariant outcome_count(self)
       == outcome_count(old self) + lines[..index].count(done => opens_transcript(done))
 
-    line = Line { page, number: index + 1, text }
+    line = Line { page, number: index + 1, text, fence: markdown.opening_fence(text) }
     if current is some(block) and index < block.end {
       @add_line_in_block(line, block)
     } else if is_in_comment or markdown.begins_comment(text) {
       is_in_comment = not markdown.ends_comment(text)
-      if transcript_fence(text) is some(fence) { @add_commented(line, fence) }
+      if line.transcript_fence() is some(fence) { @add_commented(line, fence) }
+    } else if line.fence is some(fence) {
+      block = markdown.block_at(lines, index, fence)
+      @add_block(line, block)
+      current = block
     } else {
-      current = markdown.block_at(lines, index)
-      if current is some(block) { @add_block(line, block) } else { @add_prose(line) }
+      @add_prose(line)
     }
   }
 }
@@ -134,19 +138,16 @@ type TranscriptFence =
   | disguised            // It would be sound, but for a character that can't be seen.
   | after_comment_start  // It follows `<!--`, as when an editor comments a transcript out.
 
-fn transcript_fence(line: Str) -> TranscriptFence? {
-  if markdown.opening_fence(line) is some(fence) and fence.label == "transcript" {
-    return :sound(fence)
-  }
-
-  if markdown.apparent_fence(line)?.label == "transcript" { return :disguised }
-  if markdown.fence_after_comment_start(line)?.label == "transcript" { return :after_comment_start }
-  none
+fn Line.transcript_fence(self) -> TranscriptFence? {
+  if @fence is some(fence) and fence.label == "transcript" { return :sound(fence) }
+  if markdown.apparent_fence(@text)?.label == "transcript" { return :disguised }
+  if markdown.fence_after_comment_start(@text)?.label != "transcript" { return none }
+  :after_comment_start
 }
 
 // Takes a line that's outside any block or comment.
 fn Contents.add_prose(edit self, line: Line) {
-  match transcript_fence(line.text) {
+  match line.transcript_fence() {
     some(:disguised) => @add_mistake(line, :disguised_fence)
     some(:after_comment_start) => @add_commented(line, :after_comment_start)
     some(:sound(_)) | none => {}  // A sound fence would have begun a block.
@@ -157,7 +158,7 @@ fn Contents.add_prose(edit self, line: Line) {
 
 // A transcript inside another block isn't played, so its author has to hear of it.
 fn Contents.add_line_in_block(edit self, line: Line, outer: Block) {
-  is_shown = match transcript_fence(line.text) {
+  is_shown = match line.transcript_fence() {
     some(:sound(fence)) => outer.can_show(fence)
     some(:disguised) => outer.is_closed
     some(:after_comment_start) | none => return  // No comment begins inside a block.
@@ -168,7 +169,7 @@ fn Contents.add_line_in_block(edit self, line: Line, outer: Block) {
 
 // `opening` is the block's first line.
 fn Contents.add_block(edit self, opening: Line, block: Block) {
-  match transcript_fence(opening.text) {
+  match opening.transcript_fence() {
     some(:sound(_)) => @add_transcript(opening, block)
     some(:disguised) => @add_mistake(opening, :disguised_fence)
     some(:after_comment_start) | none => if has_command(block.body) {

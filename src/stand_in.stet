@@ -11,20 +11,25 @@ pub fn for_name(name: Str) -> Text { "{mark}{name}{mark}" }
 
 // Returns two different lines as an author reads them, with `{earlier name}` for each stand-in.
 pub fn spell_out_both(line: read Text?, other: read Text?) -> (Text?, Text?) {
-  plain = (spell_out(line, brace: `{`), spell_out(other, brace: `{`))
+  plain = (spell_out(line), spell_out(other))
   if plain.0 != plain.1 { return plain }
 
   // One line's own text spells the other's stand-in. Doubling the text's braces, as a page does,
   // tells them apart.
-  (spell_out(line, brace: `{{`), spell_out(other, brace: `{{`))
+  (spell_out(line, doubles_braces: true), spell_out(other, doubles_braces: true))
 }
 
-// `brace` is what's written for each `{` of the line's own text.
-fn spell_out(line: read Text?, brace: Str) -> Text? {
+fn spell_out(line: read Text?, doubles_braces: Bool = false) -> Text? {
   var spelled = ""
   for index, part in (try line).split(mark) {
     is_name = index % 2 == 1
-    spelled.add(if is_name { "\{earlier {part}}" } else { part.replace(`{`, brace) })
+    if is_name {
+      spelled.add("\{earlier {part}}")
+    } else if doubles_braces {
+      spelled.add(part.replace(`{`, `{{`))
+    } else {
+      spelled.add(part)
+    }
   }
 
   spelled
