@@ -1,5 +1,5 @@
 import tasks
-import server/scenarios { close, write_bytes }
+import server/scenarios { close, write_bytes, write_file }
 import ./helpers { page_of }
 import ./main { Caller, ask, quit_page, say, sign_in_page, unexplained_in, with_server }
 
@@ -37,6 +37,10 @@ test "the rest of a line has to begin in the same word as the text before its pl
   with_server([("a.md", quit_page), ("b.md", page_of("C: Subject:\{s...}\nS: got \{s}"))], () => {
     expect say("ann", "Subject:hi there") == "got hi there\r\n"
     expect say("ann", "Subject: hi there") == unexplained_in("start")
+
+    write_file("manual/b.md", page_of("C: Subject: \{s...}\nS: got \{s}"))
+    _ = ask("RELOAD")
+    expect say("bo", "Subject: hi there") == "got hi there\r\n"
   })
 }
 
