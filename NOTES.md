@@ -46,8 +46,8 @@ These are the ones that neither SPEC.md nor README.md gives.
 - A page's lines may end in LF, CR LF or CR.
 - A block runs from its opening fence to its closing one, however they're indented, so a transcript
   that's only indented is an example. A block in a quote needs the `>` on every line.
-- A transcript inside another block is a mistake, unless the outer block is closed and its fence is
-  longer or of the other kind. Otherwise a closing fence was probably forgotten.
+- A transcript inside another block is only shown if the outer block is closed, and its fence is longer
+  or of the other kind. Otherwise a closing fence was probably forgotten, and it's a mistake.
 - A transcript's fence that's spoiled by a character that can't be seen, such as a no-break space or a
   byte order mark below the top of the page, is a mistake. Inside a closed block, it's only shown.
 - Each line in a comment that would have opened a transcript, or looks as if it would, gets one warning,
